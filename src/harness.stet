@@ -1,0 +1,114 @@
+// The master list, and which of its wires a variant gets on a line.
+import json { Json }
+
+// ## The master list
+
+fn is_name(text: Str) -> Bool {
+  1 <= text.size <= 40
+    and text.bytes.all(byte => byte.is_letter() or byte.is_digit() or byte is '-' | '_' | '.' | '/')
+}
+
+// Of an option, a connector, a splice or a wire. It has no +, which joins a merged wire's parts.
+pub type Name = Text where is_name(it), "must be 1 to 40 ASCII letters, digits, or any of - _ . /"
+
+pub type Colour = Text where 1 <= it.char_count() <= 40, "must have 1 to 40 characters"
+pub type SquareMm = Decimal(2)
+
+// A cross-section, so a larger gauge is a thicker wire.
+pub type Gauge = SquareMm where 0 < it <= 1000
+
+pub type Length = Int where 1 <= it <= 1_000_000
+pub type Coordinate = Int where -1_000_000 <= it <= 1_000_000
+
+// A connector or a splice, and where it lies on the board.
+pub data Point is Json { name: Name, x_mm: Coordinate, y_mm: Coordinate }
+
+// When a wire is built. An empty list asks for nothing.
+pub data Condition is Json {
+  all_of: List<Name> = [],
+  any_of: List<Name> = [],
+  none_of: List<Name> = [],
+  only_lines: List<Int> = [],
+  except_lines: List<Int> = [],
+}
+
+pub data Wire is Json {
+  name: Name,
+  from: Name,
+  to: Name,
+  colour: Colour,
+  gauge: Gauge,
+  length_mm: Length,
+  when: Condition = Condition {},
+}
+
+pub const max_items = 10_000
+
+pub type Items<T> = List<T> where it.size <= max_items, "can't have more than 10,000 items"
+
+pub data MasterList is Json {
+  options: Items<Name>,
+  connectors: Items<Point>,
+  splices: Items<Point>,
+  wires: Items<Wire>,
+}
+
+// ## Mistakes in a master list
+
+pub type Mistake =
+  | repeated_name(Text)
+  | unknown_point(wire: Text, point: Text)
+  | same_splice_twice(wire: Text)
+  | unknown_option(wire: Text, option: Text)
+  | unknown_line(wire: Text, line: Int)
+
+// Fails with the first mistake. `lines` has the id of every production line.
+pub fn MasterList.validate(self, lines: Set<Int>) {
+  options = distinct_names(@options)
+  points = distinct_names((@connectors + @splices).map(point => point.name))
+  splices = @splice_names()
+  _ = distinct_names(@wires.map(wire => wire.name))
+
+  for wire in @wires {
+    for point in [wire.from, wire.to] {
+      if not points.has(point) { fail Mistake.unknown_point(wire.name, point) }
+    }
+
+    // A jumper between two pins of one connector is fine.
+    if wire.from == wire.to and splices.has(wire.from) { fail Mistake.same_splice_twice(wire.name) }
+
+    for option in wire.when.all_of + wire.when.any_of + wire.when.none_of {
+      if not options.has(option) { fail Mistake.unknown_option(wire.name, option) }
+    }
+
+    for line in wire.when.only_lines + wire.when.except_lines {
+      if not lines.has(line) { fail Mistake.unknown_line(wire.name, line) }
+    }
+  }
+}
+
+fn distinct_names(names: [Name]) -> Set<Name> {
+  var seen = Set<Name>()
+  for name in names {
+    if seen.has(name) { fail Mistake.repeated_name(name) }
+    seen.add(name)
+  }
+
+  seen
+}
+
+pub fn MasterList.splice_names(self) -> Set<Name> { Set.of(@splices.map(splice => splice.name)) }
+
+// ## Which wires are built
+
+// A variant's options, and the line that builds it.
+pub data Build { options: Set<Name>, line_id: Int }
+
+pub fn Build.includes(self, wire: Wire) -> Bool {
+  when = wire.when
+  when.all_of.all(option => @options.has(option))
+    and (when.any_of.is_empty() or when.any_of.any(option => @options.has(option)))
+    and not when.none_of.any(option => @options.has(option))
+    and (when.only_lines.is_empty() or when.only_lines.has(@line_id))
+    and not when.except_lines.has(@line_id)
+}
