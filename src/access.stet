@@ -5,8 +5,9 @@ import json { Json }
 import keys
 import sql { Row }
 import server/auth
-import server/http { Staff }
+import server/http { MaybeStaff, Staff }
 import server/tables
+import server/verbs
 
 // ## Callers
 
@@ -19,25 +20,77 @@ pub Role is Row
 // which has nothing to do with a plant's line staff.
 pub type Engineer = Staff<Text>
 
-const admin_id: Str = "1"
+// Anyone who has signed in.
+pub type User = MaybeStaff<Text>
 
+// Only admins manage accounts.
+pub check Admin { engineer: Engineer }
+
+pub Admin is verbs.Caller<Text> {
+  checks = ["admin"]
+  role = Int(Role.admin)
+  fn admit(take by: Engineer, _given: (), edit _tx: verbs.NoDatabase) -> Admin {
+    Admin { engineer: by }
+  }
+}
+
+// The id of whoever has ADMIN_TOKEN. Accounts are numbered from 1.
+const first_admin_id: Str = "0"
+
+data TokenOwner is Row { id: Int, role: Role }
+
+// The first admin's token is a setting. Every other is stored, as its hash.
 pub fn sign_in(request: http.SignInRequest, admin_token: keys.Key) -> auth.SignIn<Text> {
   proof = auth.verify_key("ADMIN_TOKEN", request.bearer(), admin_token) catch e {
     return auth.key_unavailable(e)
   }
 
-  auth.by_proof_lookup(proof, _ => :found(copy admin_id, Int(Role.admin)))
+  if proof is not none {
+    return auth.by_proof_lookup(proof, _ => :found(copy first_admin_id, Int(Role.admin)))
+  }
+
+  auth.by_hash(request.bearer(), hash => {
+    owner = Accounts.whole().find_by_token<TokenOwner>("token_hash", hash) else return :unknown
+    :found("{owner.id}", Int(owner.role))
+  })
 }
+
+// The tenants are plants.
+type InPlant {}
+InPlant is auth.TenantKind { name = "plant" }
+
+// An account lets its owner into the plant that it names.
+pub type Accounts {}
+
+Accounts is tables.OfTenant {
+  Tenant = InPlant
+  name = "account"
+  tenant_column = "plant_id"
+}
+
+Accounts is tables.Admits { member_column = "id" }
+
+pub fn editable_accounts(admin: Admin) -> sql.Writable<Accounts, sql.Everyone> {
+  Accounts.whole().for_staff(admin.engineer)
+}
+
+pub fn Admin.plants(self) -> sql.Rows<Plants> { editable_plants(@engineer).read_only() }
 
 // ## A plant's rows
 
 pub type Plants {}
 
 Plants is tables.OfTenant {
+  Tenant = InPlant
   name = "plant"
   tenant_column = "id"
 }
 
 pub fn editable_plants(engineer: Engineer) -> sql.Writable<Plants, sql.Everyone> {
   Plants.whole().for_staff(engineer)
+}
+
+pub fn visible_plants(user: User) -> sql.Rows<Plants> {
+  if user.staff is some(engineer) { return editable_plants(engineer).read_only() }
+  Plants.readable_in(Accounts.tenants_of(user.caller.owner()))
 }

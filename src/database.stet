@@ -15,5 +15,18 @@ pub Migrations is db.Schema {
       "create_plant",
       "create table plant (id bigserial primary key, name text not null unique)",
     ),
+    db.step(
+      "create_account",
+      """
+        create table account (
+          id bigserial primary key,
+          name text not null,
+          role text not null check (role in ('line_staff', 'engineer', 'admin')),
+          plant_id bigint references plant,
+          token_hash bytea unique,
+          constraint only_line_staff_have_a_plant
+            check ((role = 'line_staff') = (plant_id is not null)))
+        """,
+    ),
   ]
 }

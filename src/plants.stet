@@ -1,13 +1,23 @@
 // Plants and their production lines.
 import error
 import json { Json }
-import server/db { Tx }
+import sql { Row }
+import server/db { Page, Tx }
 import server/http { Created }
 import server/verbs { Verbs }
-import ./access { Engineer }
-import ./api { Added, Title }
+import ./access { Engineer, User }
+import ./api { Added, Paging, Title }
 
-pub fn add_routes(edit router: http.Router<Text>) { router.change("POST /plants", add_plant) }
+pub fn add_routes(edit router: http.Router<Text>) {
+  router.read("GET /plants", list_plants)
+  router.change("POST /plants", add_plant)
+}
+
+data Plant is Json, Row { id: Int, name: Text }
+
+fn list_plants(user: User, paging: Paging) -> Page<Plant> {
+  db.page<Plant>(access.visible_plants(user), "id", paging.page())
+}
 
 data NewPlant is Json { name: Title }
 
