@@ -94,3 +94,20 @@ pub fn visible_plants(user: User) -> sql.Rows<Plants> {
   if user.staff is some(engineer) { return editable_plants(engineer).read_only() }
   Plants.readable_in(Accounts.tenants_of(user.caller.owner()))
 }
+
+pub type Lines {}
+
+Lines is tables.OfTenant {
+  Tenant = InPlant
+  name = "line"
+  tenant_column = "plant_id"
+}
+
+pub fn editable_lines(engineer: Engineer) -> sql.Writable<Lines, sql.Everyone> {
+  Lines.whole().for_staff(engineer)
+}
+
+pub fn visible_lines(user: User) -> sql.Rows<Lines> {
+  if user.staff is some(engineer) { return editable_lines(engineer).read_only() }
+  Lines.readable_in(Accounts.tenants_of(user.caller.owner()))
+}

@@ -9,6 +9,7 @@ import server/row
 import server/verbs { Verbs }
 import ./access { Admin, Role }
 import ./api { Added, Paging, Title }
+import ./plants
 
 pub fn add_routes(edit router: http.Router<Text>) {
   router.read("GET /accounts", list_accounts)
@@ -32,9 +33,7 @@ fn add_account(admin: Admin, edit tx: Tx, new: NewAccount) -> Created<Added> {
     fail error.bad_request("Line staff need a plant_id, and nobody else has one.")
   }
 
-  if new.plant_id is some(id) and tx.find<Added>(admin.plants(), id) is none {
-    fail error.bad_request("No plant has that plant_id.")
-  }
+  if new.plant_id is some(id) { plants.check_exists(edit tx, admin.plants(), id) }
 
   Created(row.required(tx.execute_one<Added>("""
     insert into {access.editable_accounts(admin)} (name, role, plant_id)

@@ -28,5 +28,15 @@ pub Migrations is db.Schema {
             check ((role = 'line_staff') = (plant_id is not null)))
         """,
     ),
+    db.step(
+      "create_line",
+      """
+        create table line (
+          id bigserial primary key,
+          plant_id bigint not null references plant,
+          name text not null,
+          unique (plant_id, name))
+        """,
+    ),
   ]
 }

@@ -39,6 +39,12 @@ fn add_line_staff(name: Str, plant: Int) -> TestClient {
   add_account(name, body.finish())
 }
 
+fn post_line(name: Str, plant: Int) -> Reply {
+  admin().post("/lines", json.object().put("name", name).put("plant_id", plant).finish())
+}
+
+fn add_line(name: Str, plant: Int) -> Int { post_line(name, plant).int_at("id") }
+
 // ## Plants, accounts and lines
 
 test "a plant needs a name of its own" {
@@ -89,5 +95,19 @@ test "only admins manage accounts, and a token ends when it's replaced or its ac
     expect admin().post("/accounts/1/token", "").status() == 201
     expect admin().delete("/accounts/2").status() == 204
     expect eve.get("/plants").status() == 401 and ann.get("/plants").status() == 401
+  })
+}
+
+test "a line belongs to one plant, whose staff alone see it" {
+  with_server(() => {
+    (ghent, turin) = (add_plant("Ghent"), add_plant("Turin"))
+    _ = (add_line("North", ghent), add_line("North", turin))
+    expect post_line("North", turin).text_at("code") == "name_taken"
+    expect post_line("South", 9).status() == 400
+
+    ann = add_line_staff("ann", turin)
+    expect ann.get("/lines").json_at("items") == `[{"id":2,"plant_id":2,"name":"North"}]`
+    expect ann.post("/lines", `{"name":"South","plant_id":2}`).status() == 403
+    expect admin().get("/lines").int_at("items.size") == 2
   })
 }
