@@ -8,6 +8,7 @@ import server/auth
 import server/http { MaybeStaff, Staff }
 import server/tables
 import server/verbs
+import ./harness { Name, Point, Wire }
 
 // ## Callers
 
@@ -110,4 +111,65 @@ pub fn editable_lines(engineer: Engineer) -> sql.Writable<Lines, sql.Everyone> {
 pub fn visible_lines(user: User) -> sql.Rows<Lines> {
   if user.staff is some(engineer) { return editable_lines(engineer).read_only() }
   Lines.readable_in(Accounts.tenants_of(user.caller.owner()))
+}
+
+// ## The master list
+// Only engineers may change it. It's read for any caller, to work out their tables, but it names
+// every plant's lines, so only an engineer may be shown it. `sequence` keeps the order of a list.
+
+pub data RevisionRow is Row { revision: Int }
+pub data OptionRow is Row { sequence: Int, name: Name }
+pub data PointRow is Row { sequence: Int, is_splice: Bool, point: Point }
+pub data WireRow is Row { sequence: Int, wire: Wire }
+
+pub type Revision {}
+
+Revision is tables.Unowned {
+  name = "master"
+  Public = RevisionRow
+}
+
+pub fn master_revision() -> sql.Rows<RevisionRow> { Revision.readable() }
+
+pub fn editable_revision(engineer: Engineer) -> sql.Writable<Revision, sql.Everyone> {
+  Revision.whole().for_staff(engineer)
+}
+
+pub type Options {}
+
+Options is tables.Unowned {
+  name = "master_option"
+  Public = OptionRow
+}
+
+pub fn master_options() -> sql.Rows<OptionRow> { Options.readable() }
+
+pub fn editable_options(engineer: Engineer) -> sql.Writable<Options, sql.Everyone> {
+  Options.whole().for_staff(engineer)
+}
+
+pub type Points {}
+
+Points is tables.Unowned {
+  name = "master_point"
+  Public = PointRow
+}
+
+pub fn master_points() -> sql.Rows<PointRow> { Points.readable() }
+
+pub fn editable_points(engineer: Engineer) -> sql.Writable<Points, sql.Everyone> {
+  Points.whole().for_staff(engineer)
+}
+
+pub type Wires {}
+
+Wires is tables.Unowned {
+  name = "master_wire"
+  Public = WireRow
+}
+
+pub fn master_wires() -> sql.Rows<WireRow> { Wires.readable() }
+
+pub fn editable_wires(engineer: Engineer) -> sql.Writable<Wires, sql.Everyone> {
+  Wires.whole().for_staff(engineer)
 }

@@ -1,6 +1,8 @@
 // What several routes take or return.
+import error
 import json { Json }
 import sql { Row }
+import server/http
 import server/owned
 
 // What people call a plant, a line, a variant or an account.
@@ -11,3 +13,11 @@ pub data Added is Json, Row { id: Int }
 
 // A list's `after` and `limit`, from the query string.
 pub type Paging = owned.Wanted<500>
+
+// Like the library's reply to a failure, but it can name the wire or the splice that's at fault.
+pub fn render_error(request: http.Request, e: error.Error) -> http.Response {
+  (sentence, values) = e.sentence() else return http.json_errors(request, e)
+  var message = copy sentence
+  for (name, value) in values { message = message.replace("\{{name}}", value) }
+  http.json(e.status, json.object().put("error", message).put("code", e.client_code()).finish())
+}

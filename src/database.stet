@@ -38,5 +38,35 @@ pub Migrations is db.Schema {
           unique (plant_id, name))
         """,
     ),
+    db.step(
+      "create_master_list",
+      """
+        create table master (revision bigint not null);
+        create unique index master_has_one_row on master ((true));
+        insert into master values (0);
+        create table master_option (name text primary key, sequence bigint not null);
+        create table master_point (
+          name text primary key,
+          sequence bigint not null,
+          is_splice boolean not null,
+          x_mm bigint not null,
+          y_mm bigint not null);
+        create table master_wire (
+          name text primary key,
+          sequence bigint not null,
+          from_point text not null references master_point,
+          to_point text not null references master_point,
+          colour text not null,
+          gauge numeric(6, 2) not null check (gauge > 0),
+          length_mm bigint not null check (length_mm > 0),
+          all_of text[] not null,
+          any_of text[] not null,
+          none_of text[] not null,
+          only_lines bigint[] not null,
+          except_lines bigint[] not null);
+        create index wire_by_from_point on master_wire (from_point);
+        create index wire_by_to_point on master_wire (to_point)
+        """,
+    ),
   ]
 }

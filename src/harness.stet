@@ -1,5 +1,6 @@
 // The master list, and which of its wires a variant gets on a line.
 import json { Json }
+import sql { Row }
 
 // ## The master list
 
@@ -21,10 +22,10 @@ pub type Length = Int where 1 <= it <= 1_000_000
 pub type Coordinate = Int where -1_000_000 <= it <= 1_000_000
 
 // A connector or a splice, and where it lies on the board.
-pub data Point is Json { name: Name, x_mm: Coordinate, y_mm: Coordinate }
+pub data Point is Json, Row { name: Name, x_mm: Coordinate, y_mm: Coordinate }
 
 // When a wire is built. An empty list asks for nothing.
-pub data Condition is Json {
+pub data Condition is Json, Row {
   all_of: List<Name> = [],
   any_of: List<Name> = [],
   none_of: List<Name> = [],
@@ -40,6 +41,11 @@ pub data Wire is Json {
   gauge: Gauge,
   length_mm: Length,
   when: Condition = Condition {},
+}
+
+pub Wire is Row {
+  from as "from_point"
+  to as "to_point"
 }
 
 pub const max_items = 10_000

@@ -10,12 +10,15 @@ import server/db { Db, Tx }
 import server/http
 import ./access { Role }
 import ./accounts
+import ./api
 import ./database
+import ./master
 import ./plants
 
 fn add_routes(edit router: http.Router<Text>) {
   accounts.add_routes(edit router)
   plants.add_routes(edit router)
+  master.add_routes(edit router)
   router.health("/healthz", () => true)
 }
 
@@ -48,7 +51,7 @@ fn main() {
         port,
         http_config,
         request => access.sign_in(request, admin_token),
-        http.json_errors,
+        api.render_error,
         add_routes,
       )
     }

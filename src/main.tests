@@ -1,9 +1,12 @@
 // These tests run the real server beside an empty database, on a simulated network and clock.
 import json
 import keys { FakeKeys }
+import tasks
 import server/db { Schema }
 import server/scenarios { Reply, TestClient, anonymous, as_user }
 import server/test_db
+import ./harness { Condition, MasterList }
+import ./samples { door, wire }
 
 with scenarios
 
@@ -109,5 +112,77 @@ test "a line belongs to one plant, whose staff alone see it" {
     expect ann.get("/lines").json_at("items") == `[{"id":2,"plant_id":2,"name":"North"}]`
     expect ann.post("/lines", `{"name":"South","plant_id":2}`).status() == 403
     expect admin().get("/lines").int_at("items.size") == 2
+  })
+}
+
+// ## The master list
+
+fn revised(revision: Int, list: MasterList) -> Text {
+  `{"revision":` + "{revision}," + json.encode(list)[1..]
+}
+
+fn save_master(revision: Int, list: MasterList) -> Reply {
+  admin().put("/master", revised(revision, list))
+}
+
+test "the master list reads back as it was saved, for engineers only" {
+  with_server(() => {
+    plant = add_plant("Ghent")
+    (north, south) = (add_line("North", plant), add_line("South", plant))
+    var list = door()
+    list.wires.push(wire("A0", "X2", "X1", colour: "grün/weiß", when: Condition {
+      any_of: ["mirror", "central_lock"],
+      none_of: ["mirror"],
+      only_lines: [south, north],
+      except_lines: [north],
+    }))
+
+    (eve, ann) = (add_engineer("eve"), add_line_staff("ann", plant))
+    expect eve.get("/master").int_at("revision") == 0
+    expect eve.put("/master", revised(0, list)).int_at("revision") == 1
+    expect eve.get("/master").body == revised(1, list)
+    expect ann.get("/master").status() == 403
+    expect ann.put("/master", revised(1, door())).status() == 403
+  })
+}
+
+test "a master list with a mistake is refused, and changes nothing" {
+  with_server(() => {
+    _ = save_master(0, door())
+    var list = door()
+    list.wires.push(wire("W6", "S1", "X9"))
+    refused = save_master(1, list)
+    expect refused.status() == 400 and refused.text_at("code") == "unknown_point"
+    expect refused.text_at("error") == "Wire W6 ends in X9, which isn't a connector or a splice."
+
+    for (good, bad) in [
+      (`"length_mm":200`, `"length_mm":0`),
+      (`"length_mm":200`, `"length_mm":200.5`),
+      (`"gauge":0.35`, `"gauge":0`),
+      (`"gauge":0.35`, `"gauge":0.355`),
+      (`"name":"W2"`, `"name":"W1"`),
+      (`"name":"W2"`, `"name":"W2+"`),
+      (`"to":"X2"`, `"to":"S1"`),
+      (`"all_of":["mirror"]`, `"allof":["mirror"]`),
+      (`"all_of":["mirror"]`, `"all_of":["miror"]`),
+      (`"only_lines":[]`, `"only_lines":[1]`),
+    ] {
+      expect admin().put("/master", revised(1, door()).replace(good, bad)).status() == 400
+    }
+
+    expect admin().get("/master").body == revised(1, door())
+  })
+}
+
+test "when two engineers save the same revision at once, one of them is told" {
+  with_server(() => {
+    _ = save_master(0, door())
+    var lists = [door(), door()]
+    lists[0].wires.push(wire("W6", "X1", "X2"))
+    lists[1].wires.push(wire("W7", "X3", "X4"))
+    replies = tasks.map_index(2, i => save_master(1, lists[i]))
+    winner = replies.find_where(reply => reply.status() == 200) else panic("nobody could save")
+    expect replies[1 - winner].text_at("code") == "stale_revision"
+    expect admin().get("/master").body == revised(2, lists[winner])
   })
 }

@@ -1,0 +1,116 @@
+// Engineers read and save the master list. It's saved whole, so no table shows half of an edit.
+import error
+import format
+import json { Json }
+import sql { Row }
+import server/db { Tx }
+import server/http
+import server/row
+import server/verbs { Verbs }
+import ./access { Engineer }
+import ./harness { MasterList, Mistake, Name, Point, Wire }
+
+pub fn add_routes(edit router: http.Router<Text>) {
+  router.with(http.Options { max_body: 16 << 20, cpu: 5s }, group => {
+    group.query("GET /master", show)
+    group.change("PUT /master", save)
+  })
+}
+
+// Each save adds one to the revision. The list is empty at revision 0.
+pub fn revision(edit tx: Tx) -> Int {
+  row.required(tx.one<Int>("select revision from {access.master_revision()}"))
+}
+
+pub fn load(edit tx: Tx) -> MasterList {
+  MasterList {
+    options: tx.all<Name>("select name from {access.master_options()} order by sequence"),
+    connectors: load_points(edit tx, are_splices: false),
+    splices: load_points(edit tx, are_splices: true),
+    wires: tx.all<Wire>("select * from {access.master_wires()} order by sequence"),
+  }
+}
+
+fn load_points(edit tx: Tx, are_splices: Bool) -> List<Point> {
+  tx.all<Point>(
+    "select * from {access.master_points()} where is_splice = {are_splices} order by sequence"
+  )
+}
+
+// A save sends the revision that was edited, so what `show` returns can be changed and sent back.
+data Revised is Json { revision: Int, list: format.Flat<MasterList> }
+
+fn show(_: Engineer, edit tx: Tx) -> Revised {
+  Revised { revision: revision(edit tx), list: format.Flat(load(edit tx)) }
+}
+
+data Saved is Json, Row { revision: Int }
+
+fn save(engineer: Engineer, edit tx: Tx, edited: Revised) -> Saved {
+  saved = tx.execute_one<Saved>("""
+    update {access.editable_revision(engineer)} set revision = revision + 1
+    where revision = {edited.revision} returning revision
+    """)
+    else fail error.conflict("The master list is at another revision.", code: "stale_revision")
+
+  list = edited.list.value
+  lines = tx.all<Int>("select id from {access.editable_lines(engineer)}")
+  list.validate(Set.of(lines)) catch mistake { fail refusal(mistake) }
+  replace_rows(engineer, edit tx, list)
+  saved
+}
+
+fn replace_rows(engineer: Engineer, edit tx: Tx, list: MasterList) {
+  options = access.editable_options(engineer)
+  points = access.editable_points(engineer)
+  wires = access.editable_wires(engineer)
+  tx.execute("delete from {wires}")
+  tx.execute("delete from {points}")
+  tx.execute("delete from {options}")
+
+  _ = tx.insert_all(options, List.filled_by(list.options.size, sequence => {
+    access.OptionRow { sequence, name: list.options[sequence] }
+  }))
+
+  _ = tx.insert_all(points, point_rows(list.connectors, are_splices: false))
+  _ = tx.insert_all(points, point_rows(list.splices, are_splices: true))
+  _ = tx.insert_all(wires, List.filled_by(list.wires.size, sequence => {
+    access.WireRow { sequence, wire: list.wires[sequence] }
+  }))
+}
+
+fn point_rows(points: [Point], are_splices: Bool) -> List<access.PointRow> {
+  List.filled_by(points.size, sequence => {
+    access.PointRow { sequence, is_splice: are_splices, point: points[sequence] }
+  })
+}
+
+fn refusal(mistake: Mistake) -> error.Error {
+  match mistake {
+    :repeated_name(name) => error.with_sentence(
+      error.bad_request(code: "repeated_name"),
+      `The name {name} is used twice.`,
+      [("name", name)],
+    )
+    :unknown_point(wire, point) => error.with_sentence(
+      error.bad_request(code: "unknown_point"),
+      `Wire {wire} ends in {point}, which isn't a connector or a splice.`,
+      [("wire", wire), ("point", point)],
+    )
+    :same_splice_twice(wire) => error.with_sentence(
+      error.bad_request(code: "same_splice_twice"),
+      `Wire {wire} has both ends in one splice.`,
+      [("wire", wire)],
+    )
+    :unknown_option(wire, option) => error.with_sentence(
+      error.bad_request(code: "unknown_option"),
+      `Wire {wire} depends on {option}, which isn't one of the options.`,
+      [("wire", wire), ("option", option)],
+    )
+    :unknown_line(wire, line) => error.with_sentence(
+      error.bad_request(code: "unknown_line"),
+      `Wire {wire} depends on line {line}, which doesn't exist.`,
+      [("wire", wire), ("line", "{line}")],
+    )
+  }
+}
