@@ -113,6 +113,23 @@ pub fn visible_lines(user: User) -> sql.Rows<Lines> {
   Lines.readable_in(Accounts.tenants_of(user.caller.owner()))
 }
 
+pub type Variants {}
+
+Variants is tables.OfTenant {
+  Tenant = InPlant
+  name = "variant"
+  tenant_column = "plant_id"
+}
+
+pub fn editable_variants(engineer: Engineer) -> sql.Writable<Variants, sql.Everyone> {
+  Variants.whole().for_staff(engineer)
+}
+
+pub fn visible_variants(user: User) -> sql.Rows<Variants> {
+  if user.staff is some(engineer) { return editable_variants(engineer).read_only() }
+  Variants.readable_in(Accounts.tenants_of(user.caller.owner()))
+}
+
 // ## The master list
 // Only engineers may change it. It's read for any caller, to work out their tables, but it names
 // every plant's lines, so only an engineer may be shown it. `sequence` keeps the order of a list.

@@ -12,7 +12,7 @@ pub type Title = Text
 pub data Added is Json, Row { id: Int }
 
 // A list's `after` and `limit`, from the query string.
-pub type Paging = owned.Wanted<500>
+pub type Paging = owned.Wanted<100>
 
 // Like the library's reply to a failure, but it can name the wire or the splice that's at fault.
 pub fn render_error(request: http.Request, e: error.Error) -> http.Response {

@@ -68,5 +68,16 @@ pub Migrations is db.Schema {
         create index wire_by_to_point on master_wire (to_point)
         """,
     ),
+    db.step(
+      "create_variant",
+      """
+        create table variant (
+          id bigserial primary key,
+          plant_id bigint not null references plant,
+          name text not null,
+          options text[] not null,
+          unique (plant_id, name))
+        """,
+    ),
   ]
 }

@@ -14,11 +14,13 @@ import ./api
 import ./database
 import ./master
 import ./plants
+import ./variants
 
 fn add_routes(edit router: http.Router<Text>) {
   accounts.add_routes(edit router)
   plants.add_routes(edit router)
   master.add_routes(edit router)
+  variants.add_routes(edit router)
   router.health("/healthz", () => true)
 }
 

@@ -186,3 +186,66 @@ test "when two engineers save the same revision at once, one of them is told" {
     expect admin().get("/master").body == revised(2, lists[winner])
   })
 }
+
+// ## Variants
+
+fn post_variant(name: Str, plant: Int, options: [Text]) -> Reply {
+  body = json.object().put("name", name).put("plant_id", plant).put("options", copy options)
+  admin().post("/variants", body.finish())
+}
+
+fn add_variant(name: Str, plant: Int, options: [Text]) -> Int {
+  post_variant(name, plant, options).int_at("id")
+}
+
+test "a variant belongs to one plant, whose staff alone see it" {
+  with_server(() => {
+    _ = save_master(0, door())
+    (ghent, turin) = (add_plant("Ghent"), add_plant("Turin"))
+    _ = add_variant("Base", ghent, [])
+    _ = add_variant("Base", turin, ["mirror", "central_lock", "mirror"])
+    expect post_variant("Base", turin, []).text_at("code") == "name_taken"
+    expect post_variant("Sport", 9, []).status() == 400
+
+    ann = add_line_staff("ann", turin)
+    expect ann.get("/variants").json_at("items")
+      == `[{"id":2,"plant_id":2,"name":"Base","options":["central_lock","mirror"]}]`
+    expect ann.put("/variants/2/options", `{"options":[]}`).status() == 403
+    expect ann.delete("/variants/2").status() == 403
+    expect admin().delete("/variants/2").status() == 204
+    expect ann.get("/variants").int_at("items.size") == 0
+  })
+}
+
+fn door_with_unused_option() -> MasterList {
+  var list = door()
+  list.options.push("heater")
+  list
+}
+
+test "a variant only has options that the master list has" {
+  with_server(() => {
+    _ = save_master(0, door_with_unused_option())
+    plant = add_plant("Ghent")
+    expect post_variant("Base", plant, ["miror"]).text_at("code") == "unknown_option"
+
+    options = "/variants/{add_variant("Base", plant, ["heater"])}/options"
+    expect admin().put(options, `{"options":["miror"]}`).status() == 400
+    expect save_master(1, door()).text_at("error") == "A variant still has the option heater."
+    expect admin().put(options, `{"options":["mirror"]}`).status() == 204
+    expect save_master(1, door()).status() == 200
+  })
+}
+
+test "an option can't be dropped and given to a variant at the same time" {
+  with_server(() => {
+    _ = save_master(0, door_with_unused_option())
+    plant = add_plant("Ghent")
+    statuses = tasks.map_index(2, i => {
+      if i == 0 { return save_master(1, door()).status() }
+      post_variant("Warm", plant, ["heater"]).status()
+    })
+
+    expect statuses == [200, 400] or statuses == [409, 201]
+  })
+}

@@ -56,8 +56,22 @@ fn save(engineer: Engineer, edit tx: Tx, edited: Revised) -> Saved {
   list = edited.list.value
   lines = tx.all<Int>("select id from {access.editable_lines(engineer)}")
   list.validate(Set.of(lines)) catch mistake { fail refusal(mistake) }
+  check_keeps_used_options(engineer, edit tx, list.options)
   replace_rows(engineer, edit tx, list)
   saved
+}
+
+// Otherwise renaming an option would silently take its wires out of the variants that have it.
+fn check_keeps_used_options(engineer: Engineer, edit tx: Tx, options: [Name]) {
+  kept = Set.of(options)
+  used = tx.all<Name>("select distinct unnest(options) from {access.editable_variants(engineer)}")
+  if used.first_where(option => not kept.has(option)) is some(dropped) {
+    fail error.with_sentence(
+      error.conflict(code: "option_in_use"),
+      `A variant still has the option {option}.`,
+      [("option", dropped)],
+    )
+  }
 }
 
 fn replace_rows(engineer: Engineer, edit tx: Tx, list: MasterList) {
