@@ -1,4 +1,5 @@
 // The tables. Every statement in the program is checked against them when it's tested.
+import server/cached
 import server/db
 import server/idempotency_sql
 
@@ -79,5 +80,6 @@ pub Migrations is db.Schema {
           unique (plant_id, name))
         """,
     ),
+    cached.create_table,
   ]
 }

@@ -14,6 +14,7 @@ import ./api
 import ./database
 import ./master
 import ./plants
+import ./station
 import ./variants
 
 fn add_routes(edit router: http.Router<Text>) {
@@ -21,6 +22,7 @@ fn add_routes(edit router: http.Router<Text>) {
   plants.add_routes(edit router)
   master.add_routes(edit router)
   variants.add_routes(edit router)
+  station.add_routes(edit router)
   router.health("/healthz", () => true)
 }
 
@@ -43,6 +45,7 @@ fn main() {
   // handler has checked is still true when it commits.
   var opened = db.open_from_settings(db.all_serializable())
   opened.migrate<database.Migrations>()
+  opened.track_changes()  // The cache of splice tables needs this.
 
   // Up to four cores serve requests. They share what's created above, and the database's
   // connections. Each has its own copy of anything that's created inside this call.

@@ -3,7 +3,7 @@ import json
 import keys { FakeKeys }
 import tasks
 import server/db { Schema }
-import server/scenarios { Reply, TestClient, anonymous, as_user }
+import server/scenarios { Reply, TestClient, anonymous, as_user, kill, start }
 import server/test_db
 import ./harness { Condition, MasterList }
 import ./samples { door, wire }
@@ -247,5 +247,133 @@ test "an option can't be dropped and given to a variant at the same time" {
     })
 
     expect statuses == [200, 400] or statuses == [409, 201]
+  })
+}
+
+// ## Splice tables
+
+// Saves the door's harness, and adds plant 1 with line 1. Its variant 1 has every option, and its
+// variant 2 has none. Returns one of its line staff.
+fn set_up_door() -> TestClient {
+  _ = save_master(0, door())
+  plant = add_plant("Ghent")
+  _ = add_line("North", plant)
+  _ = add_variant("Full", plant, ["central_lock", "mirror"])
+  _ = add_variant("Base", plant, [])
+  add_line_staff("ann", plant)
+}
+
+const full_table: Str = "/variants/1/lines/1/splices"
+
+// Each row's `from` and `wire`.
+fn rows_in(page: Reply) -> Text {
+  List
+    .filled_by(page.int_at("items.size"), i => {
+      "{page.text_at("items.{i}.from")}:{page.text_at("items.{i}.wire")}"
+    })
+    .join(" ")
+}
+
+test "a table has the variant's wires, in order of position" {
+  with_server(() => {
+    ann = set_up_door()
+    expect rows_in(ann.get(full_table)) == "S2:W3 S2:W4 S2:W5 S1:W1 S1:W2 S1:W3"
+    expect ann.get("/variants/2/lines/1/splices").body
+      == `{"revision":1,"count":1,"items":[`
+        + `{"splice":null,"x_mm":0,"y_mm":0,"wire":"W1+W3+W4","colour":"black","gauge":2.50,`
+        + `"length_mm":2451,"from":"X1","to":"X3","to_kind":"connector"}]}`
+  })
+}
+
+test "a table follows the line, and each change to the master list or the options" {
+  with_server(() => {
+    ann = set_up_door()
+    south = add_line("South", 1)
+    on_south = "/variants/1/lines/{south}/splices"
+    expect ann.get(on_south).int_at("count") == 6
+
+    var list = door()
+    list.wires[1].when.except_lines = [south]
+    _ = save_master(1, list)
+    expect rows_in(ann.get(on_south)) == "S2:W1+W3 S2:W4 S2:W5"
+    expect ann.get(full_table).int_at("count") == 6
+
+    _ = admin().put("/variants/1/options", `{"options":["central_lock"]}`)
+    expect rows_in(ann.get(full_table)) == "S1:W1 S1:W2 S1:W3+W4"
+  })
+}
+
+test "a table is worked out once, and then kept" {
+  with_server(() => {
+    ann = set_up_door()
+    first = ann.get(full_table).body
+
+    // No route can do this, since a save changes the revision.
+    with db.Pool = db.new_pool(), db.Db = test_db.of_scene() {
+      db.transaction(tx => tx.execute("update master_wire set length_mm = 1"))
+    }
+
+    expect ann.get(full_table).body == first
+    kill()
+    start([])
+    expect ann.get(full_table).int_at("items.0.length_mm") == 1
+  })
+}
+
+test "a table that's read during a save is wholly of one revision" {
+  with_server(() => {
+    ann = set_up_door()
+    for revision in 1..=5 {
+      var list = door()
+      for edit each in list.wires { each.length_mm = revision + 1 }
+      _ = tasks.map_index(4, i => {
+        if i == 0 { return save_master(revision, list).status() }
+        _ = tasks.sleep(1ms * (i * revision - 1))
+        page = ann.get("/variants/2/lines/1/splices")
+        shown = page.int_at("revision")
+        expect page.int_at("items.0.length_mm") == if shown == 1 { 2451 } else { 3 * shown }
+        page.status()
+      })
+    }
+
+    expect ann.get("/variants/2/lines/1/splices").int_at("items.0.length_mm") == 18
+  })
+}
+
+test "a variant that can't be built gets no table, and is told which splice is at fault" {
+  with_server(() => {
+    ann = set_up_door()
+    var list = door()
+    list.wires[3].when.all_of = ["mirror"]
+    _ = save_master(1, list)
+    refused = ann.get("/variants/2/lines/1/splices")
+    expect refused.status() == 409 and refused.text_at("code") == "loose_end"
+    expect refused.text_at("error").starts_with("Splice S2 ")
+    expect ann.get(full_table).status() == 200
+
+    list.wires[3] = wire("W4", "S2", "S1")
+    _ = save_master(2, list)
+    expect ann.get("/variants/2/lines/1/splices").text_at("code") == "closed_loop"
+  })
+}
+
+test "another plant's variant or line looks as if it didn't exist, even once its table is cached" {
+  with_server(() => {
+    ann = set_up_door()
+    turin = add_plant("Turin")
+    (line, variant) = (add_line("North", turin), add_variant("Full", turin, ["mirror"]))
+    bo = add_line_staff("bo", turin)
+    expect ann.get(full_table).status() == 200
+    expect bo.get("/variants/{variant}/lines/{line}/splices").status() == 200
+
+    missing = bo.get("/variants/99/lines/99/splices")
+    for path in ["1/lines/1", "1/lines/{line}", "{variant}/lines/1"] {
+      refused = bo.get("/variants/{path}/splices")
+      expect refused.status() == 404 and refused.body == missing.body
+    }
+
+    // An engineer sees both plants, but one's line doesn't build the other's variant.
+    expect admin().get(full_table).status() == 200
+    expect admin().get("/variants/1/lines/{line}/splices").status() == 404
   })
 }

@@ -1,0 +1,34 @@
+// The routes that line staff use at a station.
+import json { Json }
+import server/db { Tx }
+import server/http
+import server/owned
+import server/row
+import server/verbs { Verbs }
+import ./access { User }
+import ./lookup
+import ./search
+import ./splice_table { Row }
+
+pub fn add_routes(edit router: http.Router<Text>) {
+  router.with(http.Options { cpu: 5s }, group => {
+    group.query("GET /variants/:variant/lines/:line/splices", show_page)
+  })
+}
+
+// `count` is of the rows on all pages.
+data TablePage is Json { revision: Int, count: Int, items: List<Row>, next: Text? }
+
+fn show_page(
+  user: User,
+  edit tx: Tx,
+  variant: Int,
+  line: Int,
+  paging: owned.Wanted<500>,
+) -> TablePage {
+  table = lookup.find(user, edit tx, variant, line)
+  query = search.query(user, table)
+  count = row.required(tx.one<Int>(query.select_count()))
+  page = query.page_in<Row>(edit tx, paging.page())
+  TablePage { revision: table.revision, count, items: page.items, next: page.next }
+}
