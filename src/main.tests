@@ -377,3 +377,91 @@ test "another plant's variant or line looks as if it didn't exist, even once its
     expect admin().get("/variants/1/lines/{line}/splices").status() == 404
   })
 }
+
+// ## Filters, sorting and pages
+
+fn with_filter(path: Str, filter: Str) -> Text { "{path}?filter={filter.percent_encode()}" }
+
+test "rows are filtered by connector, colour or gauge, and counted" {
+  with_server(() => {
+    ann = set_up_door()
+    for (filter, expected) in [
+      (`connector = "X4"`, "S2:W5"),
+      (`"X4" = connector`, "S2:W5"),
+      (`connector in ("X1", "X3")`, "S2:W4 S1:W1"),
+      (`connector != "X4"`, "S2:W3 S2:W4 S1:W1 S1:W2 S1:W3"),
+      (`connector = null`, "S2:W3 S1:W3"),
+      (`connector = "S1"`, ""),
+      (`colour = "BLUE"`, "S2:W5 S1:W2"),
+      (`gauge = 0.5`, "S1:W2"),
+      (`gauge > 1`, "S2:W3 S1:W1 S1:W3"),
+      (`colour = "blue" and gauge < 0.5 or connector = "X1"`, "S2:W5 S1:W1"),
+      (`splice = "S1"`, "S1:W1 S1:W2 S1:W3"),
+      (`colour = "'; drop table line; --"`, ""),
+      (" ", "S2:W3 S2:W4 S2:W5 S1:W1 S1:W2 S1:W3"),
+    ] {
+      page = ann.get(with_filter(full_table, filter))
+      expect rows_in(page) == expected and page.int_at("count") == expected.words().count()
+    }
+  })
+}
+
+test "a merged wire is found by either connector, and by its own colour and gauge" {
+  with_server(() => {
+    ann = set_up_door()
+    for (filter, count) in [
+      (`connector = "X1"`, 1),
+      (`connector = "X3"`, 1),
+      (`connector != "X3"`, 0),
+      (`connector = "X2"`, 0),
+      (`colour = "black" and gauge = 2.5`, 1),
+      (`colour = "red" or gauge = 1.5`, 0),
+      (`wire contains "W3"`, 1),
+    ] {
+      expect ann.get(with_filter("/variants/2/lines/1/splices", filter)).int_at("count") == count
+    }
+  })
+}
+
+test "a search that makes no sense is refused" {
+  with_server(() => {
+    ann = set_up_door()
+    too_deep = "not (".repeat(2000) + "gauge = 1" + ")".repeat(2000)
+    for filter in ["colour =", "plant_id = 2", `gauge = "thick"`, "connector = 1", too_deep] {
+      expect ann.get(with_filter(full_table, filter)).status() == 400
+    }
+
+    for query in ["sort=weight", "sort=-", "limit=0", "after=nonsense"] {
+      expect ann.get("{full_table}?{query}").status() == 400
+    }
+  })
+}
+
+test "pages follow each other in any order, with each row once" {
+  with_server(() => {
+    ann = set_up_door()
+    for (sort, expected) in [
+      ("position", "S2:W3 S2:W4 S2:W5 S1:W1 S1:W2 S1:W3"),
+      ("-position", "S1:W3 S1:W2 S1:W1 S2:W5 S2:W4 S2:W3"),
+      ("y_mm,-gauge", "S1:W3 S1:W1 S1:W2 S2:W3 S2:W4 S2:W5"),
+      ("colour,position", "S2:W3 S1:W3 S2:W5 S1:W2 S2:W4 S1:W1"),
+    ] {
+      path = "{full_table}?sort={sort}&limit=4"
+      first = ann.get(path)
+      second = ann.get("{path}&after={first.text_at("next")}")
+      expect "{rows_in(first)} {rows_in(second)}" == expected
+      expect second.int_at("count") == 6 and not second.contains(`"next"`)
+    }
+  })
+}
+
+test "splices that are equally far along the board are ordered across it" {
+  with_server(() => {
+    ann = set_up_door()
+    var list = door()
+    list.splices[0].x_mm = 200
+    list.splices[0].y_mm = 501
+    _ = save_master(1, list)
+    expect rows_in(ann.get(full_table)) == "S2:W3 S2:W4 S2:W5 S1:W1 S1:W2 S1:W3"
+  })
+}

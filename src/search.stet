@@ -1,22 +1,78 @@
-// Has the database sort and page a splice table's rows.
-import filters
+// Reads what line staff type, and has the database filter and sort a splice table's rows by it.
+import filters { Filter, Operand, Sort, Value }
 import json
 import sql
 import server/db_query { Query }
+import server/http
 import ./access { User }
 import ./lookup { Table }
 import ./splice_table { Row }
 
-pub fn query(user: User, table: Table) -> Query {
-  sort = filters.parse_sort("x_mm,y_mm")
-  db_query.build("rows", filters.everything(), sort, _ => describe(user, table))
+// As in ?filter=connector = "X1" and gauge >= 0.5&sort=-position
+pub data Search is http.Query { filter: Text = "", sort: Text = "" }
+
+pub fn Search.query(self, user: User, table: Table) -> Query {
+  filter = if @filter.is_blank() { filters.everything() } else { filters.parse(@filter) }
+  sort = filters.parse_sort(if @sort.is_blank() { "position" } else { @sort })
+  db_query.build(
+    "rows",
+    expand_connector(filter),
+    sort.flat_map(key => expand_position(key)),
+    _ => describe(user, table),
+  )
+}
+
+// ## Names that stand for two fields
+
+// Positions are ordered along the board, and then across it.
+fn expand_position(key: Sort) -> List<Sort> {
+  if key.path != ["position"] { return [key] }
+  [Sort { ..key, path: ["x_mm"] }, Sort { ..key, path: ["y_mm"] }]
+}
+
+const connector_fields: List<Text> = ["from_connector", "to_connector"]
+
+// A test of `connector` passes if either end of the wire is in a connector that passes it.
+fn expand_connector(filter: Filter) -> Filter {
+  match filter {
+    :all_of(parts) => :all_of(parts.map(part => expand_connector(part)))
+    :any_of(parts) => :any_of(parts.map(part => expand_connector(part)))
+    :none_of(parts) => :none_of(parts.map(part => expand_connector(part)))
+    :compare(left, how, right) if is_connector(left) or is_connector(right) => :any_of(
+      connector_fields.map(end => Filter.compare(at_end(left, end), how, at_end(right, end)))
+    )
+    :one_of(operand, values) if is_connector(operand) =>
+      :any_of(connector_fields.map(end => Filter.one_of(at_end(operand, end), values)))
+    :is_null(operand) if is_connector(operand) =>
+      :all_of(connector_fields.map(end => Filter.is_null(at_end(operand, end))))
+    else => filter
+  }
+}
+
+fn is_connector(operand: Operand) -> Bool { operand == :field(filters.Name { text: "connector" }) }
+
+fn at_end(operand: Operand, field: Str) -> Operand {
+  if is_connector(operand) { :field(filters.Name { text: field }) } else { operand }
+}
+
+// ## The rows, as the database sees them
+
+data Searchable is sql.Row {
+  row: Row,
+  from_connector: Text?,
+  to_connector: Text?,
+  colour_key: Text,
 }
 
 fn describe(user: User, table: Table) -> db_query.Table {
   // The rows come from the cache, so they're sent with the statement. The database gives none back
-  // unless the caller may see their line.
-  rows: sql.Rows<Row> = """
-    select * from jsonb_to_recordset({json.encode(table.rows)}::jsonb) as derived (
+  // unless the caller may see their line. Under "C", `lower` folds just what `fold_case` does.
+  rows: sql.Rows<Searchable> = """
+    select *,
+      case when splice is null then "from" end as from_connector,
+      case when to_kind = 'connector' then "to" end as to_connector,
+      lower(colour collate "C") as colour_key
+    from jsonb_to_recordset({json.encode(table.rows)}::jsonb) as derived (
       splice text, x_mm bigint, y_mm bigint, wire text, colour text, gauge numeric,
       length_mm bigint, "from" text, "to" text, to_kind text)
     where {table.line.id} in (select id from {access.visible_lines(user)})
@@ -29,15 +85,22 @@ fn describe(user: User, table: Table) -> db_query.Table {
       db_query.column("x_mm", :int),
       db_query.column("y_mm", :int),
       db_query.column("wire", :text),
-      db_query.column("colour", :text),
+      db_query.column<Searchable>("colour", :text)
+        .compared_by(db_query.column("colour_key", :text), fold_case),
       db_query.column("gauge", :decimal),
       db_query.column("length_mm", :int),
       db_query.column("from", :text),
       db_query.column("to", :text),
       db_query.column("to_kind", :text),
+      db_query.column("from_connector", :text),
+      db_query.column("to_connector", :text),
     ],
     rule: filters.everything(),
-    // Ties are in this order, which keeps the rows of a splice together.
+    // Ties are ordered by these, which keeps the rows of a splice together.
     key: ["from", "wire"],
   )
+}
+
+fn fold_case(value: Value) -> Value {
+  if value is :text(text) { :text(text.lower_ascii()) } else { value }
 }

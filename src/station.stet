@@ -7,7 +7,7 @@ import server/row
 import server/verbs { Verbs }
 import ./access { User }
 import ./lookup
-import ./search
+import ./search { Search }
 import ./splice_table { Row }
 
 pub fn add_routes(edit router: http.Router<Text>) {
@@ -24,10 +24,11 @@ fn show_page(
   edit tx: Tx,
   variant: Int,
   line: Int,
+  wanted: Search,
   paging: owned.Wanted<500>,
 ) -> TablePage {
   table = lookup.find(user, edit tx, variant, line)
-  query = search.query(user, table)
+  query = wanted.query(user, table)
   count = row.required(tx.one<Int>(query.select_count()))
   page = query.page_in<Row>(edit tx, paging.page())
   TablePage { revision: table.revision, count, items: page.items, next: page.next }
