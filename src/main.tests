@@ -465,3 +465,40 @@ test "splices that are equally far along the board are ordered across it" {
     expect rows_in(ann.get(full_table)) == "S2:W3 S2:W4 S2:W5 S1:W1 S1:W2 S1:W3"
   })
 }
+
+// ## Sheets
+
+test "a sheet has the filtered rows in order, and says what it's for" {
+  with_server(() => {
+    ann = set_up_door()
+    sheet = ann.get(with_filter("{full_table}.csv", "gauge < 1") + "&sort=-position")
+    expect sheet.header("content-disposition").contains("splices-variant-1-line-1-revision-1.csv")
+    expect sheet.body.starts_with("\u{feff}")  // `lines` leaves this mark out.
+    expect sheet.body.lines() == [
+      "Variant: Full",
+      "Line: North",
+      "Master list revision: 1",
+      "Filter: gauge < 1",
+      "Rows: 3 of 6",
+      "Splice,X (mm),Y (mm),Wire,Colour,Gauge (mm²),Length (mm),From,To",
+      "S1,1000,0,W2,blue,0.50,200,S1,X2",
+      "S2,200,500,W5,Blue,0.35,450,S2,X4",
+      "S2,200,500,W4,green,0.75,501,S2,X3",
+    ]
+
+    // A row that has a + is put in quotes.
+    expect ann.get("/variants/2/lines/1/splices.csv").body.lines()[6..]
+      == [`"(no splice)","0","0","W1+W3+W4","black","2.50","2451","X1","X3"`]
+    expect add_line_staff("bo", add_plant("Turin")).get("{full_table}.csv").status() == 404
+  })
+}
+
+test "a colour on a sheet can't run as a formula" {
+  with_server(() => {
+    ann = set_up_door()
+    var list = door()
+    list.wires[0].colour = "=1+1"
+    _ = save_master(1, list)
+    expect ann.get("{full_table}.csv").body.contains("'=1+1")
+  })
+}
