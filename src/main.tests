@@ -2,8 +2,9 @@
 import json
 import keys { FakeKeys }
 import tasks
+import server/access_test { Customer }
 import server/db { Schema }
-import server/scenarios { Reply, TestClient, anonymous, as_user, kill, start }
+import server/scenarios { Reply, TestClient, anonymous, as_user, becomes_true, kill, start }
 import server/test_db
 import ./harness { Condition, MasterList }
 import ./samples { door, wire }
@@ -501,4 +502,62 @@ test "a colour on a sheet can't run as a formula" {
     _ = save_master(1, list)
     expect ann.get("{full_table}.csv").body.contains("'=1+1")
   })
+}
+
+// ## Faults, and keeping plants apart
+
+test "a save is whole or not made at all, whatever fails" {
+  set_time_limit(120s)
+  with_server(() => {
+    ann = set_up_door()
+    var list = door()
+    for edit each in list.wires { each.length_mm = 7 }
+    reply = simulate(() => save_master(1, list))
+
+    expect becomes_true(1m, () => admin().get("/master").end is :status(200))
+    kept = admin().get("/master").body
+    is_saved = kept == revised(2, list)
+    expect is_saved or (kept == revised(1, door()) and reply.end is not :status(200))
+    expect ann.get("/variants/2/lines/1/splices").int_at("items.0.length_mm")
+      == if is_saved { 21 } else { 2451 }
+  })
+}
+
+fn with_master_list(scene: fn()) {
+  with_server(() => {
+    _ = save_master(0, door())
+    scene()
+  })
+}
+
+fn set_up_plant(name: Str) -> Customer {
+  plant = add_plant("{name} plant")
+  line = add_line("{name} line", plant)
+  variant = add_variant("{name} variant", plant, ["mirror"])
+  worker = add_line_staff(name, plant)
+  table = "/variants/{variant}/lines/{line}/splices"
+  _ = worker.get("{table}?after={worker.get("{table}?limit=1").text_at("next")}")
+  _ = worker.get(with_filter("{table}.csv", "gauge > 0") + "&sort=position")
+  Customer {
+    people: [worker],
+    staff: [
+      add_account("admin-{name}", `{"name":"Ada","role":"admin"}`),
+      add_engineer("eng-{name}"),
+    ],
+    staff_only: [
+      "/accounts/*",
+      "/master",
+      "POST /plants",
+      "POST /lines",
+      "POST /variants",
+      "PUT /variants/:id/options",
+      "DELETE /variants/:id",
+    ],
+  }
+}
+
+// This finds each route by itself, including any that are added later.
+test "each route keeps plants apart" {
+  set_time_limit(5m)
+  access_test.run(with_master_list, set_up_plant)
 }
