@@ -62,6 +62,7 @@ data Searchable is sql.Row {
   from_connector: Text?,
   to_connector: Text?,
   colour_key: Text,
+  first_part: Text,
 }
 
 fn describe(user: User, table: Table) -> db_query.Table {
@@ -71,7 +72,8 @@ fn describe(user: User, table: Table) -> db_query.Table {
     select *,
       case when splice is null then "from" end as from_connector,
       case when to_kind = 'connector' then "to" end as to_connector,
-      lower(colour collate "C") as colour_key
+      lower(colour collate "C") as colour_key,
+      split_part(wire, '+', 1) as first_part
     from jsonb_to_recordset({json.encode(table.rows)}::jsonb) as derived (
       splice text, x_mm bigint, y_mm bigint, wire text, colour text, gauge numeric,
       length_mm bigint, "from" text, "to" text, to_kind text)
@@ -94,10 +96,12 @@ fn describe(user: User, table: Table) -> db_query.Table {
       db_query.column("to_kind", :text),
       db_query.column("from_connector", :text),
       db_query.column("to_connector", :text),
+      db_query.column("first_part", :text),
     ],
     rule: filters.everything(),
-    // Ties are ordered by these, which keeps the rows of a splice together.
-    key: ["from", "wire"],
+    // Ties are ordered by these, which keeps the rows of a splice together. A page's cursor holds
+    // them whole, and a merged wire's full name can be too long for that.
+    key: ["from", "first_part"],
   )
 }
 

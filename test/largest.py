@@ -1,0 +1,126 @@
+#!/usr/bin/env python3
+"""Runs the largest master lists that are allowed through the built program."""
+import csv
+import io
+import json
+import os
+import subprocess
+import time
+import urllib.error
+import urllib.parse
+import urllib.request
+from concurrent.futures import ThreadPoolExecutor
+
+TOKEN = "the-admin-token-for-this-script"
+MOST = 10_000
+TABLE = "/variants/1/lines/1/splices"
+opener = urllib.request.build_opener(urllib.request.ProxyHandler({}))
+
+
+def call(method, path, body=None, expected=200):
+    request = urllib.request.Request(
+        os.environ["URL"] + path,
+        method=method,
+        data=None if body is None else json.dumps(body).encode(),
+        headers={"Authorization": f"Bearer {TOKEN}", "Content-Type": "application/json"},
+    )
+    began = time.monotonic()
+    try:
+        reply = opener.open(request, timeout=60)
+    except urllib.error.HTTPError as refusal:
+        reply = refusal
+    text = reply.read().decode("utf-8-sig")
+    print(f"{time.monotonic() - began:.3f} s  {method} {path[:70]}  {len(text)} characters")
+    assert reply.status == expected, (reply.status, text[:300])
+    return json.loads(text) if "json" in reply.headers.get("Content-Type", "") else text
+
+
+def name(kind, number):
+    return f"{kind}{number:039}"
+
+
+def wire(number, start, end, options=1):
+    return {
+        "name": name("W", number),
+        "from": start,
+        "to": end,
+        "colour": "é" * 40,
+        "gauge": 1000 if number == 1234 else 0.5,
+        "length_mm": 1_000_000,
+        "when": {"all_of": [name("O", i) for i in range(options)]},
+    }
+
+
+def save(revision, wires, expected=200):
+    def points(kind):
+        return [{"name": name(kind, i), "x_mm": -i, "y_mm": i % 7} for i in range(MOST)]
+
+    master = {
+        "revision": revision,
+        "options": [name("O", i) for i in range(MOST)],
+        "connectors": points("X"),
+        "splices": points("S"),
+        "wires": wires,
+    }
+    call("PUT", "/master", master, expected)
+
+
+def sheet_rows():
+    return list(csv.reader(io.StringIO(call("GET", TABLE + ".csv"))))[6:]
+
+
+def test_most_rows():
+    """Each wire joins two splices, so it has two rows. The conditions nearly fill the body."""
+    splices = MOST // 2
+    wires = [
+        wire(i, name("S", i % splices), name("S", (i + 1 + i // splices) % splices), options=22)
+        for i in range(MOST)
+    ]
+    save(0, wires + [wire(MOST, name("X", 0), name("X", 1))], expected=400)
+    save(0, wires)
+    assert len(call("GET", "/master")["wires"]) == MOST
+    options = [name("O", i) for i in range(1400)]
+    call("POST", "/variants", {"plant_id": 1, "name": "Full", "options": options}, 201)
+
+    with ThreadPoolExecutor(8) as pool:
+        for page in pool.map(lambda _: call("GET", TABLE), range(8)):
+            assert page["count"] == 2 * MOST and len(page["items"]) == 500
+    assert call("GET", TABLE + "?filter=" + urllib.parse.quote("gauge > 1"))["count"] == 2
+    positions = [int(row[1]) for row in sheet_rows()]
+    assert len(positions) == 2 * MOST and positions == sorted(positions)
+
+
+def test_longest_wire():
+    """All of the wires but one merge. The cursor after that row still has to fit in a request."""
+    stops = [name("X", 1)] + [name("S", i) for i in range(MOST - 2)] + [name("X", 2)]
+    chain = [wire(i, stops[i], stops[i + 1]) for i in range(MOST - 1)]
+    save(1, chain + [wire(MOST, name("X", 0), name("X", 3))])
+
+    for sort in ["position", "wire"]:
+        first = call("GET", f"{TABLE}?sort={sort}&limit=1")
+        [row] = first["items"]
+        assert row["length_mm"] == (MOST - 1) * 1_000_000 and row["gauge"] == 1000
+        assert row["wire"] == "+".join(part["name"] for part in chain)
+        [row] = call("GET", f"{TABLE}?sort={sort}&limit=1&after={first['next']}")["items"]
+        assert row["wire"] == name("W", MOST)
+
+
+def wait_until_up():
+    for _ in range(300):
+        try:
+            return call("GET", "/healthz")
+        except OSError:
+            time.sleep(0.1)
+    raise SystemExit("the server didn't start")
+
+
+server = subprocess.Popen([os.environ["PROGRAM"]], env={**os.environ, "ADMIN_TOKEN": TOKEN})
+try:
+    wait_until_up()
+    call("POST", "/plants", {"name": "Ghent"}, 201)
+    call("POST", "/lines", {"plant_id": 1, "name": "North"}, 201)
+    test_most_rows()
+    test_longest_wire()
+finally:
+    server.terminate()
+    server.wait()
