@@ -110,7 +110,25 @@ pub fn MasterList.splice_names(self) -> Set<Name> { Set.of(@splices.map(splice =
 // A variant's options, and the line that builds it.
 pub data Build { options: Set<Name>, line_id: Int }
 
+// Each of the reasons to leave a wire out.
+pub spec fn is_excluded(wire: Wire, build: Build) -> Bool {
+  lacks_option = any option in wire.when.all_of { not build.options.has(option) }
+  lacks_every_choice = wire.when.any_of.size > 0
+    and every option in wire.when.any_of { not build.options.has(option) }
+  has_barred_option = any option in wire.when.none_of { build.options.has(option) }
+  is_for_other_lines = wire.when.only_lines.size > 0
+    and every line in wire.when.only_lines { line != build.line_id }
+  is_barred_from_line = any line in wire.when.except_lines { line == build.line_id }
+  lacks_option
+    or lacks_every_choice
+    or has_barred_option
+    or is_for_other_lines
+    or is_barred_from_line
+}
+
 pub fn Build.includes(self, wire: Wire) -> Bool {
+  claim result == not is_excluded(wire, self)
+
   when = wire.when
   when.all_of.all(option => @options.has(option))
     and (when.any_of.is_empty() or when.any_of.any(option => @options.has(option)))

@@ -1,6 +1,6 @@
 // Works out the wires that are really built. A splice that's left with two wires disappears, and
 // those two become one.
-import ./harness { Build, Length, MasterList, Name, Wire }
+import ./harness { Build, MasterList, Name, Wire, is_excluded }
 
 // One continuous wire. Its parts are the master list's wires, in order from `from` to `to`.
 pub type BuiltWire {
@@ -14,6 +14,9 @@ pub fn BuiltWire.length_mm(self) -> Int { @parts.sum(part => part.length_mm) }
 // The part whose gauge and colour the whole wire has. Names break a tie, so that the order of the
 // master list doesn't matter.
 pub fn BuiltWire.thickest_part(self) -> read Wire {
+  claim @parts.has(result)
+  claim every part in @parts { part.gauge <= result.gauge }
+
   var best = 0
   for index, part in @parts {
     leader = @parts[best]
@@ -30,7 +33,27 @@ pub type Fault =
   | loose_end(Text)    // It has one wire, so there's nothing to join that to.
   | closed_loop(Text)  // Merging would give a ring through it, or a wire with both ends in it.
 
+// How many times `wire` is a part of one of `built`.
+pub spec fn times_built(built: [BuiltWire], wire: Wire) -> Int {
+  built.sum(whole => whole.parts.count(part => part == wire))
+}
+
 pub fn built_wires(master: MasterList, build: Build) -> List<BuiltWire> {
+  // An excluded wire never appears, alone or as a part, and nor does one from nowhere.
+  claim if succeeds {
+    every whole in result {
+      every part in whole.parts { master.wires.has(part) and not is_excluded(part, build) }
+    }
+  }
+
+  // No other wire is lost, or built twice.
+  claim if succeeds {
+    every wire in master.wires {
+      is_excluded(wire, build)
+        or times_built(result, wire) == master.wires.count(each => each == wire)
+    }
+  }
+
   merge(master.wires.filter(wire => build.includes(wire)), master.splice_names())
 }
 
@@ -51,27 +74,61 @@ fn disappears(ends: Ends, point: Name) -> Bool {
   ends.get(point) is some(indexes) and indexes.size == 2
 }
 
+spec fn times_unused(unused: [Wire?], wire: Wire) -> Int {
+  unused.count(each => each == some(wire))
+}
+
+spec fn is_left_of(unused: [Wire?], wires: [Wire]) -> Bool {
+  unused.size == wires.size
+    and every i in 0..wires.size { unused[i] is none or unused[i] == some(wires[i]) }
+}
+
 fn merge(wires: [Wire], splices: Set<Name>) -> List<BuiltWire> {
+  claim if succeeds {
+    every whole in result {
+      every part in whole.parts { wires.has(part) }
+    }
+  }
+
+  claim if succeeds {
+    every wire: Wire {
+      times_built(result, wire) == wires.count(each => each == wire)
+    }
+  }
+
   ends = ends_in_splices(wires, splices)
   for splice, indexes in ends {
     if indexes.size == 1 { fail Fault.loose_end(splice) }
   }
 
-  var is_used = List.filled(wires.size, false), built = List<BuiltWire>()
+  // A wire is taken out of `unused` when it becomes a part.
+  var unused: List<Wire?> = wires.map(wire => some(wire)), built = List<BuiltWire>()
   for index, wire in wires {
-    if is_used[index] { continue }
+    invariant is_left_of(unused, wires)
+    invariant every whole in built {
+      every part in whole.parts { wires.has(part) }
+    }
+
+    invariant every one: Wire {
+      times_built(built, one) + times_unused(unused, one) == wires.count(each => each == one)
+    }
+
+    if unused[index] is none { continue }
 
     // A wire in the middle of a merged one is reached from an end of that.
     start = if disappears(ends, wire.from) { wire.to } else { wire.from }
     if disappears(ends, start) { continue }
 
-    whole = follow(wires, ends, index, start, edit is_used)
+    whole = follow(wires, ends, index, start, edit unused)
     if whole.from == whole.to and splices.has(whole.from) { fail Fault.closed_loop(whole.from) }
     built.push(whole)
   }
 
   // Only a ring has no end to be reached from.
-  if is_used.find(false) is some(index) { fail Fault.closed_loop(wires[index].from) }
+  for left in unused {
+    if left is some(wire) { fail Fault.closed_loop(wire.from) }
+  }
+
   built
 }
 
@@ -81,16 +138,31 @@ fn follow(
   ends: Ends,
   first: Int,
   start: Name,
-  edit is_used: List<Bool>,
+  edit unused: List<Wire?>,
 ) -> BuiltWire {
-  var parts: List<Wire> = [wires[first]], reached = far_end(wires[first], start)
-  is_used[first] = true
-  while ends.get(reached) is some([one, other]) {
-    next = if is_used[one] { other } else { one }
-    if is_used[next] { panic("a splice that disappears is only passed once") }
-    is_used[next] = true
-    parts.push(wires[next])
-    reached = far_end(wires[next], reached)
+  proved require is_left_of(unused, wires)
+  claim is_left_of(unused, wires)
+  claim every part in result.parts { wires.has(part) }
+  claim every wire: Wire {
+    result.parts.count(part => part == wire) + times_unused(unused, wire)
+      == times_unused(old unused, wire)
+  }
+
+  var parts = List<Wire>(), reached = copy start, next = first
+  loop {
+    invariant is_left_of(unused, wires)
+    invariant every part in parts { wires.has(part) }
+    invariant every wire: Wire {
+      parts.count(part => part == wire) + times_unused(unused, wire)
+        == times_unused(old unused, wire)
+    }
+
+    part = unused[next].take() else panic("a wire is only reached once")
+    reached = far_end(part, reached)
+    parts.push(part)
+
+    some([one, other]) = ends.get(reached) else break
+    next = if one == next { other } else { one }
   }
 
   BuiltWire { from: start, to: reached, parts }

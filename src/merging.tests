@@ -1,4 +1,4 @@
-import ./harness { Gauge }
+import ./harness { Gauge, Length }
 import ./samples { door, wire }
 
 fn BuiltWire.summary(self) -> Text {
