@@ -8,6 +8,15 @@ pub type BuiltWire {
   pub readonly to: Name,
   pub readonly parts: List<Wire>,
 } where not parts.is_empty()
+  // Each part begins where the one before it ends, so merging connects nothing new.
+  claim leads_to(@from, @parts) == some(@to)
+
+// Where `parts` lead from `start`, or none if there's a gap between two of them.
+pub spec fn leads_to(start: Name, parts: [Wire]) -> Name? {
+  last = parts.last() else return start
+  near = try leads_to(start, parts[..parts.size - 1])
+  if near == last.from { last.to } else if near == last.to { last.from } else { none }
+}
 
 pub fn BuiltWire.length_mm(self) -> Int { @parts.sum(part => part.length_mm) }
 
@@ -38,6 +47,27 @@ pub spec fn times_built(built: [BuiltWire], wire: Wire) -> Int {
   built.sum(whole => whole.parts.count(part => part == wire))
 }
 
+// How many of a wire's two ends are in `point`.
+pub spec fn ends_in(point: Name, from: Name, to: Name) -> Int {
+  Int(from == point) + Int(to == point)
+}
+
+pub spec fn listed_ends(wires: [Wire], point: Name) -> Int {
+  wires.sum(wire => ends_in(point, wire.from, wire.to))
+}
+
+pub spec fn built_ends(built: [BuiltWire], point: Name) -> Int {
+  built.sum(whole => ends_in(point, whole.from, whole.to))
+}
+
+pub spec fn ends_kept(wires: [Wire], splices: Set<Name>, point: Name) -> Int {
+  if splices.has(point) and listed_ends(wires, point) == 2 { 0 } else { listed_ends(wires, point) }
+}
+
+pub spec fn wires_joined(built: [BuiltWire], point: Name) -> Int {
+  built.count(whole => whole.from == point or whole.to == point)
+}
+
 pub fn built_wires(master: MasterList, build: Build) -> List<BuiltWire> {
   // An excluded wire never appears, alone or as a part, and nor does one from nowhere.
   claim if succeeds {
@@ -54,15 +84,53 @@ pub fn built_wires(master: MasterList, build: Build) -> List<BuiltWire> {
     }
   }
 
+  // No splice joins fewer than three wires.
+  claim if succeeds {
+    every splice in master.splices {
+      wires_joined(result, splice.name) == 0 or wires_joined(result, splice.name) >= 3
+    }
+  }
+
+  // A splice with two ends disappears. Every other splice and connector keeps all of its ends.
+  spec included = master.wires.filter(wire => build.includes(wire))
+  claim if succeeds {
+    every point: Name {
+      built_ends(result, point) == ends_kept(included, master.splice_names(), point)
+    }
+  }
+
   merge(master.wires.filter(wire => build.includes(wire)), master.splice_names())
 }
 
 // For each splice that has any, the indexes of the wires that end in it.
 type Ends = Map<Name, List<Int>>
 
+spec fn ends_noted(ends: Ends, point: Name) -> Int {
+  if ends.get(point) is some(indexes) { indexes.size } else { 0 }
+}
+
+spec fn points_at_wires(ends: Ends, wires: [Wire]) -> Bool {
+  every point, indexes in ends {
+    every index in indexes {
+      0 <= index < wires.size and (wires[index].from == point or wires[index].to == point)
+    }
+  }
+}
+
 fn ends_in_splices(wires: [Wire], splices: Set<Name>) -> Ends {
+  claim points_at_wires(result, wires)
+  claim every point: Name {
+    ends_noted(result, point) == if splices.has(point) { listed_ends(wires, point) } else { 0 }
+  }
+
   var ends = Ends()
   for index, wire in wires {
+    invariant points_at_wires(ends, wires)
+    invariant every point: Name {
+      ends_noted(ends, point)
+        == if splices.has(point) { listed_ends(wires[..index], point) } else { 0 }
+    }
+
     if splices.has(wire.from) { ends.get_or_insert(wire.from, []).push(index) }
     if splices.has(wire.to) { ends.get_or_insert(wire.to, []).push(index) }
   }
@@ -76,6 +144,10 @@ fn disappears(ends: Ends, point: Name) -> Bool {
 
 spec fn times_unused(unused: [Wire?], wire: Wire) -> Int {
   unused.count(each => each == some(wire))
+}
+
+spec fn unused_ends(unused: [Wire?], point: Name) -> Int {
+  unused.sum(each => if each is some(wire) { ends_in(point, wire.from, wire.to) } else { 0 })
 }
 
 spec fn is_left_of(unused: [Wire?], wires: [Wire]) -> Bool {
@@ -96,6 +168,18 @@ fn merge(wires: [Wire], splices: Set<Name>) -> List<BuiltWire> {
     }
   }
 
+  claim if succeeds {
+    every point: Name {
+      built_ends(result, point) == ends_kept(wires, splices, point)
+    }
+  }
+
+  claim if succeeds {
+    every splice in splices {
+      wires_joined(result, splice) == 0 or wires_joined(result, splice) >= 3
+    }
+  }
+
   ends = ends_in_splices(wires, splices)
   for splice, indexes in ends {
     if indexes.size == 1 { fail Fault.loose_end(splice) }
@@ -112,6 +196,16 @@ fn merge(wires: [Wire], splices: Set<Name>) -> List<BuiltWire> {
     invariant every one: Wire {
       times_built(built, one) + times_unused(unused, one) == wires.count(each => each == one)
     }
+
+    invariant every point: Name {
+      if ends_noted(ends, point) == 2 {
+        built_ends(built, point) == 0
+      } else {
+        built_ends(built, point) + unused_ends(unused, point) == listed_ends(wires, point)
+      }
+    }
+
+    invariant every splice in splices { wires_joined(built, splice) == built_ends(built, splice) }
 
     if unused[index] is none { continue }
 
@@ -140,7 +234,16 @@ fn follow(
   start: Name,
   edit unused: List<Wire?>,
 ) -> BuiltWire {
-  proved require is_left_of(unused, wires)
+  proved require is_left_of(unused, wires) and points_at_wires(ends, wires)
+  proved require 0 <= first < wires.size
+    and (wires[first].from == start or wires[first].to == start)
+  claim result.from == start and ends_noted(ends, result.to) != 2
+  claim every point: Name {
+    ends_noted(ends, point) == 2
+      or ends_in(point, result.from, result.to) + unused_ends(unused, point)
+        == unused_ends(old unused, point)
+  }
+
   claim is_left_of(unused, wires)
   claim every part in result.parts { wires.has(part) }
   claim every wire: Wire {
@@ -155,6 +258,15 @@ fn follow(
     invariant every wire: Wire {
       parts.count(part => part == wire) + times_unused(unused, wire)
         == times_unused(old unused, wire)
+    }
+
+    invariant 0 <= next < wires.size and (wires[next].from == reached or wires[next].to == reached)
+    invariant leads_to(start, parts) == some(reached)
+    invariant if parts.is_empty() { reached == start } else { ends_noted(ends, reached) == 2 }
+    invariant every point: Name {
+      ends_noted(ends, point) == 2
+        or Int(start == point) - Int(reached == point) + unused_ends(unused, point)
+          == unused_ends(old unused, point)
     }
 
     part = unused[next].take() else panic("a wire is only reached once")
