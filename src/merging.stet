@@ -18,6 +18,9 @@ pub spec fn leads_to(start: Name, parts: [Wire]) -> Name? {
   if near == last.from { last.to } else if near == last.to { last.from } else { none }
 }
 
+// A merged wire goes by the names of its parts, as in W1+W3.
+pub fn BuiltWire.name(self) -> Text { @parts.map(part => part.name).join("+") }
+
 pub fn BuiltWire.length_mm(self) -> Int { @parts.sum(part => part.length_mm) }
 
 // The part whose gauge and colour the whole wire has. Names break a tie, so that the order of the

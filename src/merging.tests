@@ -2,9 +2,8 @@ import ./harness { Gauge, Length }
 import ./samples { door, wire }
 
 fn BuiltWire.summary(self) -> Text {
-  names = @parts.map(part => part.name).join("+")
   lead = @thickest_part()
-  "{@from} {names} {@to}: {@length_mm()} mm, {lead.gauge}, {lead.colour}"
+  "{@from} {@name()} {@to}: {@length_mm()} mm, {lead.gauge}, {lead.colour}"
 }
 
 fn door_with(options: [Name]) -> List<Text> {
