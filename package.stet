@@ -7,4 +7,8 @@ limits src/main.stet
 
   // One file says which rows a statement can reach. Plain SQL can reach any.
   only src/access may use server/tables
+
+  // The master list names every plant's lines, so line staff only get what lookup derives from it.
+  only src/master may use src/access.master_wires
+  only src/master, src/lookup may use src/master.load
   nobody may use db.unchecked
