@@ -477,6 +477,7 @@ test "a sheet has the filtered rows in order, and says what it's for" {
     expect sheet.body.starts_with("\u{feff}")  // `lines` leaves this mark out.
     expect sheet.body.lines() == [
       "Variant: Full",
+      "Options: central_lock mirror",
       "Line: North",
       "Master list revision: 1",
       "Filter: gauge < 1",
@@ -488,7 +489,7 @@ test "a sheet has the filtered rows in order, and says what it's for" {
     ]
 
     // A row that has a + is put in quotes.
-    expect ann.get("/variants/2/lines/1/splices.csv").body.lines()[6..]
+    expect ann.get("/variants/2/lines/1/splices.csv").body.lines()[7..]
       == [`"(no splice)","0","0","W1+W3+W4","black","2.50","2451","X1","X3"`]
     expect add_line_staff("bo", add_plant("Turin")).get("{full_table}.csv").status() == 404
   })

@@ -23,8 +23,10 @@ const formats: List<csv.ColumnFormat> = [
 // `rows` are those of `table` that passed `filter`. The top of the sheet says what it's for and how
 // much it leaves out, since paper can't be asked later.
 pub fn write(table: Table, filter: Str, rows: [Row]) -> csv.Writer {
+  options = table.variant.options
   var sheet = csv.Writer.for_people(',', formats)
   sheet.write_row(["Variant: {table.variant.name}"])
+  sheet.write_row(["Options: {if options.is_empty() { "none" } else { options.join(" ") }}"])
   sheet.write_row(["Line: {table.line.name}"])
   sheet.write_row(["Master list revision: {table.revision}"])
   sheet.write_row(["Filter: {if filter.is_blank() { "none" } else { filter }}"])

@@ -66,7 +66,7 @@ def save(revision, wires, expected=200):
 
 
 def sheet_rows():
-    return list(csv.reader(io.StringIO(call("GET", TABLE + ".csv"))))[6:]
+    return list(csv.reader(io.StringIO(call("GET", TABLE + ".csv"))))[7:]
 
 
 def test_most_rows():
