@@ -11,7 +11,8 @@ import ./access { Engineer }
 import ./harness { MasterList, Mistake, Name, Point, Wire }
 
 pub fn add_routes(edit router: http.Router<Text>) {
-  router.with(http.Options { max_body: 16 << 20, cpu: 5s }, group => {
+  // Twice this much, in short option names, would need more than a request's memory.
+  router.with(http.Options { max_body: 8 << 20, cpu: 5s }, group => {
     group.query("GET /master", show)
     group.change("PUT /master", save)
   })

@@ -17,11 +17,15 @@ TABLE = "/variants/1/lines/1/splices"
 opener = urllib.request.build_opener(urllib.request.ProxyHandler({}))
 
 
+def encode(body):
+    return json.dumps(body, separators=(",", ":"), ensure_ascii=False).encode()
+
+
 def call(method, path, body=None, expected=200):
     request = urllib.request.Request(
         os.environ["URL"] + path,
         method=method,
-        data=None if body is None else json.dumps(body).encode(),
+        data=None if body is None else encode(body),
         headers={"Authorization": f"Bearer {TOKEN}", "Content-Type": "application/json"},
     )
     began = time.monotonic()
@@ -73,7 +77,7 @@ def test_most_rows():
     """Each wire joins two splices, so it has two rows. The conditions nearly fill the body."""
     splices = MOST // 2
     wires = [
-        wire(i, name("S", i % splices), name("S", (i + 1 + i // splices) % splices), options=22)
+        wire(i, name("S", i % splices), name("S", (i + 1 + i // splices) % splices), options=6)
         for i in range(MOST)
     ]
     save(0, wires + [wire(MOST, name("X", 0), name("X", 1))], expected=400)
@@ -105,6 +109,21 @@ def test_longest_wire():
         assert row["wire"] == name("W", MOST)
 
 
+def test_most_memory():
+    """A body that's full of the shortest names takes the most memory once it's read."""
+    jumper = {"from": "X", "to": "X", "colour": "r", "gauge": 1, "length_mm": 1}
+    master = {
+        "revision": 2,
+        "options": ["a"] + [name("O", i) for i in range(1400)],
+        "connectors": [{"name": "X", "x_mm": 0, "y_mm": 0}],
+        "splices": [],
+        "wires": [{"name": f"W{i}", "when": {"none_of": ["a"] * 183}, **jumper} for i in range(MOST)],
+    }
+    call("PUT", "/master", master)
+    assert call("GET", TABLE)["count"] == MOST
+    assert len(call("GET", "/master")["wires"]) == MOST
+
+
 def wait_until_up():
     for _ in range(300):
         try:
@@ -121,6 +140,7 @@ try:
     call("POST", "/lines", {"plant_id": 1, "name": "North"}, 201)
     test_most_rows()
     test_longest_wire()
+    test_most_memory()
 finally:
     server.terminate()
     server.wait()
