@@ -58,6 +58,15 @@ pub fn derive(master: MasterList, build: Build) -> List<Row> {
     }
   }
 
+  // Each wire that isn't excluded is in a row.
+  claim if succeeds {
+    every part in master.wires {
+      is_excluded(part, build) or any wire: BuiltWire {
+        wire.parts.has(part) and any each in result { shows(each, wire) }
+      }
+    }
+  }
+
   board = Map.of(master.connectors + master.splices, point => (point.name, point))
   lay_out(merging.built_wires(master, build), master.splice_names(), board)
 }
