@@ -15,3 +15,17 @@
 5. I never see another plant's variants or lines, not even in a count, a page or a sheet.
 6. My table always comes from the master list and the options as they are now, and never from half of an edit.
 7. An engineer's save never silently undoes another's edit to the master list.
+
+## Other rules that a user would notice
+- A variant that can't be built on a line gets 409 there, with the code `loose_end` or `closed_loop` and the first splice at fault. Saving the master list doesn't try every variant, so an engineer should look up the tables that an edit touches.
+- Another plant's variant or line gets 404, and so does a variant with a line of a different plant.
+- The name of an option, connector, splice or wire is 1 to 40 ASCII letters, digits or `-_./`, and its case matters. A splice can't have a connector's name.
+- A filter or a sort ignores the case of ASCII letters in a colour.
+- A wire may have both ends in one connector, but not in one splice.
+- A variant or a condition can only name options that the master list has, and the master list can't drop one that a variant has.
+- A master list has at most 10,000 each of options, connectors, splices and wires, in 8 MiB. Any other request has at most 64 KiB.
+- A length is 1 to 1,000,000 whole millimetres, a coordinate is within 1,000,000 mm of zero, and a gauge is 0.01 to 1,000 mm², with at most two decimals.
+- A page has at most 500 rows of a table, or 100 of another list. Each page is of the master list at that moment, so start again if its `revision` changes.
+- Rows that a sort leaves tied are ordered by `from` and then by wire, in the direction of the sort's last field.
+- A sheet is CSV. It begins with its variant, options, line, revision, filter and how many of the table's rows it has.
+- Plants and lines can't be renamed or removed.
