@@ -68,21 +68,51 @@ pub type Mistake =
   | unknown_option(wire: Text, option: Text)
   | unknown_line(wire: Text, line: Int)
 
-// Fails with the first mistake. `lines` has the id of every production line.
+pub spec fn are_distinct(names: [Name]) -> Bool {
+  every name: Name { names.count(each => each == name) <= 1 }
+}
+
+// How many of `points` have this name.
+pub spec fn times_named(points: [Point], name: Name) -> Int {
+  points.count(point => point.name == name)
+}
+
+// How many connectors and splices have this name.
+pub spec fn MasterList.points_named(self, name: Name) -> Int {
+  times_named(@connectors, name) + times_named(@splices, name)
+}
+
+// No name stands for two things, and each end of each wire is in exactly one connector or splice.
+pub spec fn MasterList.is_well_wired(self) -> Bool {
+  (every name: Name { @points_named(name) <= 1 })
+    and (every name: Name { @wires.count(wire => wire.name == name) <= 1 })
+    and every wire in @wires {
+      @points_named(wire.from) == 1
+        and @points_named(wire.to) == 1
+        and (wire.from != wire.to or times_named(@splices, wire.from) == 0)
+    }
+}
+
+pub spec fn Condition.only_names(self, options: [Name], lines: Set<Int>) -> Bool {
+  (every option in @all_of + @any_of + @none_of { options.has(option) })
+    and every line in @only_lines + @except_lines { lines.has(line) }
+}
+
+pub spec fn MasterList.is_valid(self, lines: Set<Int>) -> Bool {
+  @is_well_wired()
+    and are_distinct(@options)
+    and every wire in @wires { wire.when.only_names(@options, lines) }
+}
+
+// Fails with the first mistake that it finds. `lines` has the id of every production line.
 pub fn MasterList.validate(self, lines: Set<Int>) {
+  // A list with a mistake is refused, and no other is.
+  claim succeeds == @is_valid(lines)
+
   options = distinct_names(@options)
-  points = distinct_names((@connectors + @splices).map(point => point.name))
-  splices = @splice_names()
-  _ = distinct_names(@wires.map(wire => wire.name))
+  @check_wiring()
 
   for wire in @wires {
-    for point in [wire.from, wire.to] {
-      if not points.has(point) { fail Mistake.unknown_point(wire.name, point) }
-    }
-
-    // A jumper between two pins of one connector is fine.
-    if wire.from == wire.to and splices.has(wire.from) { fail Mistake.same_splice_twice(wire.name) }
-
     for option in wire.when.all_of + wire.when.any_of + wire.when.none_of {
       if not options.has(option) { fail Mistake.unknown_option(wire.name, option) }
     }
@@ -93,9 +123,35 @@ pub fn MasterList.validate(self, lines: Set<Int>) {
   }
 }
 
+// The part of `validate` that a table depends on.
+pub fn MasterList.check_wiring(self) {
+  claim succeeds == @is_well_wired()
+
+  points = distinct_names((@connectors + @splices).map(point => point.name))
+  splices = @splice_names()
+  _ = distinct_names(@wires.map(wire => wire.name))
+
+  for wire in @wires {
+    if not points.has(wire.from) { fail Mistake.unknown_point(wire.name, wire.from) }
+    if not points.has(wire.to) { fail Mistake.unknown_point(wire.name, wire.to) }
+
+    // A jumper between two pins of one connector is fine.
+    if wire.from == wire.to and splices.has(wire.from) { fail Mistake.same_splice_twice(wire.name) }
+  }
+}
+
 fn distinct_names(names: [Name]) -> Set<Name> {
+  claim succeeds == are_distinct(names)
+  claim if succeeds {
+    every name: Name { result.has(name) == names.has(name) }
+  }
+
   var seen = Set<Name>()
-  for name in names {
+  for index, name in names {
+    invariant every one: Name {
+      names[..index].count(each => each == one) == Int(seen.has(one))
+    }
+
     if seen.has(name) { fail Mistake.repeated_name(name) }
     seen.add(name)
   }
@@ -103,7 +159,11 @@ fn distinct_names(names: [Name]) -> Set<Name> {
   seen
 }
 
-pub fn MasterList.splice_names(self) -> Set<Name> { Set.of(@splices.map(splice => splice.name)) }
+pub fn MasterList.splice_names(self) -> Set<Name> {
+  claim every name: Name { result.has(name) == (times_named(@splices, name) > 0) }
+
+  Set.of(@splices.map(splice => splice.name))
+}
 
 // ## Which wires are built
 

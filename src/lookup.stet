@@ -35,7 +35,10 @@ TableInputs is cached.Question<Text> {
   ends_at_changes = false
 
   fn answer(self, _plant_id: Text, edit tx: Tx) -> List<Row> {
+    // It was validated when it was saved, but no proof can follow it through the database.
     list = master.load(edit tx)
+    list.check_wiring() catch _ { fail error.other("the stored master list has a mistake") }
+
     build = Build { options: Set.of(@options), line_id: @line_id }
     splice_table.derive(list, build) catch fault { fail refusal(fault) }
   }

@@ -321,6 +321,23 @@ test "a table is worked out once, and then kept" {
   })
 }
 
+test "a stored list that's badly wired gives no table, and an engineer can still mend it" {
+  with_server(() => {
+    ann = set_up_door()
+    with db.Pool = db.new_pool(), db.Db = test_db.of_scene() {
+      db.transaction(tx => {
+        tx.execute("update master set revision = revision + 1")
+        tx.execute("update master_wire set to_point = 'S1' where name = 'W2'")
+      })
+    }
+
+    expect ann.get(full_table).status() == 500
+    expect admin().get("/master").text_at("wires.1.to") == "S1"
+    _ = save_master(2, door())
+    expect ann.get(full_table).int_at("count") == 6
+  })
+}
+
 test "a table that's read during a save is wholly of one revision" {
   with_server(() => {
     ann = set_up_door()

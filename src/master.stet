@@ -48,6 +48,12 @@ fn show(_: Engineer, edit tx: Tx) -> Revised {
 data Saved is Json, Row { revision: Int }
 
 fn save(engineer: Engineer, edit tx: Tx, edited: Revised) -> Saved {
+  // What's stored is the list that was sent, and only once it has passed every check.
+  claim before replace_rows(_, _, stored) {
+    identical(stored, edited.list.value)
+      and any MasterList.validate(checked, _) returned _ { identical(checked, stored) }
+  }
+
   saved = tx.execute_one<Saved>("""
     update {access.editable_revision(engineer)} set revision = revision + 1
     where revision = {edited.revision} returning revision
@@ -76,6 +82,8 @@ fn check_keeps_used_options(engineer: Engineer, edit tx: Tx, options: [Name]) {
 }
 
 fn replace_rows(engineer: Engineer, edit tx: Tx, list: MasterList) {
+  proved require list.is_well_wired()
+
   options = access.editable_options(engineer)
   points = access.editable_points(engineer)
   wires = access.editable_wires(engineer)

@@ -39,8 +39,9 @@ pub spec fn rows_at(rows: [Row], splice: Name) -> Int {
   rows.count(each => each.splice == some(splice))
 }
 
-// The master list has to have been validated.
 pub fn derive(master: MasterList, build: Build) -> List<Row> {
+  proved require master.is_well_wired()
+
   // No splice in the table has fewer than three rows.
   claim if succeeds {
     every splice in master.splices {
