@@ -120,8 +120,20 @@ spec fn points_at_wires(ends: Ends, wires: [Wire]) -> Bool {
   }
 }
 
+spec fn is_noted(ends: Ends, point: Name, index: Int) -> Bool {
+  ends.get(point) is some(indexes) and indexes.has(index)
+}
+
+// No wire is missing from a splice that it ends in.
+spec fn notes_wires(ends: Ends, wires: [Wire]) -> Bool {
+  every index, wire in wires {
+    (ends_noted(ends, wire.from) == 0 or is_noted(ends, wire.from, index))
+      and (ends_noted(ends, wire.to) == 0 or is_noted(ends, wire.to, index))
+  }
+}
+
 fn ends_in_splices(wires: [Wire], splices: Set<Name>) -> Ends {
-  claim points_at_wires(result, wires)
+  claim points_at_wires(result, wires) and notes_wires(result, wires)
   claim every point: Name {
     ends_noted(result, point) == if splices.has(point) { listed_ends(wires, point) } else { 0 }
   }
@@ -129,6 +141,14 @@ fn ends_in_splices(wires: [Wire], splices: Set<Name>) -> Ends {
   var ends = Ends()
   for index, wire in wires {
     invariant points_at_wires(ends, wires)
+    invariant every i in 0..index {
+      not splices.has(wires[i].from) or is_noted(ends, wires[i].from, i)
+    }
+
+    invariant every i in 0..index {
+      not splices.has(wires[i].to) or is_noted(ends, wires[i].to, i)
+    }
+
     invariant every point: Name {
       ends_noted(ends, point)
         == if splices.has(point) { listed_ends(wires[..index], point) } else { 0 }
@@ -156,6 +176,11 @@ spec fn unused_ends(unused: [Wire?], point: Name) -> Int {
 spec fn is_left_of(unused: [Wire?], wires: [Wire]) -> Bool {
   unused.size == wires.size
     and every i in 0..wires.size { unused[i] is none or unused[i] == some(wires[i]) }
+}
+
+// The two wires of a splice that disappears are used together.
+spec fn is_paired(unused: [Wire?], ends: Ends, point: Name) -> Bool {
+  ends_noted(ends, point) != 2 or unused_ends(unused, point) == 0 or unused_ends(unused, point) == 2
 }
 
 fn merge(wires: [Wire], splices: Set<Name>) -> List<BuiltWire> {
@@ -192,6 +217,7 @@ fn merge(wires: [Wire], splices: Set<Name>) -> List<BuiltWire> {
   var unused: List<Wire?> = wires.map(wire => some(wire)), built = List<BuiltWire>()
   for index, wire in wires {
     invariant is_left_of(unused, wires)
+    invariant every point: Name { is_paired(unused, ends, point) }
     invariant every whole in built {
       every part in whole.parts { wires.has(part) }
     }
@@ -238,8 +264,14 @@ fn follow(
   edit unused: List<Wire?>,
 ) -> BuiltWire {
   proved require is_left_of(unused, wires) and points_at_wires(ends, wires)
+  proved require notes_wires(ends, wires)
   proved require 0 <= first < wires.size
     and (wires[first].from == start or wires[first].to == start)
+  proved require unused[first] is not none and ends_noted(ends, start) != 2
+  proved require every point: Name { is_paired(unused, ends, point) }
+  claim never panics
+  claim terminates
+  claim every point: Name { is_paired(unused, ends, point) }
   claim result.from == start and ends_noted(ends, result.to) != 2
   claim every point: Name {
     ends_noted(ends, point) == 2
@@ -256,6 +288,7 @@ fn follow(
 
   var parts = List<Wire>(), reached = copy start, next = first
   loop {
+    decreases unused.count(each => each is not none)
     invariant is_left_of(unused, wires)
     invariant every part in parts { wires.has(part) }
     invariant every wire: Wire {
@@ -272,15 +305,31 @@ fn follow(
           == unused_ends(old unused, point)
     }
 
+    invariant unused[next] is not none
+    invariant parts.size + unused.count(each => each is not none) <= wires.size
+    invariant every point: Name { point == reached or is_paired(unused, ends, point) }
+    invariant parts.is_empty() or unused_ends(unused, reached) == 1
+
     part = unused[next].take() else panic("a wire is only reached once")
     reached = far_end(part, reached)
     parts.push(part)
 
     some([one, other]) = ends.get(reached) else break
+    prove is_noted(ends, reached, next)
+    prove one == next or other == next
+    prove unused_ends(unused, reached) == 1
+    proof end_is_noted(wires, ends, unused, reached)
     next = if one == next { other } else { one }
   }
 
   BuiltWire { from: start, to: reached, parts }
+}
+
+// An end that's still unused belongs to one of the wires that are noted at its splice.
+proof fn end_is_noted(wires: [Wire], ends: Ends, unused: [Wire?], splice: Name) {
+  require is_left_of(unused, wires), notes_wires(ends, wires)
+  require ends_noted(ends, splice) > 0, unused_ends(unused, splice) > 0
+  claim any index in 0..wires.size { unused[index] is not none and is_noted(ends, splice, index) }
 }
 
 fn far_end(wire: Wire, near_end: Name) -> Name {
