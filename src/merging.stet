@@ -42,8 +42,8 @@ pub fn BuiltWire.thickest_part(self) -> read Wire {
 
 // Why no harness can be built from the wires that are left. Each case names a splice.
 pub type Fault =
-  | loose_end(Text)    // It has one wire, so there's nothing to join that to.
-  | closed_loop(Text)  // Merging would give a ring through it, or a wire with both ends in it.
+  | loose_end(Name)    // It has one wire, so there's nothing to join that to.
+  | closed_loop(Name)  // Merging would give a ring through it, or a wire with both ends in it.
 
 // How many times `wire` is a part of one of `built`.
 pub spec fn times_built(built: [BuiltWire], wire: Wire) -> Int {
@@ -69,6 +69,31 @@ pub spec fn ends_kept(wires: [Wire], splices: Set<Name>, point: Name) -> Int {
 
 pub spec fn wires_joined(built: [BuiltWire], point: Name) -> Int {
   built.count(whole => whole.from == point or whole.to == point)
+}
+
+// Whether `cycle` is some of `wires` that leave `splice` and come back to it, with nothing on the
+// way but splices that disappear.
+pub spec fn is_loop(cycle: [Wire], wires: [Wire], splices: Set<Name>, splice: Name) -> Bool {
+  splices.has(splice)
+    and listed_ends(cycle, splice) == 2
+    and (every wire: Wire {
+      cycle.count(each => each == wire) <= wires.count(each => each == wire)
+    })
+    and every point: Name {
+      point == splice
+        or listed_ends(cycle, point) == 0
+        or (splices.has(point)
+          and listed_ends(cycle, point) == 2
+          and listed_ends(wires, point) == 2)
+    }
+}
+
+// Whether `wires` really have this fault.
+pub spec fn has_fault(wires: [Wire], splices: Set<Name>, fault: Fault) -> Bool {
+  match fault {
+    :loose_end(splice) => splices.has(splice) and listed_ends(wires, splice) == 1
+    :closed_loop(splice) => any cycle: List<Wire> { is_loop(cycle, wires, splices, splice) }
+  }
 }
 
 pub fn built_wires(master: MasterList, build: Build) -> List<BuiltWire> {
@@ -101,6 +126,16 @@ pub fn built_wires(master: MasterList, build: Build) -> List<BuiltWire> {
       built_ends(result, point) == ends_kept(included, master.splice_names(), point)
     }
   }
+
+  // No wire is built from a splice back to the same one.
+  claim if succeeds {
+    every whole in result {
+      whole.from != whole.to or not master.splice_names().has(whole.from)
+    }
+  }
+
+  // It's only refused for a loose end or a loop that's really there, at the splice that it names.
+  claim if fails fault { has_fault(included, master.splice_names(), fault) }
 
   merge(master.wires.filter(wire => build.includes(wire)), master.splice_names())
 }
@@ -173,6 +208,19 @@ spec fn unused_ends(unused: [Wire?], point: Name) -> Int {
   unused.sum(each => if each is some(wire) { ends_in(point, wire.from, wire.to) } else { 0 })
 }
 
+spec fn left_over(unused: [Wire?]) -> [Wire] {
+  claim result.size <= unused.size
+  claim every wire: Wire {
+    result.count(each => each == wire) == times_unused(unused, wire)
+  }
+
+  claim every point: Name { listed_ends(result, point) == unused_ends(unused, point) }
+
+  if unused.size == 0 { return [] }
+  before = left_over(unused[..unused.size - 1])
+  if unused[unused.size - 1] is some(wire) { before + [wire] } else { before }
+}
+
 spec fn is_left_of(unused: [Wire?], wires: [Wire]) -> Bool {
   unused.size == wires.size
     and every i in 0..wires.size { unused[i] is none or unused[i] == some(wires[i]) }
@@ -208,6 +256,12 @@ fn merge(wires: [Wire], splices: Set<Name>) -> List<BuiltWire> {
     }
   }
 
+  claim if succeeds {
+    every whole in result { whole.from != whole.to or not splices.has(whole.from) }
+  }
+
+  claim if fails fault { has_fault(wires, splices, fault) }
+
   ends = ends_in_splices(wires, splices)
   for splice, indexes in ends {
     if indexes.size == 1 { fail Fault.loose_end(splice) }
@@ -235,6 +289,10 @@ fn merge(wires: [Wire], splices: Set<Name>) -> List<BuiltWire> {
     }
 
     invariant every splice in splices { wires_joined(built, splice) == built_ends(built, splice) }
+    invariant every whole in built { whole.from != whole.to or not splices.has(whole.from) }
+    invariant every i in 0..index {
+      unused[i] is none or (disappears(ends, wires[i].from) and disappears(ends, wires[i].to))
+    }
 
     if unused[index] is none { continue }
 
@@ -243,13 +301,25 @@ fn merge(wires: [Wire], splices: Set<Name>) -> List<BuiltWire> {
     if disappears(ends, start) { continue }
 
     whole = follow(wires, ends, index, start, edit unused)
-    if whole.from == whole.to and splices.has(whole.from) { fail Fault.closed_loop(whole.from) }
+    if whole.from == whole.to and splices.has(whole.from) {
+      prove is_loop(whole.parts, wires, splices, whole.from)
+      fail Fault.closed_loop(whole.from)
+    }
+
     built.push(whole)
   }
 
   // Only a ring has no end to be reached from.
   for left in unused {
-    if left is some(wire) { fail Fault.closed_loop(wire.from) }
+    if left is some(wire) {
+      prove every point: Name {
+        ends_noted(ends, point) == 2 or unused_ends(unused, point) == 0
+      }
+
+      prove unused_ends(unused, wire.from) == 2
+      prove is_loop(left_over(unused), wires, splices, wire.from)
+      fail Fault.closed_loop(wire.from)
+    }
   }
 
   built
@@ -279,6 +349,12 @@ fn follow(
         == unused_ends(old unused, point)
   }
 
+  claim every point: Name {
+    listed_ends(result.parts, point) + unused_ends(unused, point) == unused_ends(old unused, point)
+  }
+
+  claim unused[first] is none
+  claim every i in 0..wires.size { unused[i] is none or (old unused)[i] is not none }
   claim is_left_of(unused, wires)
   claim every part in result.parts { wires.has(part) }
   claim every wire: Wire {
@@ -305,6 +381,12 @@ fn follow(
           == unused_ends(old unused, point)
     }
 
+    invariant every point: Name {
+      listed_ends(parts, point) + unused_ends(unused, point) == unused_ends(old unused, point)
+    }
+
+    invariant next == first or unused[first] is none
+    invariant every i in 0..wires.size { unused[i] is none or (old unused)[i] is not none }
     invariant unused[next] is not none
     invariant parts.size + unused.count(each => each is not none) <= wires.size
     invariant every point: Name { point == reached or is_paired(unused, ends, point) }
