@@ -1,6 +1,6 @@
 // Works out the wires that are really built. A splice that's left with two wires disappears, and
 // those two become one.
-import ./harness { Build, MasterList, Name, Wire, is_excluded }
+import ./harness { Build, MasterList, Name, Wire, is_excluded, max_items }
 
 // One continuous wire. Its parts are the master list's wires, in order from `from` to `to`.
 pub type BuiltWire {
@@ -10,9 +10,15 @@ pub type BuiltWire {
 } where not parts.is_empty()
   // Each part begins where the one before it ends, so merging connects nothing new.
   claim leads_to(@from, @parts) == some(@to)
+  claim @parts.size <= max_items
 
 // Where `parts` lead from `start`, or none if there's a gap between two of them.
 pub spec fn leads_to(start: Name, parts: [Wire]) -> Name? {
+  claim if result is some(end) and parts.size > 0 {
+    ends_in(start, parts[0].from, parts[0].to) > 0
+      and ends_in(end, parts[parts.size - 1].from, parts[parts.size - 1].to) > 0
+  }
+
   last = parts.last() else return start
   near = try leads_to(start, parts[..parts.size - 1])
   if near == last.from { last.to } else if near == last.to { last.from } else { none }
@@ -21,7 +27,11 @@ pub spec fn leads_to(start: Name, parts: [Wire]) -> Name? {
 // A merged wire goes by the names of its parts, as in W1+W3.
 pub fn BuiltWire.name(self) -> Text { @parts.map(part => part.name).join("+") }
 
-pub fn BuiltWire.length_mm(self) -> Int { @parts.sum(part => part.length_mm) }
+pub fn BuiltWire.length_mm(self) -> Int {
+  claim never panics
+
+  @parts.sum(part => part.length_mm)
+}
 
 // The part whose gauge and colour the whole wire has. Names break a tie, so that the order of the
 // master list doesn't matter.
@@ -90,6 +100,7 @@ pub spec fn is_loop(cycle: [Wire], wires: [Wire], splices: Set<Name>, splice: Na
 
 // Whether `wires` really have this fault.
 pub spec fn has_fault(wires: [Wire], splices: Set<Name>, fault: Fault) -> Bool {
+  opaque
   match fault {
     :loose_end(splice) => splices.has(splice) and listed_ends(wires, splice) == 1
     :closed_loop(splice) => any cycle: List<Wire> { is_loop(cycle, wires, splices, splice) }
@@ -112,10 +123,11 @@ pub fn built_wires(master: MasterList, build: Build) -> List<BuiltWire> {
     }
   }
 
-  // No splice joins fewer than three wires.
+  // No splice joins fewer than three wires, and each of those has just one end in it.
   claim if succeeds {
     every splice in master.splices {
-      wires_joined(result, splice.name) == 0 or wires_joined(result, splice.name) >= 3
+      (wires_joined(result, splice.name) == 0 or wires_joined(result, splice.name) >= 3)
+        and built_ends(result, splice.name) == wires_joined(result, splice.name)
     }
   }
 
@@ -232,6 +244,8 @@ spec fn is_paired(unused: [Wire?], ends: Ends, point: Name) -> Bool {
 }
 
 fn merge(wires: [Wire], splices: Set<Name>) -> List<BuiltWire> {
+  proved require wires.size <= max_items
+
   claim if succeeds {
     every whole in result {
       every part in whole.parts { wires.has(part) }
@@ -252,7 +266,8 @@ fn merge(wires: [Wire], splices: Set<Name>) -> List<BuiltWire> {
 
   claim if succeeds {
     every splice in splices {
-      wires_joined(result, splice) == 0 or wires_joined(result, splice) >= 3
+      (wires_joined(result, splice) == 0 or wires_joined(result, splice) >= 3)
+        and built_ends(result, splice) == wires_joined(result, splice)
     }
   }
 
@@ -334,7 +349,7 @@ fn follow(
   edit unused: List<Wire?>,
 ) -> BuiltWire {
   proved require is_left_of(unused, wires) and points_at_wires(ends, wires)
-  proved require notes_wires(ends, wires)
+  proved require notes_wires(ends, wires) and wires.size <= max_items
   proved require 0 <= first < wires.size
     and (wires[first].from == start or wires[first].to == start)
   proved require unused[first] is not none and ends_noted(ends, start) != 2

@@ -2,8 +2,8 @@
 // runs from connector to connector has one row, with no splice.
 import json { Json }
 import sql
-import ./harness { Build, Colour, Gauge, MasterList, Name, Point, is_excluded }
-import ./merging { BuiltWire }
+import ./harness { Build, Colour, Gauge, MasterList, Name, Point, is_excluded, times_named }
+import ./merging { BuiltWire, has_fault }
 
 pub type PointKind = splice | connector
 pub PointKind is Json, sql.Row
@@ -39,6 +39,20 @@ pub spec fn rows_at(rows: [Row], splice: Name) -> Int {
   rows.count(each => each.splice == some(splice))
 }
 
+// Whether the kinds of the row's two ends, and its position, are as the master list has them.
+pub spec fn is_placed(row: Row, master: MasterList) -> Bool {
+  opaque
+  from_points = if row.splice is none { master.connectors } else { master.splices }
+  to_points = if row.to_kind is :connector { master.connectors } else { master.splices }
+  (row.splice == some(row.from) or (row.splice is none and row.to_kind is :connector))
+    and (any point in from_points {
+      point.name == row.from and point.x_mm == row.x_mm and point.y_mm == row.y_mm
+    })
+    and (any point in to_points { point.name == row.to })
+    and master.points_named(row.from) == 1
+    and master.points_named(row.to) == 1
+}
+
 pub fn derive(master: MasterList, build: Build) -> List<Row> {
   proved require master.is_well_wired()
 
@@ -68,11 +82,74 @@ pub fn derive(master: MasterList, build: Build) -> List<Row> {
     }
   }
 
-  board = Map.of(master.connectors + master.splices, point => (point.name, point))
-  lay_out(merging.built_wires(master, build), master.splice_names(), board)
+  // Both ends of each row are in exactly one splice or connector, and it says which kind, and
+  // where.
+  claim if succeeds {
+    every each in result { is_placed(each, master) }
+  }
+
+  // There's a table unless the wires that are left have a loose end or a loop.
+  claim if fails fault {
+    has_fault(master.wires.filter(wire => build.includes(wire)), master.splice_names(), fault)
+  }
+
+  claim never panics
+  claim terminates
+
+  built = merging.built_wires(master, build)
+  (splices, board) = (master.splice_names(), board_of(master))
+  prove every wire in built { board.has(wire.from) and board.has(wire.to) } by {
+    ends_exist(wire, master)
+  }
+
+  rows = lay_out(built, splices, board)
+  prove every each in rows { is_placed(each, master) } by { placed(each, master, splices, board) }
+  prove every splice in master.splices { splices.has(splice.name) }
+  prove every splice in master.splices {
+    rows_at(rows, splice.name) == merging.built_ends(built, splice.name)
+  }
+
+  rows
+}
+
+proof fn ends_exist(wire: BuiltWire, master: MasterList) {
+  require master.is_well_wired(), every part in wire.parts { master.wires.has(part) }
+  claim master.points_named(wire.from) == 1 and master.points_named(wire.to) == 1
+}
+
+proof fn placed(row: Row, master: MasterList, splices: Set<Name>, board: Map<Name, Point>) {
+  require master.is_well_wired(), is_board_of(board, master), is_on_board(row, splices, board)
+  require every name: Name { splices.has(name) == (times_named(master.splices, name) > 0) }
+  claim is_placed(row, master)
+}
+
+spec fn is_board_of(board: Map<Name, Point>, master: MasterList) -> Bool {
+  (every name: Name { board.has(name) == (master.points_named(name) > 0) })
+    and every name, point in board {
+      point.name == name and (master.connectors.has(point) or master.splices.has(point))
+    }
+}
+
+fn board_of(master: MasterList) -> Map<Name, Point> {
+  claim is_board_of(result, master)
+
+  Map.of(master.connectors + master.splices, point => (point.name, point))
+}
+
+spec fn is_on_board(row: Row, splices: Set<Name>, board: Map<Name, Point>) -> Bool {
+  opaque
+  row.splice == (if splices.has(row.from) { some(row.from) } else { none })
+    and (row.to_kind is :splice) == splices.has(row.to)
+    and (splices.has(row.from) or not splices.has(row.to))
+    and board.has(row.to)
+    and board.get(row.from) is some(point)
+    and point.x_mm == row.x_mm
+    and point.y_mm == row.y_mm
 }
 
 fn lay_out(built: [BuiltWire], splices: Set<Name>, board: Map<Name, Point>) -> List<Row> {
+  proved require every wire in built { board.has(wire.from) and board.has(wire.to) }
+  claim every each in result { is_on_board(each, splices, board) }
   claim every each in result {
     any wire in built { shows(each, wire) }
   }
@@ -85,6 +162,7 @@ fn lay_out(built: [BuiltWire], splices: Set<Name>, board: Map<Name, Point>) -> L
 
   var rows = List<Row>()
   for index, wire in built {
+    invariant every each in rows { is_on_board(each, splices, board) }
     invariant every each in rows {
       any done in built { shows(each, done) }
     }
@@ -109,8 +187,9 @@ fn lay_out(built: [BuiltWire], splices: Set<Name>, board: Map<Name, Point>) -> L
 
 fn row(wire: BuiltWire, from: Name, to: Name, splices: Set<Name>, board: Map<Name, Point>) -> Row {
   proved require (from == wire.from and to == wire.to) or (from == wire.to and to == wire.from)
-  claim shows(result, wire)
-  claim result.splice == if splices.has(from) { some(from) } else { none }
+  proved require board.has(from) and board.has(to) and (splices.has(from) or not splices.has(to))
+  claim shows(result, wire) and result.from == from and result.to == to
+  claim is_on_board(result, splices, board)
 
   position = board.get(from) else panic("a valid master list has each wire's ends on the board")
   thickest = wire.thickest_part()
