@@ -25,7 +25,30 @@ pub spec fn leads_to(start: Name, parts: [Wire]) -> Name? {
 }
 
 // A merged wire goes by the names of its parts, as in W1+W3.
-pub fn BuiltWire.name(self) -> Text { @parts.map(part => part.name).join("+") }
+pub fn BuiltWire.name(self) -> Text {
+  claim every name: Name {
+    times_in(result, name) == @parts.count(part => part.name == name)
+  }
+
+  names = @parts.map(part => part.name)
+  proof splits_back(names)
+  names.join("+")
+}
+
+// How many times a wire that's called `whole` has the part `name`.
+pub spec fn times_in(whole: Str, name: Name) -> Int { whole.parts('+').count(part => part == name) }
+
+proof fn splits_back(names: [Name]) {
+  require names.size > 0
+  claim every name: Name {
+    names.join("+").parts('+').count(part => part == name) == names.count(each => each == name)
+  }
+
+  last = names[names.size - 1]
+  prove not last.bytes.has('+')
+  parts_join(names[..names.size - 1].join("+"), '+', last)
+  if names.size > 1 { splits_back(names[..names.size - 1]) }
+}
 
 pub fn BuiltWire.length_mm(self) -> Int {
   claim never panics
@@ -38,6 +61,7 @@ pub fn BuiltWire.length_mm(self) -> Int {
 pub fn BuiltWire.thickest_part(self) -> read Wire {
   claim @parts.has(result)
   claim every part in @parts { part.gauge <= result.gauge }
+  claim every part in @parts { part.gauge < result.gauge or result.name <= part.name }
 
   var best = 0
   for index, part in @parts {

@@ -2,8 +2,8 @@
 // runs from connector to connector has one row, with no splice.
 import json { Json }
 import sql
-import ./harness { Build, Colour, Gauge, MasterList, Name, Point, is_excluded, times_named }
-import ./merging { BuiltWire, has_fault }
+import ./harness { Build, Colour, Gauge, MasterList, Name, Point, Wire, is_excluded, times_named }
+import ./merging { BuiltWire, has_fault, times_in }
 
 pub type PointKind = splice | connector
 pub PointKind is Json, sql.Row
@@ -30,13 +30,34 @@ pub spec fn shows(row: Row, wire: BuiltWire) -> Bool {
   row.wire == wire.name()
     and row.length_mm == wire.parts.sum(part => part.length_mm)
     and (every part in wire.parts { part.gauge <= row.gauge })
-    and (any part in wire.parts { part.gauge == row.gauge and part.colour == row.colour })
+    and (any part in wire.parts {
+      part.gauge == row.gauge
+        and part.colour == row.colour
+        and every other in wire.parts { other.gauge < part.gauge or part.name <= other.name }
+    })
     and ((row.from == wire.from and row.to == wire.to)
       or (row.from == wire.to and row.to == wire.from))
 }
 
 pub spec fn rows_at(rows: [Row], splice: Name) -> Int {
   rows.count(each => each.splice == some(splice))
+}
+
+// The rows whose `wire` has `name` in it, alone or as a part.
+pub spec fn rows_with(rows: [Row], name: Name) -> [Row] {
+  rows.filter(each => times_in(each.wire, name) > 0)
+}
+
+// Whether `rows` have one wire cut. A wire between two splices has a row at each, and any other has
+// just one.
+pub spec fn is_one_wire(rows: [Row]) -> Bool {
+  match rows {
+    [only] => only.to_kind is :connector
+    [there, back] => there.to_kind is :splice
+      and there.from != there.to
+      and (back.wire, back.from, back.to) == (there.wire, there.to, there.from)
+    else => false
+  }
 }
 
 // Whether the kinds of the row's two ends, and its position, are as the master list has them.
@@ -82,6 +103,19 @@ pub fn derive(master: MasterList, build: Build) -> List<Row> {
     }
   }
 
+  // Going by the names that line staff read, an excluded wire is never cut, and any other is cut
+  // once.
+  claim if succeeds {
+    every part in master.wires {
+      if is_excluded(part, build) {
+        rows_with(result, part.name).is_empty()
+      } else {
+        is_one_wire(rows_with(result, part.name))
+          and every each in result { times_in(each.wire, part.name) <= 1 }
+      }
+    }
+  }
+
   // Both ends of each row are in exactly one splice or connector, and it says which kind, and
   // where.
   claim if succeeds {
@@ -109,7 +143,38 @@ pub fn derive(master: MasterList, build: Build) -> List<Row> {
     rows_at(rows, splice.name) == merging.built_ends(built, splice.name)
   }
 
+  prove every part in master.wires {
+    parts_named(built, part.name) == Int(not is_excluded(part, build))
+  } by {
+    named_once(built, master, build, part)
+  }
+
   rows
+}
+
+spec fn parts_named(built: [BuiltWire], name: Name) -> Int {
+  built.sum(whole => whole.parts.count(part => part.name == name))
+}
+
+// No two wires have the same name, so to count a name is to count its wire.
+proof fn named_once(built: [BuiltWire], master: MasterList, build: Build, wire: Wire) {
+  require master.is_well_wired(), master.wires.has(wire)
+  require every whole in built {
+    every part in whole.parts { master.wires.has(part) and not is_excluded(part, build) }
+  }
+
+  require is_excluded(wire, build)
+    or merging.times_built(built, wire) == master.wires.count(each => each == wire)
+  claim parts_named(built, wire.name) == Int(not is_excluded(wire, build))
+
+  prove master.wires.count(each => each.name == wire.name) == 1
+  prove master.wires.count(each => each == wire) == 1
+  prove every other in master.wires { (other.name == wire.name) == (other == wire) }
+  prove every whole in built {
+    whole.parts.count(part => part.name == wire.name) == whole.parts.count(part => part == wire)
+  }
+
+  prove parts_named(built, wire.name) == merging.times_built(built, wire)
 }
 
 proof fn ends_exist(wire: BuiltWire, master: MasterList) {
@@ -147,8 +212,16 @@ spec fn is_on_board(row: Row, splices: Set<Name>, board: Map<Name, Point>) -> Bo
     and point.y_mm == row.y_mm
 }
 
+spec fn has_rows_for(rows: [Row], built: [BuiltWire], name: Name) -> Bool {
+  (parts_named(built, name) != 0 or rows_with(rows, name).is_empty())
+    and (parts_named(built, name) != 1 or is_one_wire(rows_with(rows, name)))
+    and every each in rows { times_in(each.wire, name) <= parts_named(built, name) }
+}
+
 fn lay_out(built: [BuiltWire], splices: Set<Name>, board: Map<Name, Point>) -> List<Row> {
   proved require every wire in built { board.has(wire.from) and board.has(wire.to) }
+  proved require every wire in built { wire.from != wire.to or not splices.has(wire.from) }
+  claim every name: Name { has_rows_for(result, built, name) }
   claim every each in result { is_on_board(each, splices, board) }
   claim every each in result {
     any wire in built { shows(each, wire) }
@@ -162,6 +235,7 @@ fn lay_out(built: [BuiltWire], splices: Set<Name>, board: Map<Name, Point>) -> L
 
   var rows = List<Row>()
   for index, wire in built {
+    invariant every name: Name { has_rows_for(rows, built[..index], name) }
     invariant every each in rows { is_on_board(each, splices, board) }
     invariant every each in rows {
       any done in built { shows(each, done) }
@@ -190,6 +264,9 @@ fn row(wire: BuiltWire, from: Name, to: Name, splices: Set<Name>, board: Map<Nam
   proved require board.has(from) and board.has(to) and (splices.has(from) or not splices.has(to))
   claim shows(result, wire) and result.from == from and result.to == to
   claim is_on_board(result, splices, board)
+  claim every name: Name {
+    times_in(result.wire, name) == wire.parts.count(part => part.name == name)
+  }
 
   position = board.get(from) else panic("a valid master list has each wire's ends on the board")
   thickest = wire.thickest_part()
