@@ -43,6 +43,11 @@ pub spec fn rows_at(rows: [Row], splice: Name) -> Int {
   rows.count(each => each.splice == some(splice))
 }
 
+// How many wire ends the table has in `point`. A row's far end in a splice has a row of its own.
+pub spec fn table_ends(rows: [Row], point: Name) -> Int {
+  rows.sum(each => Int(each.from == point) + Int(each.to == point and each.to_kind is :connector))
+}
+
 // The rows whose `wire` has `name` in it, alone or as a part.
 pub spec fn rows_with(rows: [Row], name: Name) -> [Row] {
   rows.filter(each => times_in(each.wire, name) > 0)
@@ -122,10 +127,16 @@ pub fn derive(master: MasterList, build: Build) -> List<Row> {
     every each in result { is_placed(each, master) }
   }
 
-  // There's a table unless the wires that are left have a loose end or a loop.
-  claim if fails fault {
-    has_fault(master.wires.filter(wire => build.includes(wire)), master.splice_names(), fault)
+  // A splice with two ends disappears. Every other splice and connector keeps all of its ends.
+  spec included = master.wires.filter(wire => build.includes(wire))
+  claim if succeeds {
+    every point: Name {
+      table_ends(result, point) == merging.ends_kept(included, master.splice_names(), point)
+    }
   }
+
+  // There's a table unless the wires that are left have a loose end or a loop.
+  claim if fails fault { has_fault(included, master.splice_names(), fault) }
 
   claim never panics
   claim terminates
@@ -222,6 +233,10 @@ fn lay_out(built: [BuiltWire], splices: Set<Name>, board: Map<Name, Point>) -> L
   proved require every wire in built { board.has(wire.from) and board.has(wire.to) }
   proved require every wire in built { wire.from != wire.to or not splices.has(wire.from) }
   claim every name: Name { has_rows_for(result, built, name) }
+  claim every point: Name {
+    table_ends(result, point) == merging.built_ends(built, point)
+  }
+
   claim every each in result { is_on_board(each, splices, board) }
   claim every each in result {
     any wire in built { shows(each, wire) }
@@ -236,6 +251,10 @@ fn lay_out(built: [BuiltWire], splices: Set<Name>, board: Map<Name, Point>) -> L
   var rows = List<Row>()
   for index, wire in built {
     invariant every name: Name { has_rows_for(rows, built[..index], name) }
+    invariant every point: Name {
+      table_ends(rows, point) == merging.built_ends(built[..index], point)
+    }
+
     invariant every each in rows { is_on_board(each, splices, board) }
     invariant every each in rows {
       any done in built { shows(each, done) }
