@@ -5,6 +5,7 @@ import json { Json }
 import keys
 import sql { Row }
 import server/auth
+import server/db { Tx }
 import server/http { MaybeStaff, Staff }
 import server/tables
 import server/verbs
@@ -148,8 +149,17 @@ Revision is tables.Unowned {
 
 pub fn master_revision() -> sql.Rows<RevisionRow> { Revision.readable() }
 
-pub fn editable_revision(engineer: Engineer) -> sql.Writable<Revision, sql.Everyone> {
-  Revision.whole().for_staff(engineer)
+// Shows that an engineer has raised the revision. The master list's rows can't be written without
+// one, so no route can leave a cached table stale, or undo an edit that its caller hasn't seen.
+pub check NewRevision { engineer: Engineer, pub number: Int }
+
+// Returns none if the master list is no longer at the revision that was `edited`.
+pub fn raise_revision(engineer: Engineer, edit tx: Tx, edited: Int) -> NewRevision? {
+  number = try tx.execute_one<Int>("""
+    update {Revision.whole().for_staff(engineer)} set revision = revision + 1
+    where revision = {edited} returning revision
+    """)
+  NewRevision { engineer, number }
 }
 
 pub type Options {}
@@ -161,8 +171,8 @@ Options is tables.Unowned {
 
 pub fn master_options() -> sql.Rows<OptionRow> { Options.readable() }
 
-pub fn editable_options(engineer: Engineer) -> sql.Writable<Options, sql.Everyone> {
-  Options.whole().for_staff(engineer)
+pub fn editable_options(raised: NewRevision) -> sql.Writable<Options, sql.Everyone> {
+  Options.whole().for_staff(raised.engineer)
 }
 
 pub type Points {}
@@ -174,8 +184,8 @@ Points is tables.Unowned {
 
 pub fn master_points() -> sql.Rows<PointRow> { Points.readable() }
 
-pub fn editable_points(engineer: Engineer) -> sql.Writable<Points, sql.Everyone> {
-  Points.whole().for_staff(engineer)
+pub fn editable_points(raised: NewRevision) -> sql.Writable<Points, sql.Everyone> {
+  Points.whole().for_staff(raised.engineer)
 }
 
 pub type Wires {}
@@ -187,6 +197,6 @@ Wires is tables.Unowned {
 
 pub fn master_wires() -> sql.Rows<WireRow> { Wires.readable() }
 
-pub fn editable_wires(engineer: Engineer) -> sql.Writable<Wires, sql.Everyone> {
-  Wires.whole().for_staff(engineer)
+pub fn editable_wires(raised: NewRevision) -> sql.Writable<Wires, sql.Everyone> {
+  Wires.whole().for_staff(raised.engineer)
 }

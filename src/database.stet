@@ -1,6 +1,7 @@
 // The tables. Every statement in the program is checked against them when it's tested.
 import server/cached
 import server/db
+import server/db_rules
 import server/idempotency_sql
 
 pub type Migrations {}
@@ -81,5 +82,39 @@ pub Migrations is db.Schema {
         """,
     ),
     cached.create_table,
+    // A cached table is found by its revision, so a number must never be used for two lists.
+    db_rules.on_update("revision_rises_by_one", "master", "new.revision = old.revision + 1")
+      .ignorable(),
+    db_rules.on_delete("revision_is_kept", "master", "false").ignorable(),
+    // A transaction has to raise the revision before it changes the list. This is checked once for
+    // each statement, where db_rules would check each of a save's 80,000 rows.
+    db.step(
+      "changes_need_a_new_revision",
+      """
+        create function note_new_revision() returns trigger language plpgsql as $$
+          begin
+            perform set_config('splices.has_new_revision', 'yes', true);
+            return null;
+          end $$;
+        create function require_new_revision() returns trigger language plpgsql as $$
+          begin
+            if current_setting('splices.has_new_revision', true) is distinct from 'yes' then
+              raise check_violation using message = 'raise master.revision first';
+            end if;
+            return null;
+          end $$;
+        create trigger note_new_revision after update on master
+          for each row execute function note_new_revision();
+        create trigger require_new_revision
+          before insert or update or delete or truncate on master_option
+          execute function require_new_revision();
+        create trigger require_new_revision
+          before insert or update or delete or truncate on master_point
+          execute function require_new_revision();
+        create trigger require_new_revision
+          before insert or update or delete or truncate on master_wire
+          execute function require_new_revision()
+        """,
+    ).ignorable(),
   ]
 }

@@ -1,6 +1,7 @@
 // These tests run the real server beside an empty database, on a simulated network and clock.
 import json
 import keys { FakeKeys }
+import sql
 import tasks
 import server/access_test { Customer }
 import server/db { Schema }
@@ -304,15 +305,56 @@ test "a table follows the line, and each change to the master list or the option
   })
 }
 
+// Runs a transaction on the server's database, as another program would.
+fn by_hand(statements: [sql.Statement]) {
+  with db.Pool = db.new_pool(), db.Db = test_db.of_scene() {
+    db.transaction(tx => for statement in statements { tx.execute(statement) })
+  }
+}
+
+test "the database refuses a change to the master list, unless its revision is raised" {
+  with_server(() => {
+    ann = set_up_door()
+    changes: List<sql.Statement> = [
+      "insert into master_option values ('heater', 2)",
+      "update master_point set x_mm = 1",
+      "update master_wire set length_mm = 1",
+      "delete from master_wire where name = 'W2'",
+      "truncate master_wire",
+    ]
+
+    for change in changes {
+      before = ann.get(full_table).body
+      expect by_hand([change]) fails _
+      expect ann.get(full_table).body == before
+      by_hand(["update master set revision = revision + 1", change])
+      expect ann.get(full_table).body != before
+    }
+
+    expect ann.get(full_table).body == `{"revision":6,"count":0,"items":[]}`
+  })
+}
+
+test "the database never gives a revision's number to a second list" {
+  with_server(() => {
+    _ = save_master(0, door())
+    expect by_hand(["update master set revision = revision", "delete from master_wire"]) fails _
+    expect by_hand(["update master set revision = 0"]) fails _
+    expect by_hand(["delete from master"]) fails _
+    expect admin().get("/master").body == revised(1, door())
+  })
+}
+
 test "a table is worked out once, and then kept" {
   with_server(() => {
     ann = set_up_door()
     first = ann.get(full_table).body
 
-    // No route can do this, since a save changes the revision.
-    with db.Pool = db.new_pool(), db.Db = test_db.of_scene() {
-      db.transaction(tx => tx.execute("update master_wire set length_mm = 1"))
-    }
+    // Nothing can change a wire at the same revision, unless it takes the database's rule away.
+    by_hand([
+      "drop trigger require_new_revision on master_wire",
+      "update master_wire set length_mm = 1",
+    ])
 
     expect ann.get(full_table).body == first
     kill()
@@ -324,12 +366,10 @@ test "a table is worked out once, and then kept" {
 test "a stored list that's badly wired gives no table, and an engineer can still mend it" {
   with_server(() => {
     ann = set_up_door()
-    with db.Pool = db.new_pool(), db.Db = test_db.of_scene() {
-      db.transaction(tx => {
-        tx.execute("update master set revision = revision + 1")
-        tx.execute("update master_wire set to_point = 'S1' where name = 'W2'")
-      })
-    }
+    by_hand([
+      "update master set revision = revision + 1",
+      "update master_wire set to_point = 'S1' where name = 'W2'",
+    ])
 
     expect ann.get(full_table).status() == 500
     expect admin().get("/master").text_at("wires.1.to") == "S1"

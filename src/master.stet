@@ -2,12 +2,11 @@
 import error
 import format
 import json { Json }
-import sql { Row }
 import server/db { Tx }
 import server/http
 import server/row
 import server/verbs { Verbs }
-import ./access { Engineer }
+import ./access { Engineer, NewRevision }
 import ./harness { MasterList, Mistake, Name, Point, Wire }
 
 pub fn add_routes(edit router: http.Router<Text>) {
@@ -45,7 +44,7 @@ fn show(_: Engineer, edit tx: Tx) -> Revised {
   Revised { revision: revision(edit tx), list: format.Flat(load(edit tx)) }
 }
 
-data Saved is Json, Row { revision: Int }
+data Saved is Json { revision: Int }
 
 fn save(engineer: Engineer, edit tx: Tx, edited: Revised) -> Saved {
   // What's stored is the list that was sent, and only once it has passed every check.
@@ -54,18 +53,18 @@ fn save(engineer: Engineer, edit tx: Tx, edited: Revised) -> Saved {
       and any MasterList.validate(checked, _) returned _ { identical(checked, stored) }
   }
 
-  saved = tx.execute_one<Saved>("""
-    update {access.editable_revision(engineer)} set revision = revision + 1
-    where revision = {edited.revision} returning revision
-    """)
+  // The revision that has to be current is the one that the engineer edited.
+  claim before access.raise_revision(_, _, expected) { expected == edited.revision }
+
+  raised = access.raise_revision(engineer, edit tx, edited.revision)
     else fail error.conflict("The master list is at another revision.", code: "stale_revision")
 
   list = edited.list.value
   lines = tx.all<Int>("select id from {access.editable_lines(engineer)}")
   list.validate(Set.of(lines)) catch mistake { fail refusal(mistake) }
   check_keeps_used_options(engineer, edit tx, list.options)
-  replace_rows(engineer, edit tx, list)
-  saved
+  replace_rows(raised, edit tx, list)
+  Saved { revision: raised.number }
 }
 
 // Otherwise renaming an option would silently take its wires out of the variants that have it.
@@ -81,12 +80,12 @@ fn check_keeps_used_options(engineer: Engineer, edit tx: Tx, options: [Name]) {
   }
 }
 
-fn replace_rows(engineer: Engineer, edit tx: Tx, list: MasterList) {
+fn replace_rows(raised: NewRevision, edit tx: Tx, list: MasterList) {
   proved require list.is_well_wired()
 
-  options = access.editable_options(engineer)
-  points = access.editable_points(engineer)
-  wires = access.editable_wires(engineer)
+  options = access.editable_options(raised)
+  points = access.editable_points(raised)
+  wires = access.editable_wires(raised)
   tx.execute("delete from {wires}")
   tx.execute("delete from {points}")
   tx.execute("delete from {options}")
