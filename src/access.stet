@@ -1,6 +1,7 @@
 // Who is calling, and which rows they may reach. A statement takes each table from one of these
 // functions, so a handler can't forget whose rows they are.
 
+import error
 import json { Json }
 import keys
 import sql { Row }
@@ -22,8 +23,37 @@ pub Role is Row
 // which has nothing to do with a plant's line staff.
 pub type Engineer = Staff<Text>
 
-// Anyone who has signed in.
-pub type User = MaybeStaff<Text>
+// Anyone who has signed in, and the plant that their account names.
+pub check User { by: MaybeStaff<Text>, pub plant_id: Int? }
+
+pub User is verbs.Caller<Text> {
+  checks = []
+  fn admit(take by: MaybeStaff<Text>, _given: (), edit tx: Tx) -> User {
+    // Only an engineer or an admin has no plant.
+    claim if succeeds { (result.plant_id is none) == (by.staff is not none) }
+
+    if by.staff is not none { return User { by, plant_id: none } }
+    plant_id = tx.one<Int>("select plant_id from {Accounts.rows_naming(by.caller.owner())}")
+      else fail error.forbidden()
+    User { by, plant_id }
+  }
+}
+
+// The statements below already leave other plants' rows out, but no proof can see what a statement
+// returns. So their rows are tested with this as well.
+pub fn User.may_see(self, plant_id: Int) -> Bool { @plant_id is none or @plant_id == plant_id }
+
+// Whether this is another plant than the user's own.
+pub spec fn User.is_outsider_at(self, plant_id: Int) -> Bool {
+  @plant_id is some(own) and own != plant_id
+}
+
+// Fails with 500 unless the user may see the plant of each of `rows`.
+pub inline fn User.check_sees<T>(self, rows: [T], plant_of: fn(T) -> Int) {
+  if not rows.all(each => @may_see(plant_of(each))) {
+    fail error.other("a statement returned another plant's row")
+  }
+}
 
 // Only admins manage accounts.
 pub check Admin { engineer: Engineer }
@@ -93,8 +123,8 @@ pub fn editable_plants(engineer: Engineer) -> sql.Writable<Plants, sql.Everyone>
 }
 
 pub fn visible_plants(user: User) -> sql.Rows<Plants> {
-  if user.staff is some(engineer) { return editable_plants(engineer).read_only() }
-  Plants.readable_in(Accounts.tenants_of(user.caller.owner()))
+  if user.by.staff is some(engineer) { return editable_plants(engineer).read_only() }
+  Plants.readable_in(Accounts.tenants_of(user.by.caller.owner()))
 }
 
 pub type Lines {}
@@ -110,8 +140,8 @@ pub fn editable_lines(engineer: Engineer) -> sql.Writable<Lines, sql.Everyone> {
 }
 
 pub fn visible_lines(user: User) -> sql.Rows<Lines> {
-  if user.staff is some(engineer) { return editable_lines(engineer).read_only() }
-  Lines.readable_in(Accounts.tenants_of(user.caller.owner()))
+  if user.by.staff is some(engineer) { return editable_lines(engineer).read_only() }
+  Lines.readable_in(Accounts.tenants_of(user.by.caller.owner()))
 }
 
 pub type Variants {}
@@ -127,8 +157,8 @@ pub fn editable_variants(engineer: Engineer) -> sql.Writable<Variants, sql.Every
 }
 
 pub fn visible_variants(user: User) -> sql.Rows<Variants> {
-  if user.staff is some(engineer) { return editable_variants(engineer).read_only() }
-  Variants.readable_in(Accounts.tenants_of(user.caller.owner()))
+  if user.by.staff is some(engineer) { return editable_variants(engineer).read_only() }
+  Variants.readable_in(Accounts.tenants_of(user.by.caller.owner()))
 }
 
 // ## The master list

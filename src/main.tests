@@ -7,6 +7,7 @@ import server/access_test { Customer }
 import server/db { Schema }
 import server/scenarios { Reply, TestClient, anonymous, as_user, becomes_true, kill, start }
 import server/test_db
+import server/two_worlds
 import ./harness { Condition, MasterList }
 import ./samples { door, wire }
 
@@ -618,4 +619,57 @@ fn set_up_plant(name: Str) -> Customer {
 test "each route keeps plants apart" {
   set_time_limit(5m)
   access_test.run(with_master_list, set_up_plant)
+}
+
+// In each of these, Ann of Ghent has to be sent the same bytes whichever way things are in Turin.
+
+test "line staff can't tell that another plant has a line or a variant, or has used its table" {
+  set_time_limit(5m)
+  two_worlds.run(with_server, worlds => {
+    ann = set_up_door()
+    turin = add_plant("Turin")
+    bo = add_line_staff("bo", turin)
+    _ = worlds.secretly(owner: bo, outsiders: [ann, anonymous()], () => {
+      (line, variant) = (add_line("South", turin), add_variant("Sport", turin, ["mirror"]))
+      bo.get("/variants/{variant}/lines/{line}/splices")
+    })
+
+    worlds.also_get(["/lines?limit=1", "/variants?limit=2"] + tables_to_try())
+  })
+}
+
+test "line staff can't tell what the master list says of another plant's line" {
+  set_time_limit(5m)
+  two_worlds.run(with_server, worlds => {
+    ann = set_up_door()
+    turin = add_plant("Turin")
+    (line, _) = (add_line("South", turin), add_variant("Sport", turin, []))
+
+    // Turin's line gets a wire of its own, or else it loses one and is left with a loose end.
+    var with_extra = door(), with_loose_end = door()
+    with_extra.wires.push(wire("W6", "S1", "X4", when: Condition { only_lines: [line] }))
+    with_loose_end.wires[3].when.except_lines = [line]
+    _ = worlds.secretly_either(
+      owner: add_line_staff("bo", turin),
+      outsiders: [ann, anonymous()],
+      () => save_master(1, with_extra),
+      () => save_master(1, with_loose_end),
+    )
+
+    worlds.also_get(tables_to_try())
+  })
+}
+
+// Each pair of a variant and a line, where variant 3 and line 2 are Turin's.
+fn tables_to_try() -> List<Text> {
+  var paths = List<Text>()
+  for variant in 1..=3 {
+    for line in 1..=2 {
+      for ending in ["", ".csv", "?limit=1&filter=gauge%3E0", "?filter=nonsense"] {
+        paths.push("/variants/{variant}/lines/{line}/splices{ending}")
+      }
+    }
+  }
+
+  paths
 }

@@ -9,16 +9,22 @@ import ./access { Engineer, User }
 import ./api { Added, Paging, Title }
 
 pub fn add_routes(edit router: http.Router<Text>) {
-  router.read("GET /plants", list_plants)
+  router.query("GET /plants", list_plants)
   router.change("POST /plants", add_plant)
-  router.read("GET /lines", list_lines)
+  router.query("GET /lines", list_lines)
   router.change("POST /lines", add_line)
 }
 
 data Plant is Json, Row { id: Int, name: Text }
 
-fn list_plants(user: User, paging: Paging) -> Page<Plant> {
-  db.page<Plant>(access.visible_plants(user), "id", paging.page())
+fn list_plants(user: User, edit tx: Tx, paging: Paging) -> Page<Plant> {
+  claim if succeeds {
+    every plant in result.items { not user.is_outsider_at(plant.id) }
+  }
+
+  page = tx.page<Plant>(access.visible_plants(user), "id", paging.page())
+  user.check_sees(page.items, plant => plant.id)
+  page
 }
 
 data NewPlant is Json { name: Title }
@@ -40,8 +46,14 @@ pub fn check_exists(edit tx: Tx, plants: sql.Rows<access.Plants>, id: Int) {
 
 pub data Line is Json, Row { id: Int, plant_id: Int, name: Text }
 
-fn list_lines(user: User, paging: Paging) -> Page<Line> {
-  db.page<Line>(access.visible_lines(user), "id", paging.page())
+fn list_lines(user: User, edit tx: Tx, paging: Paging) -> Page<Line> {
+  claim if succeeds {
+    every line in result.items { not user.is_outsider_at(line.plant_id) }
+  }
+
+  page = tx.page<Line>(access.visible_lines(user), "id", paging.page())
+  user.check_sees(page.items, line => line.plant_id)
+  page
 }
 
 data NewLine is Json { plant_id: Int, name: Title }

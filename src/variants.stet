@@ -11,7 +11,7 @@ import ./harness { Name }
 import ./plants
 
 pub fn add_routes(edit router: http.Router<Text>) {
-  router.read("GET /variants", list_variants)
+  router.query("GET /variants", list_variants)
   router.change("POST /variants", add_variant)
   router.change("PUT /variants/:id/options", replace_options)
   router.change("DELETE /variants/:id", remove_variant)
@@ -19,8 +19,14 @@ pub fn add_routes(edit router: http.Router<Text>) {
 
 pub data Variant is Json, Row { id: Int, plant_id: Int, name: Text, options: List<Name> }
 
-fn list_variants(user: User, paging: Paging) -> Page<Variant> {
-  db.page<Variant>(access.visible_variants(user), "id", paging.page())
+fn list_variants(user: User, edit tx: Tx, paging: Paging) -> Page<Variant> {
+  claim if succeeds {
+    every variant in result.items { not user.is_outsider_at(variant.plant_id) }
+  }
+
+  page = tx.page<Variant>(access.visible_variants(user), "id", paging.page())
+  user.check_sees(page.items, variant => variant.plant_id)
+  page
 }
 
 data NewVariant is Json { plant_id: Int, name: Title, options: List<Name> }
