@@ -1,6 +1,8 @@
 // These tests run the real server beside an empty database, on a simulated network and clock.
+import csv
 import json
 import keys { FakeKeys }
+import random { Rng }
 import sql
 import tasks
 import server/access_test { Customer }
@@ -8,8 +10,11 @@ import server/db { Schema }
 import server/scenarios { Reply, TestClient, anonymous, as_user, becomes_true, kill, start }
 import server/test_db
 import server/two_worlds
-import ./harness { Condition, MasterList }
+import ./drawn
+import ./harness { Build, Condition, MasterList, Name }
 import ./samples { door, wire }
+import ./search_model
+import ./splice_table { Row }
 
 with scenarios
 
@@ -560,6 +565,114 @@ test "a colour on a sheet can't run as a formula" {
     list.wires[0].colour = "=1+1"
     _ = save_master(1, list)
     expect ann.get("{full_table}.csv").body.contains("'=1+1")
+  })
+}
+
+// ## The whole path, against a plain model
+
+data ModelVariant { id: Int, plant: Int, options: List<Name> }
+
+// Lines 1 and 2 are plant 1's, and line 3 is plant 2's.
+const line_ids: List<Int> = [1, 2, 3]
+
+fn plant_of_line(line: Int) -> Int {
+  if line == 3 { 2 } else { 1 }
+}
+
+// Returns the rows of all the pages, each of which has to be full until the last.
+fn read_pages(client: TestClient, path: Str, limit: Size, revision: Int, count: Int) -> List<Row> {
+  var rows = List<Row>(), after = ""
+  loop {
+    page = client.get("{path}&limit={limit}&after={after}")
+    expect page.int_at("revision") == revision and page.int_at("count") == count
+    expect page.int_at("items.size") == min(limit, count - rows.size)
+    rows.append(json.decode<List<Row>>(page.json_at("items")))
+    expect page.contains(`"next"`) == (rows.size < count)
+    if rows.size == count { return rows }
+    after = page.text_at("next")
+  }
+}
+
+fn Row.cells(self) -> List<Text> {
+  splice: Text = @splice else "(no splice)"
+  [splice, "{@x_mm}", "{@y_mm}", @wire, @colour, "{@gauge}", "{@length_mm}", @from, @to]
+}
+
+// Draws a search of the table at `path`, whose rows should be `all`.
+fn check_search(edit rng: Rng, client: TestClient, path: Str, revision: Int, all: [Row]) {
+  filter = if rng.below(4) == 0 { none } else { some(search_model.draw_filter(edit rng)) }
+  sort = search_model.draw_sort(edit rng)
+  expected = search_model.in_order(all.filter(row => filter?.passes(row) else true), sort)
+
+  typed = filter?.typed() else ""
+  query = "?filter={typed.percent_encode()}&sort={search_model.typed_sort(sort)}"
+  limit = drawn.pick(edit rng, [2, 3, 7, 500])
+  expect read_pages(client, "{path}{query}", limit, revision, expected.size) == expected
+
+  sheet = csv.rows(client.get("{path}.csv{query}").body, ',')
+  expect sheet[3] == ["Master list revision: {revision}"]
+  expect sheet[5] == ["Rows: {expected.size} of {all.size}"]
+  expect sheet[7..] == expected.map(row => row.cells())
+}
+
+// The model's rows come straight from `derive`, which is proved. Every table is read after every
+// step, so each change meets a full cache.
+test "counts, pages and sheets agree with a plain model, as the harness and options change" (
+  seed: u64,
+) {
+  set_time_limit(5m)
+  with_server(() => {
+    var rng = random.new(seed)
+    staff = ["Ghent", "Turin"].map(name => add_line_staff(name, add_plant(name)))
+    for line in line_ids { expect add_line("Line {line}", plant_of_line(line)) == line }
+
+    var list = drawn.draw_list(edit rng, line_ids)
+    var revision = save_master(0, list).int_at("revision")
+    var models = List.filled_by(3, index => {
+      (plant, options) = (1 + index / 2, drawn.some_of(edit rng, drawn.options, 2))
+      ModelVariant { id: add_variant("Variant {index}", plant, options), plant, options }
+    })
+
+    for step in 0..3 {
+      if step > 0 and rng.below(2) == 0 {
+        list = drawn.draw_list(edit rng, line_ids)
+        revision = save_master(revision, list).int_at("revision")
+      } else if step > 0 {
+        edit changed = models[rng.below(models.size)]
+        changed.options = drawn.some_of(edit rng, drawn.options, 2)
+        body = json.object().put("options", changed.options).finish()
+        expect admin().put("/variants/{changed.id}/options", body).status() == 204
+      }
+
+      for variant in models {
+        for line_id in line_ids {
+          path = "/variants/{variant.id}/lines/{line_id}/splices"
+          (owner, outsider) = (staff[variant.plant - 1], staff[2 - variant.plant])
+          expect outsider.get(path).status() == 404
+          if plant_of_line(line_id) != variant.plant {
+            expect owner.get(path).status() == 404
+            continue
+          }
+
+          build = Build { options: Set.of(variant.options), line_id }
+          rows = splice_table.derive(list, build) catch fault {
+            (code, splice) = match fault {
+              :loose_end(at) => ("loose_end", at)
+              :closed_loop(at) => ("closed_loop", at)
+            }
+
+            for refused in [owner.get(path), owner.get("{path}.csv")] {
+              expect refused.status() == 409 and refused.text_at("code") == code
+              expect refused.text_at("error").contains("plice {splice} ")
+            }
+
+            continue
+          }
+
+          check_search(edit rng, owner, path, revision, rows)
+        }
+      }
+    }
   })
 }
 
