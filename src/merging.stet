@@ -1,5 +1,7 @@
 // Works out the wires that are really built. A splice that's left with two wires disappears, and
 // those two become one.
+part proofs/merging
+
 import ./harness { Build, MasterList, Name, Wire, is_excluded, max_items }
 
 // One continuous wire. Its parts are the master list's wires, in order from `from` to `to`.
@@ -37,18 +39,6 @@ pub fn BuiltWire.name(self) -> Text {
 
 // How many times a wire that's called `whole` has the part `name`.
 pub spec fn times_in(whole: Str, name: Name) -> Int { whole.parts('+').count(part => part == name) }
-
-proof fn splits_back(names: [Name]) {
-  require names.size > 0
-  claim every name: Name {
-    names.join("+").parts('+').count(part => part == name) == names.count(each => each == name)
-  }
-
-  last = names[names.size - 1]
-  prove not last.bytes.has('+')
-  parts_join(names[..names.size - 1].join("+"), '+', last)
-  if names.size > 1 { splits_back(names[..names.size - 1]) }
-}
 
 pub fn BuiltWire.length_mm(self) -> Int {
   claim never panics
@@ -179,30 +169,6 @@ pub fn built_wires(master: MasterList, build: Build) -> List<BuiltWire> {
 // For each splice that has any, the indexes of the wires that end in it.
 type Ends = Map<Name, List<Int>>
 
-spec fn ends_noted(ends: Ends, point: Name) -> Int {
-  if ends.get(point) is some(indexes) { indexes.size } else { 0 }
-}
-
-spec fn points_at_wires(ends: Ends, wires: [Wire]) -> Bool {
-  every point, indexes in ends {
-    every index in indexes {
-      0 <= index < wires.size and (wires[index].from == point or wires[index].to == point)
-    }
-  }
-}
-
-spec fn is_noted(ends: Ends, point: Name, index: Int) -> Bool {
-  ends.get(point) is some(indexes) and indexes.has(index)
-}
-
-// No wire is missing from a splice that it ends in.
-spec fn notes_wires(ends: Ends, wires: [Wire]) -> Bool {
-  every index, wire in wires {
-    (ends_noted(ends, wire.from) == 0 or is_noted(ends, wire.from, index))
-      and (ends_noted(ends, wire.to) == 0 or is_noted(ends, wire.to, index))
-  }
-}
-
 fn ends_in_splices(wires: [Wire], splices: Set<Name>) -> Ends {
   claim points_at_wires(result, wires) and notes_wires(result, wires)
   claim every point: Name {
@@ -234,37 +200,6 @@ fn ends_in_splices(wires: [Wire], splices: Set<Name>) -> Ends {
 
 fn disappears(ends: Ends, point: Name) -> Bool {
   ends.get(point) is some(indexes) and indexes.size == 2
-}
-
-spec fn times_unused(unused: [Wire?], wire: Wire) -> Int {
-  unused.count(each => each == some(wire))
-}
-
-spec fn unused_ends(unused: [Wire?], point: Name) -> Int {
-  unused.sum(each => if each is some(wire) { ends_in(point, wire.from, wire.to) } else { 0 })
-}
-
-spec fn left_over(unused: [Wire?]) -> [Wire] {
-  claim result.size <= unused.size
-  claim every wire: Wire {
-    result.count(each => each == wire) == times_unused(unused, wire)
-  }
-
-  claim every point: Name { listed_ends(result, point) == unused_ends(unused, point) }
-
-  if unused.size == 0 { return [] }
-  before = left_over(unused[..unused.size - 1])
-  if unused[unused.size - 1] is some(wire) { before + [wire] } else { before }
-}
-
-spec fn is_left_of(unused: [Wire?], wires: [Wire]) -> Bool {
-  unused.size == wires.size
-    and every i in 0..wires.size { unused[i] is none or unused[i] == some(wires[i]) }
-}
-
-// The two wires of a splice that disappears are used together.
-spec fn is_paired(unused: [Wire?], ends: Ends, point: Name) -> Bool {
-  ends_noted(ends, point) != 2 or unused_ends(unused, point) == 0 or unused_ends(unused, point) == 2
 }
 
 fn merge(wires: [Wire], splices: Set<Name>) -> List<BuiltWire> {
@@ -361,6 +296,9 @@ fn merge(wires: [Wire], splices: Set<Name>) -> List<BuiltWire> {
     }
   }
 
+  // Nothing is left, no splice had one end, and those with two have gone.
+  prove every point: Name { unused_ends(unused, point) == 0 }
+  prove every splice in splices { listed_ends(wires, splice) != 1 }
   built
 }
 
@@ -444,13 +382,6 @@ fn follow(
   }
 
   BuiltWire { from: start, to: reached, parts }
-}
-
-// An end that's still unused belongs to one of the wires that are noted at its splice.
-proof fn end_is_noted(wires: [Wire], ends: Ends, unused: [Wire?], splice: Name) {
-  require is_left_of(unused, wires), notes_wires(ends, wires)
-  require ends_noted(ends, splice) > 0, unused_ends(unused, splice) > 0
-  claim any index in 0..wires.size { unused[index] is not none and is_noted(ends, splice, index) }
 }
 
 fn far_end(wire: Wire, near_end: Name) -> Name {

@@ -1,5 +1,7 @@
 // Lays the built wires out as a table. Each splice has a row for each of its wires, and a wire that
 // runs from connector to connector has one row, with no splice.
+part proofs/splice_table
+
 import json { Json }
 import sql
 import ./harness { Build, Colour, Gauge, MasterList, Name, Point, Wire, is_excluded, times_named }
@@ -143,16 +145,14 @@ pub fn derive(master: MasterList, build: Build) -> List<Row> {
 
   built = merging.built_wires(master, build)
   (splices, board) = (master.splice_names(), board_of(master))
+
+  // A built wire ends where its first and last parts do, so `row` can find both ends.
   prove every wire in built { board.has(wire.from) and board.has(wire.to) } by {
     ends_exist(wire, master)
   }
 
   rows = lay_out(built, splices, board)
   prove every each in rows { is_placed(each, master) } by { placed(each, master, splices, board) }
-  prove every splice in master.splices { splices.has(splice.name) }
-  prove every splice in master.splices {
-    rows_at(rows, splice.name) == merging.built_ends(built, splice.name)
-  }
 
   prove every part in master.wires {
     parts_named(built, part.name) == Int(not is_excluded(part, build))
@@ -163,70 +163,10 @@ pub fn derive(master: MasterList, build: Build) -> List<Row> {
   rows
 }
 
-spec fn parts_named(built: [BuiltWire], name: Name) -> Int {
-  built.sum(whole => whole.parts.count(part => part.name == name))
-}
-
-// No two wires have the same name, so to count a name is to count its wire.
-proof fn named_once(built: [BuiltWire], master: MasterList, build: Build, wire: Wire) {
-  require master.is_well_wired(), master.wires.has(wire)
-  require every whole in built {
-    every part in whole.parts { master.wires.has(part) and not is_excluded(part, build) }
-  }
-
-  require is_excluded(wire, build)
-    or merging.times_built(built, wire) == master.wires.count(each => each == wire)
-  claim parts_named(built, wire.name) == Int(not is_excluded(wire, build))
-
-  prove master.wires.count(each => each.name == wire.name) == 1
-  prove master.wires.count(each => each == wire) == 1
-  prove every other in master.wires { (other.name == wire.name) == (other == wire) }
-  prove every whole in built {
-    whole.parts.count(part => part.name == wire.name) == whole.parts.count(part => part == wire)
-  }
-
-  prove parts_named(built, wire.name) == merging.times_built(built, wire)
-}
-
-proof fn ends_exist(wire: BuiltWire, master: MasterList) {
-  require master.is_well_wired(), every part in wire.parts { master.wires.has(part) }
-  claim master.points_named(wire.from) == 1 and master.points_named(wire.to) == 1
-}
-
-proof fn placed(row: Row, master: MasterList, splices: Set<Name>, board: Map<Name, Point>) {
-  require master.is_well_wired(), is_board_of(board, master), is_on_board(row, splices, board)
-  require every name: Name { splices.has(name) == (times_named(master.splices, name) > 0) }
-  claim is_placed(row, master)
-}
-
-spec fn is_board_of(board: Map<Name, Point>, master: MasterList) -> Bool {
-  (every name: Name { board.has(name) == (master.points_named(name) > 0) })
-    and every name, point in board {
-      point.name == name and (master.connectors.has(point) or master.splices.has(point))
-    }
-}
-
 fn board_of(master: MasterList) -> Map<Name, Point> {
   claim is_board_of(result, master)
 
   Map.of(master.connectors + master.splices, point => (point.name, point))
-}
-
-spec fn is_on_board(row: Row, splices: Set<Name>, board: Map<Name, Point>) -> Bool {
-  opaque
-  row.splice == (if splices.has(row.from) { some(row.from) } else { none })
-    and (row.to_kind is :splice) == splices.has(row.to)
-    and (splices.has(row.from) or not splices.has(row.to))
-    and board.has(row.to)
-    and board.get(row.from) is some(point)
-    and point.x_mm == row.x_mm
-    and point.y_mm == row.y_mm
-}
-
-spec fn has_rows_for(rows: [Row], built: [BuiltWire], name: Name) -> Bool {
-  (parts_named(built, name) != 0 or rows_with(rows, name).is_empty())
-    and (parts_named(built, name) != 1 or is_one_wire(rows_with(rows, name)))
-    and every each in rows { times_in(each.wire, name) <= parts_named(built, name) }
 }
 
 fn lay_out(built: [BuiltWire], splices: Set<Name>, board: Map<Name, Point>) -> List<Row> {
