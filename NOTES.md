@@ -6,6 +6,7 @@
 - **What colour is a merged wire?** That of its thickest part, and among equally thick parts, that of the one whose name sorts first.
 - **What is a gauge?** A cross-section in mm², so the larger gauge is the thicker wire. With AWG numbers it would be the other way round.
 - **Can two plants share a variant?** No. A variant belongs to one plant, and any of that plant's lines can build it. Two plants may each have a variant of the same name.
+- **Is it a secret how many lines or variants other plants have?** Taken as no. Ids are numbered across plants, and all plants share the master list's revision. So from gaps in their own ids line staff can tell how many others were added, and from the revision that an engineer has saved, but not what.
 
 ## Rules that must always hold
 1. No splice in my table joins fewer than three wires.
@@ -28,4 +29,6 @@
 - A page has at most 500 rows of a table, or 100 of another list. Each page is of the master list at that moment, so start again if its `revision` changes.
 - Rows that a sort leaves tied are ordered by `from` and then by wire, in the direction of the sort's last field.
 - A sheet is CSV. It begins with its variant, options, line, revision, filter and how many of the table's rows it has.
+- To change the master list by hand in SQL, begin the transaction with `update master set revision = revision + 1`. If that leaves the wiring invalid, every table gets 500 until an engineer saves a valid list.
+- Restart the servers after restoring the database from a backup, since they may have tables cached under revisions that will be used again.
 - Plants and lines can't be renamed or removed.
