@@ -11,7 +11,7 @@ import server/scenarios { Reply, TestClient, anonymous, as_user, becomes_true, k
 import server/test_db
 import server/two_worlds
 import ./drawn
-import ./harness { Build, Condition, MasterList, Name }
+import ./harness { Build, Condition, Length, MasterList, Name }
 import ./samples { door, wire }
 import ./search_model
 import ./splice_table { Row }
@@ -348,6 +348,51 @@ test "the database never gives a revision's number to a second list" {
     expect by_hand(["update master set revision = 0"]) fails _
     expect by_hand(["delete from master"]) fails _
     expect admin().get("/master").body == revised(1, door())
+  })
+}
+
+// Copies the master list's tables, as a backup does.
+fn back_up() {
+  by_hand([
+    "drop table if exists kept_master, kept_option, kept_point, kept_wire",
+    "create table kept_master as table master",
+    "create table kept_option as table master_option",
+    "create table kept_point as table master_point",
+    "create table kept_wire as table master_wire",
+  ])
+}
+
+// Puts the last backup's rows back, under a server that's still running. A restore runs no
+// triggers.
+fn restore() {
+  by_hand([
+    "alter table master disable trigger user",
+    "select set_config('splices.has_new_revision', 'yes', true)",
+    "truncate master, master_option, master_point, master_wire",
+    "insert into master table kept_master",
+    "insert into master_option table kept_option",
+    "insert into master_point table kept_point",
+    "insert into master_wire table kept_wire",
+    "alter table master enable trigger user",
+  ])
+}
+
+fn door_with_lengths(length_mm: Length) -> MasterList {
+  var list = door()
+  for edit each in list.wires { each.length_mm = length_mm }
+  list
+}
+
+test "after a backup is restored, no table comes from a list that was lost" {
+  with_server(() => {
+    ann = set_up_door()
+    back_up()
+    _ = save_master(1, door_with_lengths(200))
+    expect ann.get(full_table).int_at("items.0.length_mm") == 200
+
+    restore()
+    expect save_master(1, door_with_lengths(300)).int_at("revision") == 2
+    expect ann.get(full_table).int_at("items.0.length_mm") == 300
   })
 }
 
