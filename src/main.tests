@@ -616,6 +616,7 @@ test "a colour on a sheet can't run as a formula" {
 // ## The whole path, against a plain model
 
 data ModelVariant { id: Int, plant: Int, options: List<Name> }
+type Change = nothing | new_list | new_list_after_restore | new_options
 
 // Lines 1 and 2 are plant 1's, and line 3 is plant 2's.
 const line_ids: List<Int> = [1, 2, 3]
@@ -671,6 +672,7 @@ test "counts, pages and sheets agree with a plain model, as the harness and opti
     staff = ["Ghent", "Turin"].map(name => add_line_staff(name, add_plant(name)))
     for line in line_ids { expect add_line("Line {line}", plant_of_line(line)) == line }
 
+    back_up()
     var list = drawn.draw_list(edit rng, line_ids)
     var revision = save_master(0, list).int_at("revision")
     var models = List.filled_by(3, index => {
@@ -678,15 +680,30 @@ test "counts, pages and sheets agree with a plain model, as the harness and opti
       ModelVariant { id: add_variant("Variant {index}", plant, options), plant, options }
     })
 
-    for step in 0..3 {
-      if step > 0 and rng.below(2) == 0 {
-        list = drawn.draw_list(edit rng, line_ids)
-        revision = save_master(revision, list).int_at("revision")
-      } else if step > 0 {
-        edit changed = models[rng.below(models.size)]
-        changed.options = drawn.some_of(edit rng, drawn.options, 2)
-        body = json.object().put("options", changed.options).finish()
-        expect admin().put("/variants/{changed.id}/options", body).status() == 204
+    var changes: List<Change> = [:new_list, :new_list_after_restore, :new_options]
+    rng.shuffle(edit changes)
+    changes.insert(0, :nothing)
+
+    for change in changes {
+      match change {
+        :nothing => {}
+        :new_list | :new_list_after_restore => {
+          // The backup is from just before the last save, whose revision is then used again.
+          if change is :new_list_after_restore {
+            restore()
+            revision -= 1
+          }
+
+          back_up()
+          list = drawn.draw_list(edit rng, line_ids)
+          revision = save_master(revision, list).int_at("revision")
+        }
+        :new_options => {
+          edit changed = models[rng.below(models.size)]
+          changed.options = drawn.some_of(edit rng, drawn.options, 2)
+          body = json.object().put("options", changed.options).finish()
+          expect admin().put("/variants/{changed.id}/options", body).status() == 204
+        }
       }
 
       for variant in models {
