@@ -30,5 +30,5 @@
 - Rows that a sort leaves tied are ordered by `from` and then by wire, in the direction of the sort's last field.
 - A sheet is CSV. It begins with its variant, options, line, revision, filter and how many of the table's rows it has.
 - To change the master list by hand in SQL, begin the transaction with `update master set revision = revision + 1`. If that leaves the wiring invalid, every table gets 500 until an engineer saves a valid list.
-- Restart the servers after restoring the database from a backup, since they may have tables cached under revisions that will be used again.
+- After the database is restored from a backup, the numbers of the revisions that were lost are used again.
 - Plants and lines can't be renamed or removed.

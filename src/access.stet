@@ -165,7 +165,7 @@ pub fn visible_variants(user: User) -> sql.Rows<Variants> {
 // Only engineers may change it. It's read for any caller, to work out their tables, but it names
 // every plant's lines, so only an engineer may be shown it. `sequence` keeps the order of a list.
 
-pub data RevisionRow is Row { revision: Int }
+pub data RevisionRow is Row { revision: Int, stamp: Text }
 pub data OptionRow is Row { sequence: Int, name: Name }
 pub data PointRow is Row { sequence: Int, is_splice: Bool, point: Point }
 pub data WireRow is Row { sequence: Int, wire: Wire }

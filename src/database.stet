@@ -82,7 +82,7 @@ pub Migrations is db.Schema {
         """,
     ),
     cached.create_table,
-    // A cached table is found by its revision, so a number must never be used for two lists.
+    // A save is only checked against the revision's number, so that must never go back.
     db_rules.on_update("revision_rises_by_one", "master", "new.revision = old.revision + 1")
       .ignorable(),
     db_rules.on_delete("revision_is_kept", "master", "false").ignorable(),
@@ -114,6 +114,21 @@ pub Migrations is db.Schema {
         create trigger require_new_revision
           before insert or update or delete or truncate on master_wire
           execute function require_new_revision()
+        """,
+    ).ignorable(),
+    // Restoring a backup does take the number back, so each revision also gets a random stamp.
+    db.step(
+      "stamp_each_revision",
+      """
+        alter table master
+          add column stamp uuid not null default '00000000-0000-0000-0000-000000000000';
+        create function stamp_revision() returns trigger language plpgsql as $$
+          begin
+            new.stamp = gen_random_uuid();
+            return new;
+          end $$;
+        create trigger stamp_revision before update on master
+          for each row execute function stamp_revision()
         """,
     ).ignorable(),
   ]

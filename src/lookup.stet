@@ -5,7 +5,7 @@ import server/cached
 import server/db { Tx }
 import ./access { User }
 import ./harness { Build, Name }
-import ./master
+import ./master { Revision }
 import ./merging { Fault }
 import ./plants { Line }
 import ./splice_table { Row }
@@ -15,7 +15,7 @@ import ./variants { Variant }
 pub type Table {
   pub readonly variant: Variant,
   pub readonly line: Line,
-  pub readonly revision: Int,
+  pub readonly revision: Revision,
   pub readonly rows: List<Row>,
 }
   claim @variant.plant_id == @line.plant_id
@@ -81,7 +81,7 @@ fn choose(user: User, variant: Variant?, line: Line?) -> (Variant, Line)? {
 
 // This is the cache's key. It has all that a table depends on, and `answer` reads the same snapshot
 // that the revision came from. So an entry can't go stale, and no write has to end one.
-data TableInputs is Json { revision: Int, options: List<Name>, line_id: Int }
+data TableInputs is Json { revision: Revision, options: List<Name>, line_id: Int }
 
 fn cached_rows(edit tx: Tx, plant_id: Int, inputs: TableInputs) -> List<Row> {
   cached.get<TableInputs, Text>(edit tx, "{plant_id}", inputs)

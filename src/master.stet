@@ -2,6 +2,7 @@
 import error
 import format
 import json { Json }
+import sql
 import server/db { Tx }
 import server/http
 import server/row
@@ -17,9 +18,12 @@ pub fn add_routes(edit router: http.Router<Text>) {
   })
 }
 
-// Each save adds one to the revision. The list is empty at revision 0.
-pub fn revision(edit tx: Tx) -> Int {
-  row.required(tx.one<Int>("select revision from {access.master_revision()}"))
+// Each save adds one to the number. The list is empty at revision 0. Numbers are used again after a
+// backup is restored, so it takes the stamp as well to tell two lists apart.
+pub data Revision is Json, sql.Row { number: Int, stamp: Text }
+
+pub fn revision(edit tx: Tx) -> Revision {
+  row.required(tx.one<Revision>("select revision as number, stamp from {access.master_revision()}"))
 }
 
 pub fn load(edit tx: Tx) -> MasterList {
@@ -41,7 +45,7 @@ fn load_points(edit tx: Tx, are_splices: Bool) -> List<Point> {
 data Revised is Json { revision: Int, list: format.Flat<MasterList> }
 
 fn show(_: Engineer, edit tx: Tx) -> Revised {
-  Revised { revision: revision(edit tx), list: format.Flat(load(edit tx)) }
+  Revised { revision: revision(edit tx).number, list: format.Flat(load(edit tx)) }
 }
 
 data Saved is Json { revision: Int }

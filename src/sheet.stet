@@ -28,7 +28,7 @@ pub fn write(table: Table, filter: Str, rows: [Row]) -> csv.Writer {
   sheet.write_row(["Variant: {table.variant.name}"])
   sheet.write_row(["Options: {if options.is_empty() { "none" } else { options.join(" ") }}"])
   sheet.write_row(["Line: {table.line.name}"])
-  sheet.write_row(["Master list revision: {table.revision}"])
+  sheet.write_row(["Master list revision: {table.revision.number}"])
   sheet.write_row(["Filter: {if filter.is_blank() { "none" } else { filter }}"])
   sheet.write_row(["Rows: {rows.size} of {table.rows.size}"])
   sheet.write_row(headings)

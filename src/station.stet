@@ -34,7 +34,7 @@ fn show_page(
   query = wanted.query(user, table)
   count = row.required(tx.one<Int>(query.select_count()))
   page = query.page_in<Row>(edit tx, paging.page())
-  TablePage { revision: table.revision, count, items: page.items, next: page.next }
+  TablePage { revision: table.revision.number, count, items: page.items, next: page.next }
 }
 
 // A sheet has every row that passes the filter, and no pages.
@@ -42,7 +42,7 @@ fn send_sheet(user: User, edit tx: Tx, variant: Int, line: Int, wanted: Search) 
   table = lookup.find(user, edit tx, variant, line)
   rows = tx.all<Row>(wanted.query(user, table).select<Row>())
   sheets.download(
-    "splices-variant-{variant}-line-{line}-revision-{table.revision}.csv",
+    "splices-variant-{variant}-line-{line}-revision-{table.revision.number}.csv",
     sheet.write(table, wanted.filter, rows),
   )
 }
