@@ -564,6 +564,21 @@ test "pages follow each other in any order, with each row once" {
   })
 }
 
+test "a page doesn't follow one from before the variant's options changed" {
+  with_server(() => {
+    ann = set_up_door()
+    _ = admin().put("/variants/1/options", `{"options":["mirror"]}`)
+    first = ann.get("{full_table}?limit=2")
+    expect rows_in(first) == "S2:W1+W3 S2:W4"
+
+    // This table has the same revision and count, and W1 and W3 are in other rows.
+    _ = admin().put("/variants/1/options", `{"options":["central_lock"]}`)
+    second = ann.get("{full_table}?limit=2&after={first.text_at("next")}")
+    expect second.status() == 409 and second.text_at("code") == "table_changed"
+    expect rows_in(ann.get(full_table)) == "S1:W1 S1:W2 S1:W3+W4"
+  })
+}
+
 test "splices that are equally far along the board are ordered across it" {
   with_server(() => {
     ann = set_up_door()
