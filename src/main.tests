@@ -676,8 +676,21 @@ fn check_search(edit rng: Rng, client: TestClient, path: Str, revision: Int, all
   expect sheet[7..] == expected.map(row => row.cells())
 }
 
+// A reader who has had the first row of a table that had `rows`.
+data Reader { rows: List<Row>, next: Text }
+
+// Whatever has changed since, they get the rest of that very table, or are told to start again.
+fn Reader.check_rest(self, client: TestClient, path: Str, rows_now: [Row]) {
+  page = client.get("{path}?after={@next}")
+  if rows_now == @rows {
+    expect json.decode<List<Row>>(page.json_at("items")) == search_model.in_order(@rows, [])[1..]
+  } else {
+    expect page.status() == 409 and page.text_at("code") == "table_changed"
+  }
+}
+
 // The model's rows come straight from `derive`, which is proved. Every table is read after every
-// step, so each change meets a full cache.
+// step, so each change meets a full cache, and a reader who is between two pages.
 test "counts, pages and sheets agree with a plain model, as the harness and options change" (
   seed: u64,
 ) {
@@ -699,6 +712,7 @@ test "counts, pages and sheets agree with a plain model, as the harness and opti
     rng.shuffle(edit changes)
     changes.insert(0, :nothing)
 
+    var readers = Map<Text, Reader>()
     for change in changes {
       match change {
         :nothing => {}
@@ -747,6 +761,10 @@ test "counts, pages and sheets agree with a plain model, as the harness and opti
           }
 
           check_search(edit rng, owner, path, revision, rows)
+          if readers.get(path) is some(reader) { reader.check_rest(owner, path, rows) }
+          if rows.size > 1 {
+            readers[path] = Reader { rows, next: owner.get("{path}?limit=1").text_at("next") }
+          }
         }
       }
     }
