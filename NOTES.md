@@ -14,7 +14,7 @@
 3. I never see a wire that my variant's options or my line exclude, alone or in a merged wire. Every other wire is built exactly once.
 4. Both ends of every wire are in exactly one splice or connector, and merging never changes what's connected to what.
 5. I never see another plant's variants or lines, not even in a count, a page or a sheet.
-6. My table always comes from the master list and the options as they are now, and never from half of an edit.
+6. My table always comes from the master list and the options as they are now, and never from half of an edit. Its pages are all of one table.
 7. An engineer's save never silently undoes another's edit to the master list.
 
 ## Other rules that a user would notice
@@ -26,7 +26,7 @@
 - A variant or a condition can only name options that the master list has, and the master list can't drop one that a variant has.
 - A master list has at most 10,000 each of options, connectors, splices and wires, in 8 MiB. Any other request has at most 64 KiB.
 - A length is 1 to 1,000,000 whole millimetres, a coordinate is within 1,000,000 mm of zero, and a gauge is 0.01 to 1,000 mm², with at most two decimals.
-- A page has at most 500 rows of a table, or 100 of another list. Each page is of the master list at that moment, so start again if its `revision` changes.
+- A page has at most 500 rows of a table, or 100 of another list. If a table's rows have changed since the last page, the next gets 409 with the code `table_changed`, so start again.
 - Rows that a sort leaves tied are ordered by `from` and then by wire, in the direction of the sort's last field.
 - A sheet is CSV. It begins with its variant, options, line, revision, filter and how many of the table's rows it has.
 - To change the master list by hand in SQL, begin the transaction with `update master set revision = revision + 1`. If that leaves the wiring invalid, every table gets 500 until an engineer saves a valid list.

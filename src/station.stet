@@ -1,6 +1,9 @@
 // The routes that line staff use at a station.
+import codec
+import error
 import json { Json }
-import server/db { Tx }
+import sha256
+import server/db { PageRequest, Tx }
 import server/http
 import server/owned
 import server/row
@@ -31,10 +34,34 @@ fn show_page(
   paging: owned.Wanted<500>,
 ) -> TablePage {
   table = lookup.find(user, edit tx, variant, line)
+  digest = digest_of(table.rows)
+  request = page_within(digest, paging.page())
+
   query = wanted.query(user, table)
   count = row.required(tx.one<Int>(query.select_count()))
-  page = query.page_in<Row>(edit tx, paging.page())
-  TablePage { revision: table.revision.number, count, items: page.items, next: page.next }
+  page = query.page_in<Row>(edit tx, request)
+  next = page.next.map(place => "{digest}.{place}")
+  TablePage { revision: table.revision.number, count, items: page.items, next }
+}
+
+// A page's `next` begins with this. It goes by the rows alone, so an edit that leaves them as they
+// were doesn't interrupt a reader.
+fn digest_of(rows: List<Row>) -> Text { codec.hex(sha256.sha256(json.encode(rows))[..16]) }
+
+// Takes the digest off `after`, and fails unless it's that of the table as it is now.
+fn page_within(digest: Str, asked: PageRequest) -> PageRequest {
+  after = asked.after else return asked
+  (begun, some(place)) = after.cut('.')
+    else fail error.bad_request("after has to be the value of next from an earlier page")
+
+  if begun != digest {
+    fail error.conflict(
+      "The table has changed. Start again at its first page.",
+      code: "table_changed",
+    )
+  }
+
+  PageRequest { ..asked, after: place }
 }
 
 // A sheet has every row that passes the filter, and no pages.
