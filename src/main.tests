@@ -109,6 +109,37 @@ test "only admins manage accounts, and a token ends when it's replaced or its ac
   })
 }
 
+// Calls `meanwhile` halfway through a request's body. If that took much longer, the library would
+// sign the client in again.
+fn send_slowly(
+  client: TestClient,
+  method: Str,
+  path: Str,
+  meanwhile: concurrent fn() -> Reply,
+) -> Reply {
+  replies = tasks.map_index(2, i => {
+    if i == 0 {
+      return client.with_slow_body(2s).call(method, path, `{"padding":"to be slow"}`)
+    }
+
+    _ = tasks.sleep(1s)
+    meanwhile()
+  })
+
+  expect replies[1].status() < 300
+  replies[0]
+}
+
+test "an admin who is removed during a request isn't given another admin's token" {
+  with_server(() => {
+    mal = add_account("mal", `{"name":"Mal","role":"admin"}`)
+    ada = add_account("ada", `{"name":"Ada","role":"admin"}`)
+    reply = send_slowly(mal, "POST", "/accounts/2/token", () => ada.delete("/accounts/1"))
+    expect reply.status() == 401
+    expect ada.get("/accounts").status() == 200
+  })
+}
+
 test "a line belongs to one plant, whose staff alone see it" {
   with_server(() => {
     (ghent, turin) = (add_plant("Ghent"), add_plant("Turin"))
