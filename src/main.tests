@@ -7,7 +7,9 @@ import sql
 import tasks
 import server/access_test { Customer }
 import server/db { Schema }
-import server/scenarios { Reply, TestClient, anonymous, as_user, becomes_true, kill, start }
+import server/scenarios {
+  Reply, TestClient, anonymous, as_user, becomes_true, fill_in_path, kill, served_routes, start,
+}
 import server/test_db
 import server/two_worlds
 import ./drawn
@@ -858,6 +860,33 @@ fn set_up_plant(name: Str) -> Customer {
 test "each route keeps plants apart" {
   set_time_limit(5m)
   access_test.run(with_master_list, set_up_plant)
+}
+
+// This finds each route too. An admin may use them all, and line staff are let in another way.
+test "no route serves a request whose token ends before its body has come" {
+  set_time_limit(120s)
+  is_removed = each(true, false)
+  with_server(() => {
+    ann = set_up_door()
+    var callers = List<(TestClient, Int, Text, Text)>()
+    for (method, pattern) in served_routes() {
+      if pattern == "/healthz" { continue }
+      id = admin().post("/accounts", `{"name":"Mal","role":"admin"}`).int_at("id")
+      mal = with_token("mal", admin().post("/accounts/{id}/token", "").text_at("token"))
+      callers.push((mal, id, method, fill_in_path(pattern, ["1"])[0]))
+    }
+
+    expect callers.size > 10
+    callers.push((ann, 1, "GET", full_table))
+    for (client, id, method, path) in callers {
+      reply = send_slowly(client, method, path, () => {
+        if is_removed { return admin().delete("/accounts/{id}") }
+        admin().post("/accounts/{id}/token", "")
+      })
+
+      expect reply.status() == 401
+    }
+  })
 }
 
 // In each of these, Ann of Ghent has to be sent the same bytes whichever way things are in Turin.
