@@ -16,6 +16,7 @@
 5. I never see another plant's variants or lines, not even in a count, a page or a sheet.
 6. My table always comes from the master list and the options as they are now, and never from half of an edit. Its pages are all of one table.
 7. An engineer's save never silently undoes another's edit to the master list.
+8. Once an account is removed or its token is replaced, that token starts no more work, even in a request that was already being sent.
 
 ## Other rules that a user would notice
 - A variant that can't be built on a line gets 409 there, with the code `loose_end` or `closed_loop` and the first splice at fault. Saving the master list doesn't try every variant, so an engineer should look up the tables that an edit touches.

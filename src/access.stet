@@ -7,7 +7,7 @@ import keys
 import sql { Row }
 import server/auth
 import server/db { Tx }
-import server/http { MaybeStaff, Staff }
+import server/http { MaybeStaff, SignedIn, Staff }
 import server/tables
 import server/verbs
 import ./harness { Name, Point, Wire }
@@ -19,22 +19,45 @@ pub type Role = line_staff | engineer | admin
 pub Role is Json
 pub Role is Row
 
+// Who has signed in, and with which token. The first admin's is a setting, so it has no hash.
+pub type Caller { id: Text, token_hash: [u8; 32]? }
+
+data Seat is Row { plant_id: Int? }
+
+// Returns the plant that the caller's account names. Sign-in comes before a request's body, which
+// its client can hold back, so this also fails if their token has ended since.
+fn confirm_account(by: SignedIn<Caller>, edit tx: Tx) -> Int? {
+  hash = try by.id.token_hash
+  seat = tx.one<Seat>(
+    "select plant_id from {Accounts.rows_naming(by.owner())} where token_hash = {hash}"
+  ) else fail error.new(401, code: "token_ended")
+  seat.plant_id
+}
+
 // An engineer or an admin, who both work across plants. The library's word for them is "staff",
 // which has nothing to do with a plant's line staff.
-pub type Engineer = Staff<Text>
+pub check Engineer { staff: Staff<Caller> }
+
+pub Engineer is verbs.Caller<Caller> {
+  checks = []
+  fn admit(take by: Staff<Caller>, _given: (), edit tx: Tx) -> Engineer {
+    _ = confirm_account(http.caller_of_staff(by), edit tx)
+    Engineer { staff: by }
+  }
+}
 
 // Anyone who has signed in, and the plant that their account names.
-pub check User { by: MaybeStaff<Text>, pub plant_id: Int? }
+pub check User { by: MaybeStaff<Caller>, pub plant_id: Int? }
 
-pub User is verbs.Caller<Text> {
+pub User is verbs.Caller<Caller> {
   checks = []
-  fn admit(take by: MaybeStaff<Text>, _given: (), edit tx: Tx) -> User {
+  fn admit(take by: MaybeStaff<Caller>, _given: (), edit tx: Tx) -> User {
     // Only an engineer or an admin has no plant.
     claim if succeeds { (result.plant_id is none) == (by.staff is not none) }
 
+    plant_id = confirm_account(by.caller, edit tx)
     if by.staff is not none { return User { by, plant_id: none } }
-    plant_id = tx.one<Int>("select plant_id from {Accounts.rows_naming(by.caller.owner())}")
-      else fail error.forbidden()
+    if plant_id is none { fail error.forbidden() }
     User { by, plant_id }
   }
 }
@@ -58,11 +81,12 @@ pub inline fn User.check_sees<T>(self, rows: [T], plant_of: fn(T) -> Int) {
 // Only admins manage accounts.
 pub check Admin { engineer: Engineer }
 
-pub Admin is verbs.Caller<Text> {
+pub Admin is verbs.Caller<Caller> {
   checks = ["admin"]
   role = Int(Role.admin)
-  fn admit(take by: Engineer, _given: (), edit _tx: verbs.NoDatabase) -> Admin {
-    Admin { engineer: by }
+  fn admit(take by: Staff<Caller>, _given: (), edit tx: Tx) -> Admin {
+    _ = confirm_account(http.caller_of_staff(by), edit tx)
+    Admin { engineer: Engineer { staff: by } }
   }
 }
 
@@ -72,19 +96,27 @@ const first_admin_id: Str = "0"
 data TokenOwner is Row { id: Int, role: Role }
 
 // The first admin's token is a setting. Every other is stored, as its hash.
-pub fn sign_in(request: http.SignInRequest, admin_token: keys.Key) -> auth.SignIn<Text> {
+pub fn sign_in(request: http.SignInRequest, admin_token: keys.Key) -> auth.SignIn<Caller> {
   proof = auth.verify_key("ADMIN_TOKEN", request.bearer(), admin_token) catch e {
     return auth.key_unavailable(e)
   }
 
   if proof is not none {
-    return auth.by_proof_lookup(proof, _ => :found(copy first_admin_id, Int(Role.admin)))
+    return auth.by_proof_lookup_with_id(
+      proof,
+      _ => :found(Caller { id: first_admin_id, token_hash: none }, Int(Role.admin)),
+      caller => caller.id,
+    )
   }
 
-  auth.by_hash(request.bearer(), hash => {
-    owner = Accounts.whole().find_by_token<TokenOwner>("token_hash", hash) else return :unknown
-    :found("{owner.id}", Int(owner.role))
-  })
+  auth.by_hash_with_id(
+    request.bearer(),
+    hash => {
+      owner = Accounts.whole().find_by_token<TokenOwner>("token_hash", hash) else return :unknown
+      :found(Caller { id: "{owner.id}", token_hash: hash }, Int(owner.role))
+    },
+    caller => caller.id,
+  )
 }
 
 // The tenants are plants.
@@ -103,7 +135,7 @@ Accounts is tables.OfTenant {
 Accounts is tables.Admits { member_column = "id" }
 
 pub fn editable_accounts(admin: Admin) -> sql.Writable<Accounts, sql.Everyone> {
-  Accounts.whole().for_staff(admin.engineer)
+  Accounts.whole().for_staff(admin.engineer.staff)
 }
 
 pub fn Admin.plants(self) -> sql.Rows<Plants> { editable_plants(@engineer).read_only() }
@@ -119,11 +151,11 @@ Plants is tables.OfTenant {
 }
 
 pub fn editable_plants(engineer: Engineer) -> sql.Writable<Plants, sql.Everyone> {
-  Plants.whole().for_staff(engineer)
+  Plants.whole().for_staff(engineer.staff)
 }
 
 pub fn visible_plants(user: User) -> sql.Rows<Plants> {
-  if user.by.staff is some(engineer) { return editable_plants(engineer).read_only() }
+  if user.by.staff is some(staff) { return Plants.whole().for_staff(staff).read_only() }
   Plants.readable_in(Accounts.tenants_of(user.by.caller.owner()))
 }
 
@@ -136,11 +168,11 @@ Lines is tables.OfTenant {
 }
 
 pub fn editable_lines(engineer: Engineer) -> sql.Writable<Lines, sql.Everyone> {
-  Lines.whole().for_staff(engineer)
+  Lines.whole().for_staff(engineer.staff)
 }
 
 pub fn visible_lines(user: User) -> sql.Rows<Lines> {
-  if user.by.staff is some(engineer) { return editable_lines(engineer).read_only() }
+  if user.by.staff is some(staff) { return Lines.whole().for_staff(staff).read_only() }
   Lines.readable_in(Accounts.tenants_of(user.by.caller.owner()))
 }
 
@@ -153,11 +185,11 @@ Variants is tables.OfTenant {
 }
 
 pub fn editable_variants(engineer: Engineer) -> sql.Writable<Variants, sql.Everyone> {
-  Variants.whole().for_staff(engineer)
+  Variants.whole().for_staff(engineer.staff)
 }
 
 pub fn visible_variants(user: User) -> sql.Rows<Variants> {
-  if user.by.staff is some(engineer) { return editable_variants(engineer).read_only() }
+  if user.by.staff is some(staff) { return Variants.whole().for_staff(staff).read_only() }
   Variants.readable_in(Accounts.tenants_of(user.by.caller.owner()))
 }
 
@@ -186,7 +218,7 @@ pub check NewRevision { engineer: Engineer, pub number: Int }
 // Returns none if the master list is no longer at the revision that was `edited`.
 pub fn raise_revision(engineer: Engineer, edit tx: Tx, edited: Int) -> NewRevision? {
   number = try tx.execute_one<Int>("""
-    update {Revision.whole().for_staff(engineer)} set revision = revision + 1
+    update {Revision.whole().for_staff(engineer.staff)} set revision = revision + 1
     where revision = {edited} returning revision
     """)
   NewRevision { engineer, number }
@@ -202,7 +234,7 @@ Options is tables.Unowned {
 pub fn master_options() -> sql.Rows<OptionRow> { Options.readable() }
 
 pub fn editable_options(raised: NewRevision) -> sql.Writable<Options, sql.Everyone> {
-  Options.whole().for_staff(raised.engineer)
+  Options.whole().for_staff(raised.engineer.staff)
 }
 
 pub type Points {}
@@ -215,7 +247,7 @@ Points is tables.Unowned {
 pub fn master_points() -> sql.Rows<PointRow> { Points.readable() }
 
 pub fn editable_points(raised: NewRevision) -> sql.Writable<Points, sql.Everyone> {
-  Points.whole().for_staff(raised.engineer)
+  Points.whole().for_staff(raised.engineer.staff)
 }
 
 pub type Wires {}
@@ -228,5 +260,5 @@ Wires is tables.Unowned {
 pub fn master_wires() -> sql.Rows<WireRow> { Wires.readable() }
 
 pub fn editable_wires(raised: NewRevision) -> sql.Writable<Wires, sql.Everyone> {
-  Wires.whole().for_staff(raised.engineer)
+  Wires.whole().for_staff(raised.engineer.staff)
 }

@@ -8,7 +8,7 @@ import system
 import server/config
 import server/db { Db, Tx }
 import server/http
-import ./access { Role }
+import ./access { Caller, Role }
 import ./accounts
 import ./api
 import ./database
@@ -17,7 +17,7 @@ import ./plants
 import ./station
 import ./variants
 
-fn add_routes(edit router: http.Router<Text>) {
+fn add_routes(edit router: http.Router<Caller>) {
   accounts.add_routes(edit router)
   plants.add_routes(edit router)
   master.add_routes(edit router)

@@ -7,10 +7,10 @@ import server/db { Tx }
 import server/http
 import server/row
 import server/verbs { Verbs }
-import ./access { Engineer, NewRevision }
+import ./access { Caller, Engineer, NewRevision }
 import ./harness { MasterList, Mistake, Name, Point, Wire }
 
-pub fn add_routes(edit router: http.Router<Text>) {
+pub fn add_routes(edit router: http.Router<Caller>) {
   // Twice this much, in short option names, would need more than a request's memory.
   router.with(http.Options { max_body: 8 << 20, cpu: 5s }, group => {
     group.query("GET /master", show)

@@ -5,10 +5,10 @@ import sql { Row }
 import server/db { Page, Tx }
 import server/http { Created }
 import server/verbs { Verbs }
-import ./access { Engineer, User }
+import ./access { Caller, Engineer, User }
 import ./api { Added, Paging, Title }
 
-pub fn add_routes(edit router: http.Router<Text>) {
+pub fn add_routes(edit router: http.Router<Caller>) {
   router.query("GET /plants", list_plants)
   router.change("POST /plants", add_plant)
   router.query("GET /lines", list_lines)

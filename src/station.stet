@@ -9,13 +9,13 @@ import server/owned
 import server/row
 import server/sheets
 import server/verbs { Verbs }
-import ./access { User }
+import ./access { Caller, User }
 import ./lookup
 import ./search { Search }
 import ./sheet
 import ./splice_table { Row }
 
-pub fn add_routes(edit router: http.Router<Text>) {
+pub fn add_routes(edit router: http.Router<Caller>) {
   router.with(http.Options { cpu: 5s }, group => {
     group.query("GET /variants/:variant/lines/:line/splices", show_page)
     group.query("GET /variants/:variant/lines/:line/splices.csv", send_sheet)

@@ -5,12 +5,12 @@ import sql { Row }
 import server/db { Page, Tx }
 import server/http { Created }
 import server/verbs { Verbs }
-import ./access { Engineer, User }
+import ./access { Caller, Engineer, User }
 import ./api { Added, Paging, Title }
 import ./harness { Name }
 import ./plants
 
-pub fn add_routes(edit router: http.Router<Text>) {
+pub fn add_routes(edit router: http.Router<Caller>) {
   router.query("GET /variants", list_variants)
   router.change("POST /variants", add_variant)
   router.change("PUT /variants/:id/options", replace_options)
