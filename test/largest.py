@@ -1,9 +1,11 @@
 #!/usr/bin/env python3
 """Runs the largest master lists that are allowed through the built program."""
+import contextlib
 import csv
 import io
 import json
 import os
+import socket
 import subprocess
 import time
 import urllib.error
@@ -94,6 +96,28 @@ def test_most_rows():
     assert len(positions) == 2 * MOST and positions == sorted(positions)
 
 
+def test_slowest_searches():
+    """One account sends more slow searches than the database has connections. Others are served."""
+    account = call("POST", "/accounts", {"name": "Mal", "role": "line_staff", "plant_id": 1}, 201)
+    token = call("POST", f"/accounts/{account['id']}/token", expected=201)["token"]
+    search = " or ".join(f'wire like "%{"0" * 15}_X{i}"' for i in range(490))
+    server = urllib.parse.urlsplit(os.environ["URL"])
+    request = (
+        f"GET {TABLE}?filter={urllib.parse.quote(search)} HTTP/1.1\r\n"
+        f"Host: {server.netloc}\r\nAuthorization: Bearer {token}\r\n\r\n"
+    )
+
+    # Hanging up ends the searches, each of which would take half a minute.
+    with contextlib.ExitStack() as connections:
+        for _ in range(20):
+            connection = socket.create_connection((server.hostname, server.port))
+            connections.enter_context(connection).sendall(request.encode())
+        time.sleep(3)
+        began = time.monotonic()
+        call("GET", "/lines")
+        assert time.monotonic() - began < 10, "one account's searches held everyone up"
+
+
 def test_longest_wire():
     """All of the wires but one merge. The cursor after that row still has to fit in a request."""
     stops = [name("X", 1)] + [name("S", i) for i in range(MOST - 2)] + [name("X", 2)]
@@ -139,6 +163,7 @@ try:
     call("POST", "/plants", {"name": "Ghent"}, 201)
     call("POST", "/lines", {"plant_id": 1, "name": "North"}, 201)
     test_most_rows()
+    test_slowest_searches()
     test_longest_wire()
     test_most_memory()
 finally:
