@@ -96,26 +96,27 @@ def test_most_rows():
     assert len(positions) == 2 * MOST and positions == sorted(positions)
 
 
-def test_slowest_searches():
-    """One account sends more slow searches than the database has connections. Others are served."""
+def test_slowest_searches(paths):
+    """One account floods each route that takes a search. Others are still served, on all of them."""
     account = call("POST", "/accounts", {"name": "Mal", "role": "line_staff", "plant_id": 1}, 201)
     token = call("POST", f"/accounts/{account['id']}/token", expected=201)["token"]
     search = " or ".join(f'wire like "%{"0" * 15}_X{i}"' for i in range(490))
     server = urllib.parse.urlsplit(os.environ["URL"])
-    request = (
-        f"GET {TABLE}?filter={urllib.parse.quote(search)} HTTP/1.1\r\n"
+    after_path = (
+        f"?filter={urllib.parse.quote(search)} HTTP/1.1\r\n"
         f"Host: {server.netloc}\r\nAuthorization: Bearer {token}\r\n\r\n"
     )
 
     # Hanging up ends the searches, each of which would take half a minute.
     with contextlib.ExitStack() as connections:
-        for _ in range(20):
+        for path in paths * 20:
             connection = socket.create_connection((server.hostname, server.port))
-            connections.enter_context(connection).sendall(request.encode())
+            connections.enter_context(connection).sendall(f"GET {path}{after_path}".encode())
         time.sleep(3)
-        began = time.monotonic()
-        call("GET", "/lines")
-        assert time.monotonic() - began < 10, "one account's searches held everyone up"
+        for path in ["/lines"] + paths:
+            began = time.monotonic()
+            call("GET", path)
+            assert time.monotonic() - began < 10, f"one account's searches held up {path}"
 
 
 def test_longest_wire():
@@ -163,7 +164,7 @@ try:
     call("POST", "/plants", {"name": "Ghent"}, 201)
     call("POST", "/lines", {"plant_id": 1, "name": "North"}, 201)
     test_most_rows()
-    test_slowest_searches()
+    test_slowest_searches([TABLE, TABLE + ".csv"])
     test_longest_wire()
     test_most_memory()
 finally:
