@@ -8,6 +8,8 @@ import sql { Row }
 import server/auth
 import server/db { Tx }
 import server/http { MaybeStaff, SignedIn, Staff }
+import server/marks
+import server/slots
 import server/tables
 import server/verbs
 import ./harness { Name, Point, Wire }
@@ -60,6 +62,20 @@ pub User is verbs.Caller<Caller> {
     if plant_id is none { fail error.forbidden() }
     User { by, plant_id }
   }
+}
+
+// Of a server's 16 connections to the database.
+const connections_per_account = 3
+
+// Runs `read` on one snapshot, for work that the user can make slow, as by a long filter. Their
+// account's other requests wait without a connection, so it can't take them all.
+pub fn User.read_in_turn<R: Owned>(self, read: marks.Snapshot<Tx, R, error.Error>) -> R {
+  slots.run_when_free("account {@by.caller.id.id}", () => connections_per_account, 20s, () => {
+    db.snapshot(tx => {
+      _ = confirm_account(@by.caller, edit tx)  // Their token may have ended while they waited.
+      read(edit tx)
+    })
+  }) else fail error.new(429, code: "busy")
 }
 
 // The statements below already leave other plants' rows out, but no proof can see what a statement

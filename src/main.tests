@@ -823,6 +823,13 @@ test "a save is whole or not made at all, whatever fails" {
   })
 }
 
+test "stations that share an account all get their turn" {
+  with_server(() => {
+    ann = set_up_door()
+    expect tasks.map_index(40, _ => ann.get(full_table).int_at("count")).all(count => count == 6)
+  })
+}
+
 fn with_master_list(scene: fn()) {
   with_server(() => {
     _ = save_master(0, door())

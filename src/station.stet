@@ -3,7 +3,7 @@ import codec
 import error
 import json { Json }
 import sha256
-import server/db { PageRequest, Tx }
+import server/db { PageRequest }
 import server/http
 import server/owned
 import server/row
@@ -17,8 +17,8 @@ import ./splice_table { Row }
 
 pub fn add_routes(edit router: http.Router<Caller>) {
   router.with(http.Options { cpu: 5s }, group => {
-    group.query("GET /variants/:variant/lines/:line/splices", show_page)
-    group.query("GET /variants/:variant/lines/:line/splices.csv", send_sheet)
+    group.read("GET /variants/:variant/lines/:line/splices", show_page)
+    group.read("GET /variants/:variant/lines/:line/splices.csv", send_sheet)
   })
 }
 
@@ -27,21 +27,22 @@ data TablePage is Json { revision: Int, count: Int, items: List<Row>, next: Text
 
 fn show_page(
   user: User,
-  edit tx: Tx,
   variant: Int,
   line: Int,
   wanted: Search,
   paging: owned.Wanted<500>,
 ) -> TablePage {
-  table = lookup.find(user, edit tx, variant, line)
-  digest = digest_of(table.rows)
-  request = page_within(digest, paging.page())
+  user.read_in_turn(tx => {
+    table = lookup.find(user, edit tx, variant, line)
+    digest = digest_of(table.rows)
+    request = page_within(digest, paging.page())
 
-  query = wanted.query(user, table)
-  count = row.required(tx.one<Int>(query.select_count()))
-  page = query.page_in<Row>(edit tx, request)
-  next = page.next.map(place => "{digest}.{place}")
-  TablePage { revision: table.revision.number, count, items: page.items, next }
+    query = wanted.query(user, table)
+    count = row.required(tx.one<Int>(query.select_count()))
+    page = query.page_in<Row>(edit tx, request)
+    next = page.next.map(place => "{digest}.{place}")
+    TablePage { revision: table.revision.number, count, items: page.items, next }
+  })
 }
 
 // A page's `next` begins with this. It goes by the rows alone, so an edit that leaves them as they
@@ -65,9 +66,13 @@ fn page_within(digest: Str, asked: PageRequest) -> PageRequest {
 }
 
 // A sheet has every row that passes the filter, and no pages.
-fn send_sheet(user: User, edit tx: Tx, variant: Int, line: Int, wanted: Search) -> http.Response {
-  table = lookup.find(user, edit tx, variant, line)
-  rows = tx.all<Row>(wanted.query(user, table).select<Row>())
+fn send_sheet(user: User, variant: Int, line: Int, wanted: Search) -> http.Response {
+  (table, rows) = user.read_in_turn(tx => {
+    found = lookup.find(user, edit tx, variant, line)
+    passed = tx.all<Row>(wanted.query(user, found).select<Row>())
+    (found, passed)
+  })
+
   sheets.download(
     "splices-variant-{variant}-line-{line}-revision-{table.revision.number}.csv",
     sheet.write(table, wanted.filter, rows),
