@@ -7,6 +7,10 @@
 - **What is a gauge?** A cross-section in mm², so the larger gauge is the thicker wire. With AWG numbers it would be the other way round.
 - **Can two plants share a variant?** No. A variant belongs to one plant, and any of that plant's lines can build it. Two plants may each have a variant of the same name.
 - **Is it a secret how many lines or variants other plants have?** Taken as no. Ids are numbered across plants, and all plants share the master list's revision. So from gaps in their own ids line staff can tell how many others were added, and from the revision that an engineer has saved, but not what.
+- **Does rule 7 have to hold across a restore?** A save is only checked against the revision's number. So an engineer who read a revision that a restore lost can save over another list that has since got its number. For now, engineers have to read the list again after a restore, and sheets of lost revisions should be withdrawn. To enforce that, a save would have to send the revision's stamp, which changes the API.
+- **Should a save be refused if it leaves a variant with no table?** Taken as no, since an engineer may need to save before changing that variant's options. But then line staff may be the first to find out, by a 409.
+- **Are colours free text?** Taken as yes. So `colour = "grün"` doesn't find `GRÜN`, and `colour = "red"` doesn't find `red` with a space after it, and a sheet that's filtered by colour leaves those wires out. A fixed list of colours would rule that out.
+- **Will a master list come near 8 MiB?** Taken as no. It reads back with each empty condition written out, which adds up to 1 MB. So one of over 7 MiB may get 413 if it's sent back without taking those out.
 
 ## Rules that must always hold
 1. No splice in my table joins fewer than three wires.

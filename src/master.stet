@@ -41,7 +41,7 @@ fn load_points(edit tx: Tx, are_splices: Bool) -> List<Point> {
   )
 }
 
-// A save sends the revision that was edited, so what `show` returns can be changed and sent back.
+// A save sends the revision that was edited, so it has the same form as what `show` returns.
 data Revised is Json { revision: Int, list: format.Flat<MasterList> }
 
 fn show(_: Engineer, edit tx: Tx) -> Revised {
