@@ -429,6 +429,27 @@ test "after a backup is restored, no table comes from a list that was lost" {
   })
 }
 
+// Saves `read`, a reply to `GET /master`, with another length for the first wire.
+fn save_edited(read: Reply, length_mm: Int) -> Reply {
+  was = `"length_mm":` + read.json_at("wires.0.length_mm")
+  (before, some(after)) = read.body.cut_text(was) else panic("the reply has no spaces")
+  admin().put("/master", before + `"length_mm":` + "{length_mm}" + after)
+}
+
+test "a copy of a list that a restore lost can't be saved over another edit" {
+  with_server(() => {
+    _ = save_master(0, door())
+    back_up()
+    _ = save_edited(admin().get("/master"), 410)
+    lost = admin().get("/master")
+
+    restore()
+    expect save_edited(admin().get("/master"), 420).int_at("revision") == 2
+    expect save_edited(lost, 410).status() == 409
+    expect admin().get("/master").int_at("wires.0.length_mm") == 420
+  })
+}
+
 test "a table is worked out once, and then kept" {
   with_server(() => {
     ann = set_up_door()
