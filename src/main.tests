@@ -450,6 +450,50 @@ test "a copy of a list that a restore lost can't be saved over another edit" {
   })
 }
 
+type EditStep = save | take_backup | restore_backup
+
+// `copies` has the list as it read after each save, and the database holds the one at `current`.
+// Each save has a length of its own, so saving any other copy would undo an edit.
+test "a save is accepted just if it was made from the list that it replaces" (seed: u64) {
+  set_time_limit(120s)
+  with_server(() => {
+    var rng = random.new(seed)
+    _ = save_master(0, door())
+    back_up()
+    var copies: List<Reply> = [admin().get("/master")]
+    var current = 0, backed_up = 0
+
+    // Backups are the rarest, so that most restores lose a save.
+    steps: List<EditStep> = [:save, :save, :save, :take_backup, :restore_backup, :restore_backup]
+    for _ in 0..20 {
+      match drawn.pick(edit rng, steps) {
+        :save => {
+          expect save_edited(copies[current], copies.size).status() == 200
+          current = copies.size
+          copies.push(admin().get("/master"))
+          expect copies[current].int_at("wires.0.length_mm") == current
+        }
+        :take_backup => {
+          back_up()
+          backed_up = current
+        }
+        :restore_backup => {
+          restore()
+          current = backed_up
+        }
+      }
+
+      for index, stale in copies {
+        if index == current { continue }
+        refused = save_edited(stale, 999)
+        expect refused.status() == 409 and refused.text_at("code") == "stale_revision"
+      }
+
+      expect admin().get("/master").body == copies[current].body
+    }
+  })
+}
+
 test "a table is worked out once, and then kept" {
   with_server(() => {
     ann = set_up_door()
