@@ -7,7 +7,6 @@
 - **What is a gauge?** A cross-section in mm², so the larger gauge is the thicker wire. With AWG numbers it would be the other way round.
 - **Can two plants share a variant?** No. A variant belongs to one plant, and any of that plant's lines can build it. Two plants may each have a variant of the same name.
 - **Is it a secret how many lines or variants other plants have?** Taken as no. Ids are numbered across plants, and all plants share the master list's revision. So from gaps in their own ids line staff can tell how many others were added, and from the revision that an engineer has saved, but not what.
-- **Does rule 7 have to hold across a restore?** A save is only checked against the revision's number. So an engineer who read a revision that a restore lost can save over another list that has since got its number. For now, engineers have to read the list again after a restore, and sheets of lost revisions should be withdrawn. To enforce that, a save would have to send the revision's stamp, which changes the API.
 - **Should a save be refused if it leaves a variant with no table?** Taken as no, since an engineer may need to save before changing that variant's options. But then line staff may be the first to find out, by a 409.
 - **Are colours free text?** Taken as yes. So `colour = "grün"` doesn't find `GRÜN`, and `colour = "red"` doesn't find `red` with a space after it, and a sheet that's filtered by colour leaves those wires out. A fixed list of colours would rule that out.
 - **Will a master list come near 8 MiB?** Taken as no. It reads back with each empty condition written out, which adds up to 1 MB. So one of over 7 MiB may get 413 if it's sent back without taking those out.
@@ -19,7 +18,7 @@
 4. Both ends of every wire are in exactly one splice or connector, and merging never changes what's connected to what.
 5. I never see another plant's variants or lines, not even in a count, a page or a sheet.
 6. My table always comes from the master list and the options as they are now, and never from half of an edit. Its pages are all of one table.
-7. An engineer's save never silently undoes another's edit to the master list.
+7. An engineer's save never silently undoes another's edit to the master list, even after a backup is restored.
 8. Once an account is removed or its token is replaced, that token starts no more work, even in a request that was already being sent.
 
 ## Other rules that a user would notice
@@ -36,5 +35,5 @@
 - Rows that a sort leaves tied are ordered by `from` and then by wire, in the direction of the sort's last field.
 - A sheet is CSV. It begins with its variant, options, line, revision, filter and how many of the table's rows it has.
 - To change the master list by hand in SQL, begin the transaction with `update master set revision = revision + 1`. If that leaves the wiring invalid, every table gets 500 until an engineer saves a valid list.
-- After the database is restored from a backup, the numbers of the revisions that were lost are used again.
+- After the database is restored from a backup, the numbers of the revisions that were lost are used again, with new stamps. A sheet only has the number, so withdraw those of the lost revisions.
 - Plants and lines can't be renamed or removed.

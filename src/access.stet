@@ -229,15 +229,15 @@ pub fn master_revision() -> sql.Rows<RevisionRow> { Revision.readable() }
 
 // Shows that an engineer has raised the revision. The master list's rows can't be written without
 // one, so no route can leave a cached table stale, or undo an edit that its caller hasn't seen.
-pub check NewRevision { engineer: Engineer, pub number: Int }
+pub check NewRevision { engineer: Engineer, pub number: Int, pub stamp: Text }
 
-// Returns none if the master list is no longer at the revision that was `edited`.
-pub fn raise_revision(engineer: Engineer, edit tx: Tx, edited: Int) -> NewRevision? {
-  number = try tx.execute_one<Int>("""
+// Returns none unless the master list is at the revision that was `edited`, with the same stamp.
+pub fn raise_revision(engineer: Engineer, edit tx: Tx, edited: RevisionRow) -> NewRevision? {
+  raised = try tx.execute_one<RevisionRow>("""
     update {Revision.whole().for_staff(engineer.staff)} set revision = revision + 1
-    where revision = {edited} returning revision
+    where revision = {edited.revision} and stamp::text = {edited.stamp} returning revision, stamp
     """)
-  NewRevision { engineer, number }
+  NewRevision { engineer, number: raised.revision, stamp: raised.stamp }
 }
 
 pub type Options {}

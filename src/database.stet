@@ -82,7 +82,7 @@ pub Migrations is db.Schema {
         """,
     ),
     cached.create_table,
-    // A save is only checked against the revision's number, so that must never go back.
+    // A sheet names its list by the revision's number alone, so that must never go back.
     db_rules.on_update("revision_rises_by_one", "master", "new.revision = old.revision + 1")
       .ignorable(),
     db_rules.on_delete("revision_is_kept", "master", "false").ignorable(),

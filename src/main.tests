@@ -13,7 +13,7 @@ import server/scenarios {
 import server/test_db
 import server/two_worlds
 import ./drawn
-import ./harness { Build, Condition, Length, MasterList, Name }
+import ./harness { Build, Condition, Length, MasterList, Name, Point }
 import ./samples { door, wire }
 import ./search_model
 import ./splice_table { Row }
@@ -158,8 +158,15 @@ test "a line belongs to one plant, whose staff alone see it" {
 
 // ## The master list
 
+fn stamped(revision: Int, stamp: Str?, list: MasterList) -> Text {
+  member = if stamp is some(text) { `"stamp":` + "{json.quote(text)}," } else { "" }
+  `{"revision":` + "{revision}," + member + json.encode(list)[1..]
+}
+
+// This has the current stamp, unless it's a first save.
 fn revised(revision: Int, list: MasterList) -> Text {
-  `{"revision":` + "{revision}," + json.encode(list)[1..]
+  if revision == 0 { return stamped(0, none, list) }
+  stamped(revision, admin().get("/master").text_at("stamp"), list)
 }
 
 fn save_master(revision: Int, list: MasterList) -> Reply {
@@ -189,7 +196,7 @@ test "the master list reads back as it was saved, for engineers only" {
 
 test "a master list with a mistake is refused, and changes nothing" {
   with_server(() => {
-    _ = save_master(0, door())
+    stamp = save_master(0, door()).text_at("stamp")
     var list = door()
     list.wires.push(wire("W6", "S1", "X9"))
     refused = save_master(1, list)
@@ -211,7 +218,7 @@ test "a master list with a mistake is refused, and changes nothing" {
       expect admin().put("/master", revised(1, door()).replace(good, bad)).status() == 400
     }
 
-    expect admin().get("/master").body == revised(1, door())
+    expect admin().get("/master").body == stamped(1, stamp, door())
   })
 }
 
@@ -221,7 +228,8 @@ test "when two engineers save the same revision at once, one of them is told" {
     var lists = [door(), door()]
     lists[0].wires.push(wire("W6", "X1", "X2"))
     lists[1].wires.push(wire("W7", "X3", "X4"))
-    replies = tasks.map_index(2, i => save_master(1, lists[i]))
+    bodies = lists.map(list => revised(1, list))
+    replies = tasks.map_index(2, i => admin().put("/master", bodies[i]))
     winner = replies.find_where(reply => reply.status() == 200) else panic("nobody could save")
     expect replies[1 - winner].text_at("code") == "stale_revision"
     expect admin().get("/master").body == revised(2, lists[winner])
@@ -282,8 +290,9 @@ test "an option can't be dropped and given to a variant at the same time" {
   with_server(() => {
     _ = save_master(0, door_with_unused_option())
     plant = add_plant("Ghent")
+    without_heater = revised(1, door())
     statuses = tasks.map_index(2, i => {
-      if i == 0 { return save_master(1, door()).status() }
+      if i == 0 { return admin().put("/master", without_heater).status() }
       post_variant("Warm", plant, ["heater"]).status()
     })
 
@@ -450,6 +459,73 @@ test "a copy of a list that a restore lost can't be saved over another edit" {
   })
 }
 
+// The list of README.md's example, with this length for W1.
+fn example_list(length_mm: Length) -> MasterList {
+  MasterList {
+    options: ["mirror"],
+    connectors: [
+      Point { name: "X1", x_mm: 0, y_mm: 0 },
+      Point { name: "X2", x_mm: 900, y_mm: 0 },
+      Point { name: "X3", x_mm: 400, y_mm: 250 },
+    ],
+    splices: [Point { name: "S1", x_mm: 400, y_mm: 0 }],
+    wires: [
+      wire("W1", "X1", "S1", length_mm, 1.5, "red"),
+      wire("W2", "S1", "X2", 500, 0.75, "blue"),
+      wire("W3", "S1", "X3", 250, 0.35, "grey", Condition { all_of: ["mirror"] }),
+    ],
+  }
+}
+
+fn save_example(revision: Int, stamp: Str?, length_mm: Length) -> Reply {
+  admin().put("/master", stamped(revision, stamp, example_list(length_mm)))
+}
+
+test "a save has to send both the current revision and its stamp" {
+  with_server(() => {
+    plant = add_plant("Ghent")
+    _ = add_line("North", plant)
+    expect save_example(0, "another", 400).status() == 409
+    expect save_example(0, none, 400).status() == 200
+    _ = add_variant("Base", plant, [])
+    first = admin().get("/master").text_at("stamp")
+    back_up()
+
+    saved = save_example(1, first, 410)
+    lost = saved.text_at("stamp")
+    expect saved.int_at("revision") == 2 and lost != first
+    for refused in [
+      save_example(2, first, 1),
+      save_example(1, lost, 1),
+      save_example(0, none, 1),
+      save_example(2, "", 1),
+      save_example(2, "not a stamp", 1),
+    ] {
+      expect refused.status() == 409 and refused.text_at("code") == "stale_revision"
+    }
+
+    expect save_example(2, none, 1).status() == 400 and save_example(1, none, 1).status() == 400
+    expect admin().get("/master").body == stamped(2, lost, example_list(410))
+
+    restore()
+    again = save_example(1, first, 420)
+    expect again.int_at("revision") == 2
+    expect again.text_at("stamp") != first and again.text_at("stamp") != lost
+    expect save_example(2, lost, 410).text_at("code") == "stale_revision"
+    table = admin().get("/variants/1/lines/1/splices")
+    expect rows_in(table) == "X1:W1+W2" and table.int_at("items.0.length_mm") == 920
+  })
+}
+
+test "the empty list can be saved as it's read, and a repeated save gets its first stamp" {
+  with_server(() => {
+    empty = admin().get("/master").body
+    client = admin().with_header("idempotency-key", "the-first-save")
+    saved = client.put("/master", empty)
+    expect saved.status() == 200 and client.put("/master", empty).body == saved.body
+  })
+}
+
 type EditStep = save | take_backup | restore_backup
 
 // `copies` has the list as it read after each save, and the database holds the one at `current`.
@@ -533,8 +609,9 @@ test "a table that's read during a save is wholly of one revision" {
     for revision in 1..=5 {
       var list = door()
       for edit each in list.wires { each.length_mm = revision + 1 }
+      body = revised(revision, list)
       _ = tasks.map_index(4, i => {
-        if i == 0 { return save_master(revision, list).status() }
+        if i == 0 { return admin().put("/master", body).status() }
         _ = tasks.sleep(1ms * (i * revision - 1))
         page = ann.get("/variants/2/lines/1/splices")
         shown = page.int_at("revision")
@@ -877,12 +954,13 @@ test "a save is whole or not made at all, whatever fails" {
     ann = set_up_door()
     var list = door()
     for edit each in list.wires { each.length_mm = 7 }
-    reply = simulate(() => save_master(1, list))
+    (unchanged, body) = (revised(1, door()), revised(1, list))
+    reply = simulate(() => admin().put("/master", body))
 
     expect becomes_true(1m, () => admin().get("/master").end is :status(200))
     kept = admin().get("/master").body
     is_saved = kept == revised(2, list)
-    expect is_saved or (kept == revised(1, door()) and reply.end is not :status(200))
+    expect is_saved or (kept == unchanged and reply.end is not :status(200))
     expect ann.get("/variants/2/lines/1/splices").int_at("items.0.length_mm")
       == if is_saved { 21 } else { 2451 }
   })

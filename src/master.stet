@@ -6,6 +6,7 @@ import sql
 import server/db { Tx }
 import server/http
 import server/row
+import server/row_ids
 import server/verbs { Verbs }
 import ./access { Caller, Engineer, NewRevision }
 import ./harness { MasterList, Mistake, Name, Point, Wire }
@@ -21,6 +22,9 @@ pub fn add_routes(edit router: http.Router<Caller>) {
 // Each save adds one to the number. The list is empty at revision 0. Numbers are used again after a
 // backup is restored, so it takes the stamp as well to tell two lists apart.
 pub data Revision is Json, sql.Row { number: Int, stamp: Text }
+
+// The migrations give revision 0 this stamp, so a first save needn't send it.
+const first_stamp: Str = "00000000-0000-0000-0000-000000000000"
 
 pub fn revision(edit tx: Tx) -> Revision {
   row.required(tx.one<Revision>("select revision as number, stamp from {access.master_revision()}"))
@@ -42,13 +46,15 @@ fn load_points(edit tx: Tx, are_splices: Bool) -> List<Point> {
 }
 
 // A save sends the revision that was edited, so it has the same form as what `show` returns.
-data Revised is Json { revision: Int, list: format.Flat<MasterList> }
+data Revised is Json { revision: Int, stamp: Text?, list: format.Flat<MasterList> }
 
 fn show(_: Engineer, edit tx: Tx) -> Revised {
-  Revised { revision: revision(edit tx).number, list: format.Flat(load(edit tx)) }
+  current = revision(edit tx)
+  Revised { revision: current.number, stamp: current.stamp, list: format.Flat(load(edit tx)) }
 }
 
-data Saved is Json { revision: Int }
+data Saved is Json { revision: Int, stamp: Text }
+Saved is row_ids.Searchable { skip stamp }  // A repeated request may be shown it again.
 
 fn save(engineer: Engineer, edit tx: Tx, edited: Revised) -> Saved {
   // What's stored is the list that was sent, and only once it has passed every check.
@@ -58,9 +64,17 @@ fn save(engineer: Engineer, edit tx: Tx, edited: Revised) -> Saved {
   }
 
   // The revision that has to be current is the one that the engineer edited.
-  claim before access.raise_revision(_, _, expected) { expected == edited.revision }
+  claim before access.raise_revision(_, _, expected) {
+    expected.revision == edited.revision
+      and if edited.stamp is some(sent) { expected.stamp == sent } else { edited.revision == 0 }
+  }
 
-  raised = access.raise_revision(engineer, edit tx, edited.revision)
+  if edited.stamp is none and edited.revision != 0 {
+    fail error.bad_request("Send the stamp that was read with the revision.", code: "no_stamp")
+  }
+
+  was_read = access.RevisionRow { revision: edited.revision, stamp: edited.stamp else first_stamp }
+  raised = access.raise_revision(engineer, edit tx, was_read)
     else fail error.conflict("The master list is at another revision.", code: "stale_revision")
 
   list = edited.list.value
@@ -68,7 +82,7 @@ fn save(engineer: Engineer, edit tx: Tx, edited: Revised) -> Saved {
   list.validate(Set.of(lines)) catch mistake { fail refusal(mistake) }
   check_keeps_used_options(engineer, edit tx, list.options)
   replace_rows(raised, edit tx, list)
-  Saved { revision: raised.number }
+  Saved { revision: raised.number, stamp: raised.stamp }
 }
 
 // Otherwise renaming an option would silently take its wires out of the variants that have it.

@@ -57,12 +57,18 @@ def wire(number, start, end, options=1):
     }
 
 
-def save(revision, wires, expected=200):
+def edited():
+    """What a save has to send, to say which list it replaces."""
+    master = call("GET", "/master")
+    return {"revision": master["revision"], "stamp": master["stamp"]}
+
+
+def save(wires, expected=200):
     def points(kind):
         return [{"name": name(kind, i), "x_mm": -i, "y_mm": i % 7} for i in range(MOST)]
 
     master = {
-        "revision": revision,
+        **edited(),
         "options": [name("O", i) for i in range(MOST)],
         "connectors": points("X"),
         "splices": points("S"),
@@ -82,8 +88,8 @@ def test_most_rows():
         wire(i, name("S", i % splices), name("S", (i + 1 + i // splices) % splices), options=6)
         for i in range(MOST)
     ]
-    save(0, wires + [wire(MOST, name("X", 0), name("X", 1))], expected=400)
-    save(0, wires)
+    save(wires + [wire(MOST, name("X", 0), name("X", 1))], expected=400)
+    save(wires)
     assert len(call("GET", "/master")["wires"]) == MOST
     options = [name("O", i) for i in range(1400)]
     call("POST", "/variants", {"plant_id": 1, "name": "Full", "options": options}, 201)
@@ -123,7 +129,7 @@ def test_longest_wire():
     """All of the wires but one merge. The cursor after that row still has to fit in a request."""
     stops = [name("X", 1)] + [name("S", i) for i in range(MOST - 2)] + [name("X", 2)]
     chain = [wire(i, stops[i], stops[i + 1]) for i in range(MOST - 1)]
-    save(1, chain + [wire(MOST, name("X", 0), name("X", 3))])
+    save(chain + [wire(MOST, name("X", 0), name("X", 3))])
 
     for sort in ["position", "wire"]:
         first = call("GET", f"{TABLE}?sort={sort}&limit=1")
@@ -138,7 +144,7 @@ def test_most_memory():
     """A body that's full of the shortest names takes the most memory once it's read."""
     jumper = {"from": "X", "to": "X", "colour": "r", "gauge": 1, "length_mm": 1}
     master = {
-        "revision": 2,
+        **edited(),
         "options": ["a"] + [name("O", i) for i in range(1400)],
         "connectors": [{"name": "X", "x_mm": 0, "y_mm": 0}],
         "splices": [],
