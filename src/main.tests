@@ -13,7 +13,7 @@ import server/scenarios {
 import server/test_db
 import server/two_worlds
 import ./drawn
-import ./harness { Build, Condition, Length, MasterList, Name, Point }
+import ./harness { Build, Colour, Condition, Length, MasterList, Name, Point }
 import ./samples { door, wire }
 import ./search_model
 import ./splice_table { Row }
@@ -800,6 +800,71 @@ test "a colour on a sheet can't run as a formula" {
     list.wires[0].colour = "=1+1"
     _ = save_master(1, list)
     expect ann.get("{full_table}.csv").body.contains("'=1+1")
+  })
+}
+
+// ## Colours
+
+const spellings: List<Colour> = [
+  "red",
+  " RED ",
+  "red\u{a0}",
+  "grün",
+  "GRÜN",
+  "gru\u{308}n",
+  "grun",
+  "weiß",
+  "WEISS",
+]
+
+// Variant 1's table then has the wires W1 to W9, with those colours.
+fn set_up_spellings() -> TestClient {
+  _ = save_master(0, MasterList {
+    options: ["mirror"],
+    connectors: door().connectors[..2],
+    splices: [],
+    wires: List.filled_by(9, i => wire("W{i + 1}", "X1", "X2", colour: spellings[i])),
+  })
+
+  plant = add_plant("Ghent")
+  _ = (add_line("North", plant), add_variant("Base", plant, []))
+  add_line_staff("ann", plant)
+}
+
+fn wires_in(page: Reply) -> Text { rows_in(page).replace("X1:", "") }
+
+test "a filter finds a colour whatever its case, its outer spaces and the form of its accents" {
+  with_server(() => {
+    ann = set_up_spellings()
+    for (filter, expected) in [
+      (`colour = "red"`, "W1 W2 W3"),
+      (`colour = "Grün "`, "W4 W5 W6"),
+      (`colour contains "Ü"`, "W4 W5 W6"),
+      (`colour != "grün"`, "W1 W2 W3 W7 W8 W9"),
+      (`colour starts_with "gru"`, "W7"),
+      (`colour in ("weiss", "GRUN")`, "W7 W8 W9"),
+    ] {
+      page = ann.get(with_filter(full_table, filter))
+      expect wires_in(page) == expected and page.int_at("count") == expected.words().count()
+    }
+  })
+}
+
+test "a sheet has every spelling of its colour, each as it was saved" {
+  with_server(() => {
+    ann = set_up_spellings()
+    sheet = csv.rows(ann.get(with_filter("{full_table}.csv", `colour = "GRÜN"`)).body, ',')
+    expect sheet[7..].map(cells => "{cells[3]} {cells[4]}")
+      == ["W4 grün", "W5 GRÜN", "W6 gru\u{308}n"]
+    expect ann.get(full_table).text_at("items.1.colour") == " RED "
+    expect admin().get("/master").text_at("wires.1.colour") == " RED "
+  })
+}
+
+test "a sort by colour keeps its spellings together, from page to page" {
+  with_server(() => {
+    rows = read_pages(set_up_spellings(), "{full_table}?sort=colour", 2, 1, 9)
+    expect rows.map(row => row.wire).join(" ") == "W7 W4 W5 W6 W1 W2 W3 W8 W9"
   })
 }
 
