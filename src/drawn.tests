@@ -8,8 +8,27 @@ import ./splice_table
 pub const options: List<Name> = ["heater", "lock", "mirror"]
 pub const connectors: List<Name> = ["X1", "X10", "X2", "x1", "A/1"]
 pub const splices: List<Name> = ["S1", "S10", "S2", "s1", "Z_9"]
-pub const colours: List<Colour> = ["red", "RED", "Blue", "black", "grün", "GRÜN", `a "b", c\d`]
 pub const gauges: List<Gauge> = [0.01, 0.5, 2.5, 10, 1000]
+
+// Each list has the spellings of one colour, and no two lists are of the same colour. The first
+// spelling is the plain one, which is folded, trimmed and composed by hand.
+pub const colour_spellings: List<List<Colour>> = [
+  ["red", "RED", " Red ", "red\u{a0}", "\u{3000}\tred\u{202f}\n"],
+  ["ｒｅｄ", "ＲＥＤ"],
+  ["dark red", "Dark Red"],
+  ["dark\u{a0}red"],
+  ["grün", "GRÜN", "gru\u{308}n", "GRU\u{308}N "],
+  ["grun"],
+  ["weiss", "weiß", "WEIẞ"],
+  ["синий", "СИНИИ\u{306}"],
+  ["καφέσ", "καφές", "ΚΑΦΈΣ"],
+  ["đậm", "ĐA\u{302}\u{323}M", "đa\u{323}\u{302}m"],
+  ["sari", "SARI"],
+  ["sarı"],
+  [`a "b", c\d`],
+]
+
+pub const colours: List<Colour> = colour_spellings.flat_map(spellings => copy spellings)
 
 pub fn pick<T: Copy>(edit rng: Rng, choices: [T]) -> T { choices[rng.below(choices.size)] }
 

@@ -817,13 +817,13 @@ const spellings: List<Colour> = [
   "WEISS",
 ]
 
-// Variant 1's table then has the wires W1 to W9, with those colours.
-fn set_up_spellings() -> TestClient {
+// Variant 1's table then has the wires W1, W2 and so on, with these colours, from X1 to RED.
+fn set_up_colours(colours: [Colour]) -> TestClient {
   _ = save_master(0, MasterList {
     options: ["mirror"],
-    connectors: door().connectors[..2],
+    connectors: [Point { name: "X1", x_mm: 0, y_mm: 0 }, Point { name: "RED", x_mm: 9, y_mm: 0 }],
     splices: [],
-    wires: List.filled_by(9, i => wire("W{i + 1}", "X1", "X2", colour: spellings[i])),
+    wires: List.filled_by(colours.size, i => wire("W{i + 1}", "X1", "RED", colour: colours[i])),
   })
 
   plant = add_plant("Ghent")
@@ -835,7 +835,7 @@ fn wires_in(page: Reply) -> Text { rows_in(page).replace("X1:", "") }
 
 test "a filter finds a colour whatever its case, its outer spaces and the form of its accents" {
   with_server(() => {
-    ann = set_up_spellings()
+    ann = set_up_colours(spellings)
     for (filter, expected) in [
       (`colour = "red"`, "W1 W2 W3"),
       (`colour = "Grün "`, "W4 W5 W6"),
@@ -852,7 +852,7 @@ test "a filter finds a colour whatever its case, its outer spaces and the form o
 
 test "a sheet has every spelling of its colour, each as it was saved" {
   with_server(() => {
-    ann = set_up_spellings()
+    ann = set_up_colours(spellings)
     sheet = csv.rows(ann.get(with_filter("{full_table}.csv", `colour = "GRÜN"`)).body, ',')
     expect sheet[7..].map(cells => "{cells[3]} {cells[4]}")
       == ["W4 grün", "W5 GRÜN", "W6 gru\u{308}n"]
@@ -863,8 +863,49 @@ test "a sheet has every spelling of its colour, each as it was saved" {
 
 test "a sort by colour keeps its spellings together, from page to page" {
   with_server(() => {
-    rows = read_pages(set_up_spellings(), "{full_table}?sort=colour", 2, 1, 9)
+    rows = read_pages(set_up_colours(spellings), "{full_table}?sort=colour", 2, 1, 9)
     expect rows.map(row => row.wire).join(" ") == "W7 W4 W5 W6 W1 W2 W3 W8 W9"
+  })
+}
+
+fn items_in(page: Reply) -> List<Row> { json.decode<List<Row>>(page.json_at("items")) }
+
+test "each test and sort of a colour agrees with a plain model, for every spelling of both sides" {
+  set_time_limit(120s)
+  with_server(() => {
+    ann = set_up_colours(drawn.colours)
+    all = items_in(ann.get(full_table))
+    expect all.map(row => row.colour).sorted() == drawn.colours.sorted()
+
+    for how in search_model.ColourTest.all {
+      for typed in drawn.colours {
+        filter = search_model.Filter.colour_is(how, typed)
+        expect items_in(ann.get(with_filter(full_table, filter.typed())))
+          == all.filter(row => filter.passes(row))
+      }
+    }
+
+    for is_reversed in [false, true] {
+      sort = [search_model.SortKey { field: :colour, is_reversed }]
+      expect read_pages(ann, "{full_table}?sort={search_model.typed_sort(sort)}", 2, 1, all.size)
+        == search_model.in_order(all, sort)
+    }
+  })
+}
+
+test "comparing the colour with another field never tells two of its spellings apart" {
+  with_server(() => {
+    ann = set_up_colours(drawn.colours)
+    for field in ["to", "connector", "to_kind", "colour"] {
+      for how in ["=", "!=", "<", ">=", "contains", "starts_with", "like"] {
+        for filter in ["colour {how} `{field}`", "`{field}` {how} colour"] {
+          found = items_in(ann.get(with_filter(full_table, filter))).map(row => row.colour)
+          for alike in drawn.colour_spellings {
+            expect alike.all(colour => found.has(colour) == found.has(alike[0]))
+          }
+        }
+      }
+    }
   })
 }
 
@@ -887,7 +928,7 @@ fn read_pages(client: TestClient, path: Str, limit: Size, revision: Int, count: 
     page = client.get("{path}&limit={limit}&after={after}")
     expect page.int_at("revision") == revision and page.int_at("count") == count
     expect page.int_at("items.size") == min(limit, count - rows.size)
-    rows.append(json.decode<List<Row>>(page.json_at("items")))
+    rows.append(items_in(page))
     expect page.contains(`"next"`) == (rows.size < count)
     if rows.size == count { return rows }
     after = page.text_at("next")
@@ -923,7 +964,7 @@ data Reader { rows: List<Row>, next: Text }
 fn Reader.check_rest(self, client: TestClient, path: Str, rows_now: [Row]) {
   page = client.get("{path}?after={@next}")
   if rows_now == @rows {
-    expect json.decode<List<Row>>(page.json_at("items")) == search_model.in_order(@rows, [])[1..]
+    expect items_in(page) == search_model.in_order(@rows, [])[1..]
   } else {
     expect page.status() == 409 and page.text_at("code") == "table_changed"
   }

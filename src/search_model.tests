@@ -1,16 +1,25 @@
 // A plain model of filtering and sorting, from the words of README.md and NOTES.md. It shares
 // nothing with search.stet, and uses neither the filter library nor the database.
 import random { Rng }
-import ./drawn { colours, connectors, gauges, pick, splices }
+import ./drawn { colour_spellings, colours, connectors, gauges, pick, splices }
 import ./harness { Gauge }
 import ./splice_table { Row }
+
+// ## Colours
+
+pub fn plain(colour: Str) -> Text {
+  found = colour_spellings.first_where(spellings => spellings.any(each => each == colour))
+  (found else panic("every colour that's drawn is listed"))[0]
+}
+
+pub type ColourTest = equal | listed | before | from | after | has | within | begins | like
 
 // ## Filters
 
 pub type Filter =
   | connector_is(Text)
   | connector_in(Text, Text)
-  | colour_is(Text)
+  | colour_is(ColourTest, Text)
   | gauge_is(Gauge)
   | gauge_under(Gauge)
   | splice_is(Text)
@@ -28,7 +37,17 @@ pub fn Filter.typed(self) -> Text {
   match self {
     :connector_is(name) => "connector = {quoted(name)}"
     :connector_in(one, other) => "connector in ({quoted(one)}, {quoted(other)})"
-    :colour_is(colour) => "colour = {quoted(colour)}"
+    :colour_is(how, colour) => match how {
+      :equal => "colour = {quoted(colour)}"
+      :listed => "colour in ({quoted("none")}, {quoted(colour)})"
+      :before => "colour < {quoted(colour)}"
+      :from => "colour >= {quoted(colour)}"
+      :after => "{quoted(colour)} < colour"
+      :has => "colour contains {quoted(colour)}"
+      :within => "{quoted(colour)} contains colour"
+      :begins => "colour starts_with {quoted(colour)}"
+      :like => "colour like {quoted(colour)}"
+    }
     :gauge_is(gauge) => "gauge = {gauge}"
     :gauge_under(gauge) => "gauge < {gauge}"
     :splice_is(name) => "splice = {quoted(name)}"
@@ -36,7 +55,7 @@ pub fn Filter.typed(self) -> Text {
     :wire_contains(text) => "wire contains {quoted(text)}"
     :longer_than(length) => "length_mm > {length}"
     :opposite(:connector_is(name)) => "connector != {quoted(name)}"
-    :opposite(:colour_is(colour)) => "colour != {quoted(colour)}"
+    :opposite(:colour_is(:equal, colour)) => "colour != {quoted(colour)}"
     :opposite(inner) => "not ({inner.typed()})"
     :both(one, other) => "({one.typed()}) and ({other.typed()})"
     :either(one, other) => "({one.typed()}) or ({other.typed()})"
@@ -51,7 +70,18 @@ pub fn Filter.passes(self, row: Row) -> Bool {
   match self {
     :connector_is(name) => ends_in_connector(row, name)
     :connector_in(one, other) => ends_in_connector(row, one) or ends_in_connector(row, other)
-    :colour_is(colour) => row.colour.equals_no_case_ascii(colour)
+    :colour_is(how, colour) => {
+      (own, typed) = (plain(row.colour), plain(colour))
+      match how {
+        :equal | :listed | :like => own == typed
+        :before => own < typed
+        :from => own >= typed
+        :after => own > typed
+        :has => own.contains(typed)
+        :within => typed.contains(own)
+        :begins => own.starts_with(typed)
+      }
+    }
     :gauge_is(gauge) => row.gauge == gauge
     :gauge_under(gauge) => row.gauge < gauge
     :splice_is(name) => row.splice is some(splice) and splice == name
@@ -70,7 +100,7 @@ pub fn draw_filter(edit rng: Rng, depth: Int = 2) -> Filter {
   match rng.below(if depth == 0 { 9 } else { 16 }) {
     0 => :connector_is(pick(edit rng, points))
     1 => :connector_in(pick(edit rng, points), pick(edit rng, connectors))
-    2 => :colour_is(pick(edit rng, colours))
+    2 => :colour_is(pick(edit rng, ColourTest.all), pick(edit rng, colours))
     3 => :gauge_is(pick(edit rng, gauges))
     4 => :gauge_under(pick(edit rng, gauges))
     5 => :splice_is(pick(edit rng, points))
@@ -85,7 +115,7 @@ pub fn draw_filter(edit rng: Rng, depth: Int = 2) -> Filter {
 
 // ## Sorting
 
-type Field =
+pub type Field =
   | position
   | splice
   | x_mm
@@ -112,7 +142,7 @@ fn value_of(row: Row, field: Field) -> (Int, Int, Text) {
     :x_mm => (row.x_mm, 0, "")
     :y_mm => (row.y_mm, 0, "")
     :wire => (0, 0, row.wire)
-    :colour => (0, 0, row.colour.lower_ascii())
+    :colour => (0, 0, plain(row.colour))
     :gauge => (row.gauge.units, 0, "")
     :length_mm => (row.length_mm, 0, "")
     :from => (0, 0, row.from)
