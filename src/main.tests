@@ -843,6 +843,9 @@ test "a filter finds a colour whatever its case, its outer spaces and the form o
       (`colour != "grün"`, "W1 W2 W3 W7 W8 W9"),
       (`colour starts_with "gru"`, "W7"),
       (`colour in ("weiss", "GRUN")`, "W7 W8 W9"),
+      (`colour like "WEI%"`, "W8 W9"),
+      ("colour = connector", "W1 W2 W3"),
+      (`connector = "red"`, ""),
     ] {
       page = ann.get(with_filter(full_table, filter))
       expect wires_in(page) == expected and page.int_at("count") == expected.words().count()
@@ -858,6 +861,15 @@ test "a sheet has every spelling of its colour, each as it was saved" {
       == ["W4 grün", "W5 GRÜN", "W6 gru\u{308}n"]
     expect ann.get(full_table).text_at("items.1.colour") == " RED "
     expect admin().get("/master").text_at("wires.1.colour") == " RED "
+  })
+}
+
+test "colours that are all white space are one colour, which sorts first" {
+  with_server(() => {
+    ann = set_up_colours(["red", " ", "\u{a0}"])
+    expect wires_in(ann.get(with_filter(full_table, `colour = ""`))) == "W2 W3"
+    expect read_pages(ann, "{full_table}?sort=colour", 1, 1, 3).map(row => row.wire)
+      == ["W2", "W3", "W1"]
   })
 }
 

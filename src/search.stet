@@ -2,6 +2,7 @@
 import filters { Filter, Operand, Sort, Value }
 import json
 import sql
+import unicode
 import server/db_query { Query }
 import server/http
 import ./access { User }
@@ -16,13 +17,13 @@ pub fn Search.query(self, user: User, table: Table) -> Query {
   sort = filters.parse_sort(if @sort.is_blank() { "position" } else { @sort })
   db_query.build(
     "rows",
-    expand_connector(filter),
+    expand(filter),
     sort.flat_map(key => expand_position(key)),
     _ => describe(user, table),
   )
 }
 
-// ## Names that stand for two fields
+// ## Names that stand for other fields
 
 // Positions are ordered along the board, and then across it.
 fn expand_position(key: Sort) -> List<Sort> {
@@ -32,12 +33,15 @@ fn expand_position(key: Sort) -> List<Sort> {
 
 const connector_fields: List<Text> = ["from_connector", "to_connector"]
 
-// A test of `connector` passes if either end of the wire is in a connector that passes it.
-fn expand_connector(filter: Filter) -> Filter {
+// A test of `connector` passes if either end of the wire is in a connector that passes it. Beside
+// another field, `colour` stands for its key, since db_query would compare it as it was saved.
+fn expand(filter: Filter) -> Filter {
   match filter {
-    :all_of(parts) => :all_of(parts.map(part => expand_connector(part)))
-    :any_of(parts) => :any_of(parts.map(part => expand_connector(part)))
-    :none_of(parts) => :none_of(parts.map(part => expand_connector(part)))
+    :all_of(parts) => :all_of(parts.map(part => expand(part)))
+    :any_of(parts) => :any_of(parts.map(part => expand(part)))
+    :none_of(parts) => :none_of(parts.map(part => expand(part)))
+    :compare(:field(left), how, :field(right)) if left == colour or right == colour =>
+      expand(compare_with_key(by_key(left), how, by_key(right)))
     :compare(left, how, right) if is_connector(left) or is_connector(right) => :any_of(
       connector_fields.map(end => Filter.compare(at_end(left, end), how, at_end(right, end)))
     )
@@ -55,6 +59,18 @@ fn at_end(operand: Operand, field: Str) -> Operand {
   if is_connector(operand) { :field(filters.Name { text: field }) } else { operand }
 }
 
+const colour = filters.Name { text: "colour" }
+
+fn by_key(field: filters.Name) -> Operand {
+  :field(if field == colour { filters.Name { text: "colour_key" } } else { field })
+}
+
+// A key has no capitals, and a name may. `starts_with` ignores those, where `=` doesn't.
+fn compare_with_key(left: Operand, how: filters.Comparison, right: Operand) -> Filter {
+  if how is not :equal { return :compare(left, how, right) }
+  :all_of([:compare(left, :starts_with, right), :compare(right, :starts_with, left)])
+}
+
 // ## The rows, as the database sees them
 
 data Searchable is sql.Row {
@@ -66,13 +82,19 @@ data Searchable is sql.Row {
 }
 
 fn describe(user: User, table: Table) -> db_query.Table {
+  // Postgres can't fold a colour as `fold_colour` does, so it's sent each colour's key.
+  var keys = Map<Text, Text>()
+  for row in table.rows {
+    if not keys.has(row.colour) { keys[row.colour] = unicode.name_key(row.colour) }
+  }
+
   // The rows come from the cache, so they're sent with the statement. The database gives none back
-  // unless the caller may see their line. Under "C", `lower` folds just what `fold_case` does.
+  // unless the caller may see their line.
   rows: sql.Rows<Searchable> = """
     select *,
       case when splice is null then "from" end as from_connector,
       case when to_kind = 'connector' then "to" end as to_connector,
-      lower(colour collate "C") as colour_key,
+      (select {json.encode(keys)}::jsonb) ->> colour as colour_key,
       split_part(wire, '+', 1) as first_part
     from jsonb_to_recordset({json.encode(table.rows)}::jsonb) as derived (
       splice text, x_mm bigint, y_mm bigint, wire text, colour text, gauge numeric,
@@ -88,7 +110,9 @@ fn describe(user: User, table: Table) -> db_query.Table {
       db_query.column("y_mm", :int),
       db_query.column("wire", :text),
       db_query.column<Searchable>("colour", :text)
-        .compared_by(db_query.column("colour_key", :text), fold_case),
+        .compared_by(db_query.column("colour_key", :text), fold_colour),
+      db_query.column<Searchable>("colour_key", :text)
+        .compared_by(db_query.column("colour_key", :text), fold_colour),
       db_query.column("gauge", :decimal),
       db_query.column("length_mm", :int),
       db_query.column("from", :text),
@@ -105,6 +129,7 @@ fn describe(user: User, table: Table) -> db_query.Table {
   )
 }
 
-fn fold_case(value: Value) -> Value {
-  if value is :text(text) { :text(text.lower_ascii()) } else { value }
+// Ignores case, white space at either end, and whether an accent is a character of its own.
+fn fold_colour(value: Value) -> Value {
+  if value is :text(text) { :text(unicode.name_key(text)) } else { value }
 }

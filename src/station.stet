@@ -3,6 +3,7 @@ import codec
 import error
 import json { Json }
 import sha256
+import unicode
 import server/db { PageRequest }
 import server/http
 import server/owned
@@ -45,9 +46,11 @@ fn show_page(
   })
 }
 
-// A page's `next` begins with this. It goes by the rows alone, so an edit that leaves them as they
-// were doesn't interrupt a reader.
-fn digest_of(rows: List<Row>) -> Text { codec.hex(sha256.sha256(json.encode(rows))[..16]) }
+// A page's `next` begins with this. It goes by the rows, so an edit that leaves them as they were
+// doesn't interrupt a reader. A build that folds colours by other rules may sort them differently.
+fn digest_of(rows: List<Row>) -> Text {
+  codec.hex(sha256.sha256(unicode.version + json.encode(rows))[..16])
+}
 
 // Takes the digest off `after`, and fails unless it's that of the table as it is now.
 fn page_within(digest: Str, asked: PageRequest) -> PageRequest {
