@@ -23,11 +23,12 @@ def encode(body):
     return json.dumps(body, separators=(",", ":"), ensure_ascii=False).encode()
 
 
-def call(method, path, body=None, expected=200):
+def send(method, path, data=None):
+    """Returns the reply's status and its bytes."""
     request = urllib.request.Request(
         os.environ["URL"] + path,
         method=method,
-        data=None if body is None else encode(body),
+        data=data,
         headers={"Authorization": f"Bearer {TOKEN}", "Content-Type": "application/json"},
     )
     began = time.monotonic()
@@ -35,10 +36,16 @@ def call(method, path, body=None, expected=200):
         reply = opener.open(request, timeout=60)
     except urllib.error.HTTPError as refusal:
         reply = refusal
-    text = reply.read().decode("utf-8-sig")
-    print(f"{time.monotonic() - began:.3f} s  {method} {path[:70]}  {len(text)} characters")
-    assert reply.status == expected, (reply.status, text[:300])
-    return json.loads(text) if "json" in reply.headers.get("Content-Type", "") else text
+    content = reply.read()
+    print(f"{time.monotonic() - began:.3f} s  {method} {path[:70]}  {len(content)} bytes")
+    return reply.status, content
+
+
+def call(method, path, body=None, expected=200):
+    status, content = send(method, path, None if body is None else encode(body))
+    text = content.decode("utf-8-sig")
+    assert status == expected, (status, text[:300])
+    return json.loads(text) if text.startswith("{") else text
 
 
 def name(kind, number):
@@ -155,6 +162,34 @@ def test_most_memory():
     assert len(call("GET", "/master")["wires"]) == MOST
 
 
+def two_connectors(options, wires):
+    """A save whose wires all run from X1 to X2. Each of `wires` has just the fields that differ."""
+    plain = {"from": "X1", "to": "X2", "colour": "red", "gauge": 0.5, "length_mm": 100}
+    return {
+        **edited(),
+        "options": options,
+        "connectors": [{"name": f"X{i}", "x_mm": 0, "y_mm": 0} for i in [1, 2]],
+        "splices": [],
+        "wires": [{"name": f"W{i + 1}", **plain, **fields} for i, fields in enumerate(wires)],
+    }
+
+
+def check_sends_back():
+    """The stored list is accepted just as it's read, and then reads the same."""
+    _, read = send("GET", "/master")
+    status, saved = send("PUT", "/master", read)
+    assert status == 200, f"a list that read back as {len(read)} bytes got {status}"
+    assert call("GET", "/master") == {**json.loads(read), **json.loads(saved)}
+
+
+def test_large_list_sends_back():
+    options = [name("O", i) for i in range(16)]
+    master = two_connectors(options, [{"when": {"any_of": options}}] * MOST)
+    assert 7_850_000 < len(encode(master)) < 7_950_000
+    call("PUT", "/master", master)
+    check_sends_back()
+
+
 def wait_until_up():
     for _ in range(300):
         try:
@@ -173,6 +208,8 @@ try:
     test_slowest_searches([TABLE, TABLE + ".csv"])
     test_longest_wire()
     test_most_memory()
+    call("DELETE", "/variants/1", expected=204)
+    test_large_list_sends_back()
 finally:
     server.terminate()
     server.wait()
