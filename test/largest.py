@@ -15,6 +15,7 @@ from concurrent.futures import ThreadPoolExecutor
 
 TOKEN = "the-admin-token-for-this-script"
 MOST = 10_000
+MOST_BYTES = 8 << 20
 TABLE = "/variants/1/lines/1/splices"
 opener = urllib.request.build_opener(urllib.request.ProxyHandler({}))
 
@@ -190,6 +191,45 @@ def test_large_list_sends_back():
     check_sends_back()
 
 
+def test_fullest_list_sends_back():
+    """Finds the largest list that's accepted, to the byte, among those that grow when read back."""
+    options = ["o" * size for size in range(1, 41)] + ["NULL"]
+    growing = [
+        {"colour": colour, "gauge": gauge, **when}
+        for colour in ["\b\f\x7f", '<é&"\\/\u2028😀', ',"when":{}', " "]
+        for gauge in [1, 0.5, 0.25]
+        for when in [{}, {"when": {"all_of": ["NULL"]}}, {"when": {"only_lines": [1]}}]
+    ] * 50
+
+    def padded(extra):
+        # An entry takes three bytes more than its name.
+        whole, rest = divmod(extra, 43)
+        entries = ["o" * 40] * (whole + 20) + ["o" * (1 + rest // 2), "o" * (1 + rest - rest // 2)]
+        padding = [{"when": {"none_of": entries[i::20]}} for i in range(20)]
+        return two_connectors(options, growing + padding)
+
+    # The revision will gain a digit while the list is being sent back.
+    while edited()["revision"] < 97:
+        call("PUT", "/master", two_connectors([], []))
+    call("PUT", "/master", padded(0))
+    before = edited()
+    room = MOST_BYTES - len(send("GET", "/master")[1])
+    assert len(encode(padded(room + 1))) < MOST_BYTES
+
+    # Just under the limit, a list may be refused to leave room for a revision's 19 digits.
+    for extra in range(room + 1, room - 19, -1):
+        master = padded(extra)
+        status, _ = send("PUT", "/master", encode(master))
+        if status == 200:
+            break
+        assert status == 413 and edited() == before, status
+    assert status == 200, "a list that could be sent back was refused"
+
+    for _ in range(2):
+        check_sends_back()
+    assert call("GET", "/master") == {**master, **edited()}
+
+
 def wait_until_up():
     for _ in range(300):
         try:
@@ -210,6 +250,7 @@ try:
     test_most_memory()
     call("DELETE", "/variants/1", expected=204)
     test_large_list_sends_back()
+    test_fullest_list_sends_back()
 finally:
     server.terminate()
     server.wait()
