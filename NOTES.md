@@ -8,7 +8,6 @@
 - **Can two plants share a variant?** No. A variant belongs to one plant, and any of that plant's lines can build it. Two plants may each have a variant of the same name.
 - **Is it a secret how many lines or variants other plants have?** Taken as no. Ids are numbered across plants, and all plants share the master list's revision. So from gaps in their own ids line staff can tell how many others were added, and from the revision that an engineer has saved, but not what.
 - **Should a save be refused if it leaves a variant with no table?** Taken as no, since an engineer may need to save before changing that variant's options. But then line staff may be the first to find out, by a 409.
-- **Will a master list come near 8 MiB?** Taken as no. It reads back with each empty condition written out, which adds up to 1 MB. So one of over 7 MiB may get 413 if it's sent back without taking those out.
 
 ## Rules that must always hold
 1. No splice in my table joins fewer than three wires.
@@ -20,6 +19,7 @@
 7. An engineer's save never silently undoes another's edit to the master list, even after a backup is restored.
 8. Once an account is removed or its token is replaced, that token starts no more work, even in a request that was already being sent.
 9. A filter by colour treats two wires alike if their colours differ only in case, in white space at either end, or in whether an accent is a character of its own.
+10. Any master list that I can save, I can read and save again unchanged.
 
 ## Other rules that a user would notice
 - A variant that can't be built on a line gets 409 there, with the code `loose_end` or `closed_loop` and the first splice at fault. Saving the master list doesn't try every variant, so an engineer should look up the tables that an edit touches.
@@ -27,7 +27,7 @@
 - The name of an option, connector, splice or wire is 1 to 40 ASCII letters, digits or `-_./`, and its case matters. A splice can't have a connector's name.
 - A wire may have both ends in one connector, but not in one splice.
 - A variant or a condition can only name options that the master list has, and the master list can't drop one that a variant has.
-- A master list has at most 10,000 each of options, connectors, splices and wires, in 8 MiB. Any other request has at most 64 KiB.
+- A master list has at most 10,000 each of options, connectors, splices and wires, in 8 MiB. It also gets 413 if it would read back as more than that, with a revision of 19 digits. Any other request has at most 64 KiB.
 - A length is 1 to 1,000,000 whole millimetres, a coordinate is within 1,000,000 mm of zero, and a gauge is 0.01 to 1,000 mm², with at most two decimals.
 - A page has at most 500 rows of a table, or 100 of another list. If a table's rows have changed since the last page, the next gets 409 with the code `table_changed`, so start again.
 - A server works on three of an account's pages or sheets at a time. The others wait, and get 429 after 20 s.

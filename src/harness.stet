@@ -25,13 +25,15 @@ pub type Coordinate = Int where -1_000_000 <= it <= 1_000_000
 pub data Point is Json, Row { name: Name, x_mm: Coordinate, y_mm: Coordinate }
 
 // When a wire is built. An empty list asks for nothing.
-pub data Condition is Json, Row {
+pub data Condition is Row {
   all_of: List<Name> = [],
   any_of: List<Name> = [],
   none_of: List<Name> = [],
   only_lines: List<Int> = [],
   except_lines: List<Int> = [],
 }
+
+pub Condition is Json { omits_defaults = true }
 
 pub data Wire is Json {
   name: Name,

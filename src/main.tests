@@ -160,7 +160,7 @@ test "a line belongs to one plant, whose staff alone see it" {
 
 fn stamped(revision: Int, stamp: Str?, list: MasterList) -> Text {
   member = if stamp is some(text) { `"stamp":` + "{json.quote(text)}," } else { "" }
-  `{"revision":` + "{revision}," + member + json.encode(list)[1..]
+  `{"revision":` + "{revision}," + member + json.encode(list)[1..].replace(`,"when":{}`, "")
 }
 
 // This has the current stamp, unless it's a first save.
@@ -194,6 +194,20 @@ test "the master list reads back as it was saved, for engineers only" {
   })
 }
 
+test "empty conditions may be written out in a save, and are left out when it's read" {
+  with_server(() => {
+    empty = `"all_of":[],"any_of":[],"none_of":[],"only_lines":[]`
+    body = revised(0, door())
+      .replace(`"length_mm":1000`, `"length_mm":1000,"when":{` + empty + "}")
+      .replace(`"all_of":["mirror"]`, `"all_of":["mirror"],"except_lines":[]`)
+    expect admin().put("/master", body).status() == 200
+
+    read = admin().get("/master")
+    expect not read.json_at("wires.0").contains("when")
+    expect read.json_at("wires.4.when") == `{"all_of":["mirror"]}`
+  })
+}
+
 test "a master list with a mistake is refused, and changes nothing" {
   with_server(() => {
     stamp = save_master(0, door()).text_at("stamp")
@@ -213,7 +227,7 @@ test "a master list with a mistake is refused, and changes nothing" {
       (`"to":"X2"`, `"to":"S1"`),
       (`"all_of":["mirror"]`, `"allof":["mirror"]`),
       (`"all_of":["mirror"]`, `"all_of":["miror"]`),
-      (`"only_lines":[]`, `"only_lines":[1]`),
+      (`"all_of":["mirror"]`, `"only_lines":[1]`),
     ] {
       expect admin().put("/master", revised(1, door()).replace(good, bad)).status() == 400
     }

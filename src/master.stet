@@ -11,9 +11,11 @@ import server/verbs { Verbs }
 import ./access { Caller, Engineer, NewRevision }
 import ./harness { MasterList, Mistake, Name, Point, Wire }
 
+// Twice this much, in short option names, would need more than a request's memory.
+const max_body = 8 << 20
+
 pub fn add_routes(edit router: http.Router<Caller>) {
-  // Twice this much, in short option names, would need more than a request's memory.
-  router.with(http.Options { max_body: 8 << 20, cpu: 5s }, group => {
+  router.with(http.Options { max_body, cpu: 5s }, group => {
     group.query("GET /master", show)
     group.change("PUT /master", save)
   })
@@ -48,9 +50,24 @@ fn load_points(edit tx: Tx, are_splices: Bool) -> List<Point> {
 // A save sends the revision that was edited, so it has the same form as what `show` returns.
 data Revised is Json { revision: Int, stamp: Text?, list: format.Flat<MasterList> }
 
-fn show(_: Engineer, edit tx: Tx) -> Revised {
-  current = revision(edit tx)
-  Revised { revision: current.number, stamp: current.stamp, list: format.Flat(load(edit tx)) }
+fn show(_: Engineer, edit tx: Tx) -> http.Response {
+  http.json(200, written(revision(edit tx), load(edit tx)))
+}
+
+fn written(current: Revision, take list: MasterList) -> Text {
+  whole = Revised { revision: current.number, stamp: current.stamp, list: format.Flat(list) }
+
+  // `omits_defaults` can't leave out a record. This never matches in a string, whose quotes are
+  // escaped.
+  json.encode(whole).replace(`,"when":{}`, "")
+}
+
+// A list can read back larger than it was sent, as when a gauge of 1 becomes 1.00. It's measured
+// with the longest revision, so that it still fits however often it's saved again.
+fn check_fits_a_request(list: MasterList) {
+  if written(Revision { number: Int.max_value(), stamp: first_stamp }, list).size > max_body {
+    fail error.new(413, "The list would be too large to read and save again.", code: "too_large")
+  }
 }
 
 data Saved is Json { revision: Int, stamp: Text }
@@ -61,6 +78,7 @@ fn save(engineer: Engineer, edit tx: Tx, edited: Revised) -> Saved {
   claim before replace_rows(_, _, stored) {
     identical(stored, edited.list.value)
       and any MasterList.validate(checked, _) returned _ { identical(checked, stored) }
+      and any check_fits_a_request(measured) returned _ { identical(measured, stored) }
   }
 
   // The revision that has to be current is the one that the engineer edited.
@@ -80,6 +98,7 @@ fn save(engineer: Engineer, edit tx: Tx, edited: Revised) -> Saved {
   list = edited.list.value
   lines = tx.all<Int>("select id from {access.editable_lines(engineer)}")
   list.validate(Set.of(lines)) catch mistake { fail refusal(mistake) }
+  check_fits_a_request(list)
   check_keeps_used_options(engineer, edit tx, list.options)
   replace_rows(raised, edit tx, list)
   Saved { revision: raised.number, stamp: raised.stamp }
