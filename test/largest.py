@@ -230,6 +230,14 @@ def test_fullest_list_sends_back():
     assert call("GET", "/master") == {**master, **edited()}
 
 
+def test_very_long_condition():
+    call("PUT", "/master", two_connectors(["a"], [{"when": {"any_of": ["a"] * MOST}}]))
+    before = edited()
+    for count in [2_000_000, MOST + 1]:
+        call("PUT", "/master", two_connectors(["a"], [{"when": {"any_of": ["a"] * count}}]), 400)
+        assert edited() == before
+
+
 def wait_until_up():
     for _ in range(300):
         try:
@@ -251,6 +259,7 @@ try:
     call("DELETE", "/variants/1", expected=204)
     test_large_list_sends_back()
     test_fullest_list_sends_back()
+    test_very_long_condition()
 finally:
     server.terminate()
     server.wait()
