@@ -100,10 +100,17 @@ pub spec fn Condition.only_names(self, options: [Name], lines: Set<Int>) -> Bool
     and every line in @only_lines + @except_lines { lines.has(line) }
 }
 
+pub spec fn Condition.longest_list(self) -> Int {
+  max(
+    max(@all_of.size, max(@any_of.size, @none_of.size)),
+    max(@only_lines.size, @except_lines.size),
+  )
+}
+
 pub spec fn MasterList.is_valid(self, lines: Set<Int>) -> Bool {
-  @is_well_wired()
-    and are_distinct(@options)
-    and every wire in @wires { wire.when.only_names(@options, lines) }
+  @is_well_wired() and are_distinct(@options) and every wire in @wires {
+    wire.when.only_names(@options, lines) and wire.when.longest_list() <= 10_000
+  }
 }
 
 // Fails with the first mistake that it finds. `lines` has the id of every production line.

@@ -238,6 +238,29 @@ def test_very_long_condition():
         assert edited() == before
 
 
+def test_fullest_conditions():
+    """However a body's entries are split, it's plainly refused, or else all of its routes work."""
+    call("PUT", "/master", two_connectors(["a", "b"], []))
+    variant = call("POST", "/variants", {"plant_id": 1, "name": "A", "options": ["a"]}, 201)
+    table = f"/variants/{variant['id']}/lines/1/splices"
+    call("POST", "/lines", {"plant_id": 1, "name": "South"}, 201)
+    met_by = {"all_of": "a", "any_of": "a", "none_of": "b", "only_lines": 1, "except_lines": 2}
+
+    for field, entry in met_by.items():
+        fit = (MOST_BYTES - 1000) // len(encode(entry) + b",")
+        for count in [MOST + 1, fit]:
+            master = two_connectors(["a", "b"], [{"when": {field: [entry] * count}}])
+            call("PUT", "/master", master, 400)
+
+    for fields in [["all_of", "any_of", "none_of"], ["only_lines", "except_lines"]]:
+        when = {field: [met_by[field]] * MOST for field in fields}
+        count = MOST_BYTES // (len(encode(when)) + 100)
+        call("PUT", "/master", two_connectors(["a", "b"], [{"when": when}] * count))
+        check_sends_back()
+        assert call("GET", table)["count"] == count
+        assert len(call("GET", table + ".csv").splitlines()) == 7 + count
+
+
 def wait_until_up():
     for _ in range(300):
         try:
@@ -260,6 +283,7 @@ try:
     test_large_list_sends_back()
     test_fullest_list_sends_back()
     test_very_long_condition()
+    test_fullest_conditions()
 finally:
     server.terminate()
     server.wait()
