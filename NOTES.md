@@ -28,6 +28,7 @@
 - A wire may have both ends in one connector, but not in one splice.
 - A variant or a condition can only name options that the master list has, and the master list can't drop one that a variant has.
 - A master list has at most 10,000 each of options, connectors, splices and wires, in 8 MiB. It also gets 413 if it would read back as more than that, with a revision of 19 digits. Any other request has at most 64 KiB.
+- A save with more than 10,000 entries in one list of a `when` gets 400, with the code `long_condition`. A stored list that's over that limit or the one above still opens, but has to be shortened to be saved again.
 - A length is 1 to 1,000,000 whole millimetres, a coordinate is within 1,000,000 mm of zero, and a gauge is 0.01 to 1,000 mm², with at most two decimals.
 - A page has at most 500 rows of a table, or 100 of another list. If a table's rows have changed since the last page, the next gets 409 with the code `table_changed`, so start again.
 - A server works on three of an account's pages or sheets at a time. The others wait, and get 429 after 20 s.

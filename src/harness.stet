@@ -67,6 +67,7 @@ pub type Mistake =
   | repeated_name(Text)
   | unknown_point(wire: Text, point: Text)
   | same_splice_twice(wire: Text)
+  | long_condition(wire: Text)
   | unknown_option(wire: Text, option: Text)
   | unknown_line(wire: Text, line: Int)
 
@@ -122,6 +123,8 @@ pub fn MasterList.validate(self, lines: Set<Int>) {
   @check_wiring()
 
   for wire in @wires {
+    if wire.when.is_too_long() { fail Mistake.long_condition(wire.name) }
+
     for option in wire.when.all_of + wire.when.any_of + wire.when.none_of {
       if not options.has(option) { fail Mistake.unknown_option(wire.name, option) }
     }
@@ -130,6 +133,13 @@ pub fn MasterList.validate(self, lines: Set<Int>) {
       if not lines.has(line) { fail Mistake.unknown_line(wire.name, line) }
     }
   }
+}
+
+// This isn't in the type of a condition's lists, since a stored one may be from before the limit.
+fn Condition.is_too_long(self) -> Bool {
+  [@all_of.size, @any_of.size, @none_of.size, @only_lines.size, @except_lines.size].any(
+    size => size > max_items
+  )
 }
 
 // The part of `validate` that a table depends on.

@@ -617,6 +617,24 @@ test "a stored list that's badly wired gives no table, and an engineer can still
   })
 }
 
+test "a stored list whose condition is too long to save still opens" {
+  with_server(() => {
+    ann = set_up_door()
+    by_hand([
+      "update master set revision = revision + 1",
+      "update master_wire set any_of = array_fill('mirror'::text, array[10001]) where name = 'W2'",
+    ])
+
+    expect ann.get(full_table).int_at("count") == 6
+    read = admin().get("/master")
+    expect read.int_at("wires.1.when.any_of.size") == 10_001
+    refused = admin().put("/master", read.body)
+    expect refused.status() == 400 and refused.text_at("code") == "long_condition"
+    expect refused.text_at("error").starts_with("Wire W2 ")
+    expect save_master(2, door()).status() == 200
+  })
+}
+
 test "a table that's read during a save is wholly of one revision" {
   with_server(() => {
     ann = set_up_door()

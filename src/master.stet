@@ -161,6 +161,11 @@ fn refusal(mistake: Mistake) -> error.Error {
       `Wire {wire} has both ends in one splice.`,
       [("wire", wire)],
     )
+    :long_condition(wire) => error.with_sentence(
+      error.bad_request(code: "long_condition"),
+      `Wire {wire} has more than 10,000 entries in one list of its condition.`,
+      [("wire", wire)],
+    )
     :unknown_option(wire, option) => error.with_sentence(
       error.bad_request(code: "unknown_option"),
       `Wire {wire} depends on {option}, which isn't one of the options.`,

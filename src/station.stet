@@ -17,7 +17,8 @@ import ./sheet
 import ./splice_table { Row }
 
 pub fn add_routes(edit router: http.Router<Caller>) {
-  router.with(http.Options { cpu: 5s }, group => {
+  // A master list that's full of short option names needs more than the usual memory to merge.
+  router.with(http.Options { cpu: 5s, memory: 512 << 20 }, group => {
     group.read("GET /variants/:variant/lines/:line/splices", show_page)
     group.read("GET /variants/:variant/lines/:line/splices.csv", send_sheet)
   })
