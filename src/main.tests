@@ -896,6 +896,17 @@ test "a sheet has every spelling of its colour, each as it was saved" {
   })
 }
 
+test "a colour only equals a connector that has its whole name" {
+  with_server(() => {
+    ann = set_up_door()
+    var list = door()
+    list.connectors.push(Point { name: "X100", x_mm: 0, y_mm: 0 })
+    list.wires = [wire("W1", "X1", "X100", colour: "x10"), wire("W2", "X1", "X100", colour: "x100")]
+    _ = save_master(1, list)
+    expect wires_in(ann.get(with_filter(full_table, "colour = connector"))) == "W2"
+  })
+}
+
 test "colours that are all white space are one colour, which sorts first" {
   with_server(() => {
     ann = set_up_colours(["red", " ", "\u{a0}"])

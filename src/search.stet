@@ -33,18 +33,15 @@ fn expand_position(key: Sort) -> List<Sort> {
 
 const connector_fields: List<Text> = ["from_connector", "to_connector"]
 
-// A test of `connector` passes if either end of the wire is in a connector that passes it. Beside
-// another field, `colour` stands for its key, since db_query would compare it as it was saved.
+// A test of `connector` passes if either end of the wire is in a connector that passes it.
 fn expand(filter: Filter) -> Filter {
   match filter {
     :all_of(parts) => :all_of(parts.map(part => expand(part)))
     :any_of(parts) => :any_of(parts.map(part => expand(part)))
     :none_of(parts) => :none_of(parts.map(part => expand(part)))
-    :compare(:field(left), how, :field(right)) if left == colour or right == colour =>
-      expand(compare_with_key(by_key(left), how, by_key(right)))
-    :compare(left, how, right) if is_connector(left) or is_connector(right) => :any_of(
-      connector_fields.map(end => Filter.compare(at_end(left, end), how, at_end(right, end)))
-    )
+    :compare(left, how, right) if is_connector(left) or is_connector(right) =>
+      :any_of(connector_fields.map(end => compare(at_end(left, end), how, at_end(right, end))))
+    :compare(left, how, right) => compare(left, how, right)
     :one_of(operand, values) if is_connector(operand) =>
       :any_of(connector_fields.map(end => Filter.one_of(at_end(operand, end), values)))
     :is_null(operand) if is_connector(operand) =>
@@ -59,16 +56,20 @@ fn at_end(operand: Operand, field: Str) -> Operand {
   if is_connector(operand) { :field(filters.Name { text: field }) } else { operand }
 }
 
-const colour = filters.Name { text: "colour" }
+const colour: Operand = :field(filters.Name { text: "colour" })
+const colour_key: Operand = :field(filters.Name { text: "colour_key" })
 
-fn by_key(field: filters.Name) -> Operand {
-  :field(if field == colour { filters.Name { text: "colour_key" } } else { field })
-}
+// Beside another field, `colour` stands for its key, or db_query would compare it as it was saved.
+fn compare(left: Operand, how: filters.Comparison, right: Operand) -> Filter {
+  are_fields = left is :field(_) and right is :field(_)
+  if not are_fields or (left != colour and right != colour) { return :compare(left, how, right) }
 
-// A key has no capitals, and a name may. `starts_with` ignores those, where `=` doesn't.
-fn compare_with_key(left: Operand, how: filters.Comparison, right: Operand) -> Filter {
-  if how is not :equal { return :compare(left, how, right) }
-  :all_of([:compare(left, :starts_with, right), :compare(right, :starts_with, left)])
+  one = if left == colour { colour_key } else { left }
+  other = if right == colour { colour_key } else { right }
+  if how is not :equal { return :compare(one, how, other) }
+
+  // A name may have capitals that the key lacks. `starts_with` ignores those, and `=` doesn't.
+  :all_of([:compare(one, :starts_with, other), :compare(other, :starts_with, one)])
 }
 
 // ## The rows, as the database sees them
