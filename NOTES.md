@@ -1,13 +1,7 @@
 # Notes
 
 ## Open questions about the spec
-- **What if the options leave a splice with one wire in all?** That wire has no partner to merge with. Building it would leave a loose end, and dropping it would hide a wire that the options call for. So that variant has no table on that line until an engineer mends the master list, and the reply names the splice. The same goes for wires that would merge into a ring, or into a loop from a splice back to itself.
-- **Do a splice's sides matter?** No splice may join fewer than three wires, so any two that are left merge, even if they lie on the same side. Sides aren't recorded.
-- **What colour is a merged wire?** That of its thickest part, and among equally thick parts, that of the one whose name sorts first.
-- **What is a gauge?** A cross-section in mm², so the larger gauge is the thicker wire. With AWG numbers it would be the other way round.
-- **Can two plants share a variant?** No. A variant belongs to one plant, and any of that plant's lines can build it. Two plants may each have a variant of the same name.
-- **Is it a secret how many lines or variants other plants have?** Taken as no. Ids are numbered across plants, and all plants share the master list's revision. So from gaps in their own ids line staff can tell how many others were added, and from the revision that an engineer has saved, but not what.
-- **Should a save be refused if it leaves a variant with no table?** Taken as no, since an engineer may need to save before changing that variant's options. But then line staff may be the first to find out, by a 409.
+None.
 
 ## Rules that must always hold
 1. No splice in my table joins fewer than three wires.
@@ -22,7 +16,13 @@
 10. Any master list that I can save, I can read and save again unchanged.
 
 ## Other rules that a user would notice
-- A variant that can't be built on a line gets 409 there, with the code `loose_end` or `closed_loop` and the first splice at fault. Saving the master list doesn't try every variant, so an engineer should look up the tables that an edit touches.
+- A variant has no table on a line if its options leave a splice with one wire in all, or leave wires that would merge into a ring or into a loop from a splice back to itself. It gets 409 there, with the code `loose_end` or `closed_loop` and the first splice at fault.
+- A save isn't refused for leaving a variant with no table, so an engineer should look up the tables that an edit touches.
+- A splice's sides aren't recorded, so any two wires that are left in it merge.
+- A merged wire has its thickest part's colour. Among equally thick parts, that's the one whose name sorts first.
+- A gauge is a cross-section in mm², so the larger gauge is the thicker wire.
+- A variant belongs to one plant, and any of that plant's lines can build it. Two plants may each have a variant of the same name.
+- Ids and the master list's revision are shared across plants. So line staff can tell how many lines or variants other plants have added, and that an engineer has saved, but not what.
 - Another plant's variant or line gets 404, and so does a variant with a line of a different plant.
 - The name of an option, connector, splice or wire is 1 to 40 ASCII letters, digits or `-_./`, and its case matters. A splice can't have a connector's name.
 - A wire may have both ends in one connector, but not in one splice.
