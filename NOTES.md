@@ -1,7 +1,7 @@
 # Notes
 
 ## Open questions about the spec
-None.
+- Should a draft conflict with an item that was changed in the master list and then changed back? For now it doesn't, since items are compared as they were copied and as they are. So if two drafts make the same change, one is released and a save takes it back, the other makes it again. Its impact shows that.
 
 ## Rules that must always hold
 1. No splice in my table joins fewer than three wires.
@@ -10,14 +10,17 @@ None.
 4. Both ends of every wire are in exactly one splice or connector, and merging never changes what's connected to what.
 5. I never see another plant's variants or lines, not even in a count, a page or a sheet.
 6. My table always comes from the master list and the options as they are now, and never from half of an edit. Its pages are all of one table.
-7. An engineer's save never silently undoes another's edit to the master list, even after a backup is restored.
+7. An engineer's save never silently undoes another's edit to the master list or to a draft, even after a backup is restored.
 8. Once an account is removed or its token is replaced, that token starts no more work, even in a request that was already being sent.
 9. A filter by colour treats two wires alike if their colours differ only in case, in white space at either end, or in whether an accent is a character of its own.
 10. Any master list that I can save, I can read and save again unchanged.
+11. A release changes exactly the tables that its impact listed, just as it said, and never takes a working table from a line.
+12. A release never undoes another's edit, whether that was saved or released.
+13. Until it's released, a draft changes nothing that line staff see.
 
 ## Other rules that a user would notice
 - A variant has no table on a line if its options leave a splice with one wire in all, or leave wires that would merge into a ring or into a loop from a splice back to itself. It gets 409 there, with the code `loose_end` or `closed_loop` and the first splice at fault.
-- A save isn't refused for leaving a variant with no table, so an engineer should look up the tables that an edit touches.
+- A save isn't refused for leaving a variant with no table, as a release is. So `PUT /master` is for the first list and for emergencies.
 - A splice's sides aren't recorded, so any two wires that are left in it merge.
 - A merged wire has its thickest part's colour. Among equally thick parts, that's the one whose name sorts first.
 - A gauge is a cross-section in mm², so the larger gauge is the thicker wire.
@@ -27,13 +30,18 @@ None.
 - The name of an option, connector, splice or wire is 1 to 40 ASCII letters, digits or `-_./`, and its case matters. A splice can't have a connector's name.
 - A wire may have both ends in one connector, but not in one splice.
 - A variant or a condition can only name options that the master list has, and the master list can't drop one that a variant has.
-- A master list has at most 10,000 each of options, connectors, splices and wires, in 8 MiB. It also gets 413 if it would read back as more than that, with a revision of 19 digits. Any other request has at most 64 KiB.
+- A master list has at most 10,000 each of options, connectors, splices and wires, in 8 MiB. It also gets 413 if it would read back as more than that, with a revision of 19 digits. A draft's list has the same limits. Any other request has at most 64 KiB.
 - A save with more than 10,000 entries in one list of a `when` gets 400, with the code `long_condition`. A stored list that's over that limit or the one above still opens, but has to be shortened to be saved again.
 - A length is 1 to 1,000,000 whole millimetres, a coordinate is within 1,000,000 mm of zero, and a gauge is 0.01 to 1,000 mm², with at most two decimals.
 - A page has at most 500 rows of a table, or 100 of another list. If a table's rows have changed since the last page, the next gets 409 with the code `table_changed`, so start again.
 - A server works on three of an account's pages or sheets at a time. The others wait, and get 429 after 20 s.
 - Rows that a sort leaves tied are ordered by `from` and then by wire, in the direction of the sort's last field.
 - A sheet is CSV. It begins with its variant, options, line, revision, filter and how many of the table's rows it has. A cell that a spreadsheet could take for a formula gets a `'` in front.
-- To change the master list by hand in SQL, begin the transaction with `update master set revision = revision + 1`. If that leaves the wiring invalid, every table gets 500 until an engineer saves a valid list.
+- To change the master list by hand in SQL, begin the transaction with `update master set revision = revision + 1`. If that leaves the wiring invalid, every table gets 500 until an engineer saves a valid list, and so does the impact of a draft that would mend it.
 - After the database is restored from a backup, the numbers of the revisions that were lost are used again, with new stamps. A sheet only has the number, so withdraw those of the lost revisions.
+- Any engineer may edit, release or discard any draft. Its name is free again once it's gone.
+- The order of a condition's entries is part of its wire, so changing it is a change, and can conflict.
+- A seal is good again if the variants' options go back to what they were. Any save ends it, even one that changes nothing.
+- Releasing a draft that changes nothing still makes a new revision.
+- A release with a conflict gets `stale_impact`, since no impact can have sealed it.
 - Plants and lines can't be renamed or removed.
