@@ -278,3 +278,14 @@ pub fn master_wires() -> sql.Rows<WireRow> { Wires.readable() }
 pub fn editable_wires(raised: NewRevision) -> sql.Writable<Wires, sql.Everyone> {
   Wires.whole().for_staff(raised.engineer.staff)
 }
+
+// ## Drafts
+// No column is public, so line staff's requests can't read a draft at all.
+
+pub type Drafts {}
+
+Drafts is tables.Unowned { name = "draft" }
+
+pub fn editable_drafts(engineer: Engineer) -> sql.Writable<Drafts, sql.Everyone> {
+  Drafts.whole().for_staff(engineer.staff)
+}

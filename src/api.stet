@@ -5,7 +5,7 @@ import sql { Row }
 import server/http
 import server/owned
 
-// What people call a plant, a line, a variant or an account.
+// What people call a plant, a line, a variant, an account or a draft.
 pub type Title = Text
   where 1 <= it.char_count() <= 100 and not it.is_blank(), "must have 1 to 100 characters"
 

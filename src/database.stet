@@ -131,5 +131,22 @@ pub Migrations is db.Schema {
           for each row execute function stamp_revision()
         """,
     ).ignorable(),
+    // `base` is the master list as it was copied, and `list` is as it has been edited. Both are
+    // JSON, since they're only read whole.
+    db.step(
+      "create_draft",
+      """
+        create table draft (
+          id bigserial primary key,
+          name text not null unique,
+          base_revision bigint not null,
+          base text not null,
+          revision bigint not null default 1,
+          stamp uuid not null default gen_random_uuid(),
+          list text not null);
+        create trigger stamp_revision before update on draft
+          for each row execute function stamp_revision()
+        """,
+    ).ignorable(),
   ]
 }

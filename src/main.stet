@@ -12,6 +12,7 @@ import ./access { Caller, Role }
 import ./accounts
 import ./api
 import ./database
+import ./drafts
 import ./master
 import ./plants
 import ./station
@@ -21,6 +22,7 @@ fn add_routes(edit router: http.Router<Caller>) {
   accounts.add_routes(edit router)
   plants.add_routes(edit router)
   master.add_routes(edit router)
+  drafts.add_routes(edit router)
   variants.add_routes(edit router)
   station.add_routes(edit router)
   router.health("/healthz", () => true)

@@ -1107,6 +1107,47 @@ test "counts, pages and sheets agree with a plain model, as the harness and opti
   })
 }
 
+// ## Drafts
+
+// README.md's example, and then the plant Graz with line 2 and variant 3. Returns Ann, of Ghent.
+fn set_up_example() -> TestClient {
+  ghent = add_plant("Ghent")
+  _ = (add_line("North", ghent), save_master(0, example_list(400)))
+  _ = (add_variant("Base", ghent, []), add_variant("Comfort", ghent, ["mirror"]))
+  graz = add_plant("Graz")
+  _ = (add_line("South", graz), add_variant("Export", graz, ["mirror"]))
+  add_line_staff("ann", ghent)
+}
+
+// Returns its path.
+fn add_draft(name: Str) -> Text {
+  "/drafts/{admin().post("/drafts", named(name)).int_at("id")}"
+}
+
+fn refusal(reply: Reply) -> Text { "{reply.status()} {reply.text_at("code")}" }
+
+test "drafts have names of their own, and are listed in pages until they're discarded" {
+  with_server(() => {
+    _ = set_up_example()
+    eve = add_engineer("eve")
+    made = eve.post("/drafts", named("A"))
+    expect made.status() == 201 and made.body == `{"id":1}`
+    _ = save_master(1, example_list(410))
+    _ = add_draft("B")
+    expect refusal(eve.post("/drafts", named("A"))) == "409 name_taken"
+    expect eve.post("/drafts", named(" ")).status() == 400
+
+    first = eve.get("/drafts?limit=1")
+    expect first.json_at("items") == `[{"id":1,"name":"A","base_revision":1}]`
+    expect eve.get("/drafts?after={first.text_at("next")}").body
+      == `{"items":[{"id":2,"name":"B","base_revision":2}]}`
+
+    expect eve.delete("/drafts/1").status() == 204 and eve.delete("/drafts/1").status() == 404
+    expect eve.get("/drafts").int_at("items.size") == 1
+    expect eve.post("/drafts", named("A")).status() == 201
+  })
+}
+
 // ## Faults, and keeping plants apart
 
 test "a save is whole or not made at all, whatever fails" {
@@ -1158,6 +1199,7 @@ fn set_up_plant(name: Str) -> Customer {
     staff_only: [
       "/accounts/*",
       "/master",
+      "/drafts/*",
       "POST /plants",
       "POST /lines",
       "POST /variants",
