@@ -7,13 +7,18 @@ import server/http { Created }
 import server/verbs { Verbs }
 import ./access { Caller, Engineer }
 import ./api { Added, Paging, Title }
-import ./master
+import ./harness { MasterList }
+import ./master { Revised, Revision, Saved }
 
 pub fn add_routes(edit router: http.Router<Caller>) {
   router.query("GET /drafts", list_drafts)
   router.change("DELETE /drafts/:id", remove_draft)
   router.with(http.Options { cpu: 5s, memory: 512 << 20 }, group => {
     group.change("POST /drafts", add_draft)
+    group.with(http.Options { max_body: master.max_body }, whole_lists => {
+      whole_lists.query("GET /drafts/:id/master", show)
+      whole_lists.change("PUT /drafts/:id/master", save)
+    })
   })
 }
 
@@ -40,4 +45,47 @@ fn add_draft(engineer: Engineer, edit tx: Tx, new: NewDraft) -> Created<Added> {
 
 fn remove_draft(engineer: Engineer, edit tx: Tx, id: Int) {
   tx.must_change("delete from {access.editable_drafts(engineer)} where id = {id}")
+}
+
+// Fails with 404 if there's no such draft.
+fn revision(engineer: Engineer, edit tx: Tx, id: Int) -> Revision {
+  error.found(
+    tx.one<Revision>(
+      "select revision as number, stamp from {access.editable_drafts(engineer)} where id = {id}"
+    )
+  )
+}
+
+fn show(engineer: Engineer, edit tx: Tx, id: Int) -> http.Response {
+  stored = error.found(
+    tx.one<json.AsText<MasterList>>(
+      "select list from {access.editable_drafts(engineer)} where id = {id}"
+    )
+  )
+
+  http.json(200, master.written(revision(engineer, edit tx, id), take stored.value))
+}
+
+fn save(engineer: Engineer, edit tx: Tx, id: Int, edited: Revised) -> Saved {
+  _ = revision(engineer, edit tx, id)
+  was_read = edited.was_read()
+  list = edited.list.value
+
+  // A stale save is refused first, as the master list's is. A later refusal rolls this back.
+  saved = tx.execute_one<Revision>("""
+    update {access.editable_drafts(engineer)}
+    set revision = revision + 1, list = {json.AsText(list)}
+    where id = {id} and revision = {was_read.revision} and stamp::text = {was_read.stamp}
+    returning revision as number, stamp
+    """)
+    else fail error.conflict("The draft is at another revision.", code: "stale_revision")
+
+  master.check_list(list, tx.all<Int>("select id from {access.editable_lines(engineer)}"))
+
+  // Postgres gives this refusal for the master list's rows, but in JSON the character is escaped.
+  if list.wires.any(wire => wire.colour.bytes.has(0)) {
+    fail error.bad_request("a value is invalid")
+  }
+
+  Saved { revision: saved.number, stamp: saved.stamp }
 }

@@ -1148,6 +1148,85 @@ test "drafts have names of their own, and are listed in pages until they're disc
   })
 }
 
+// The list that `owner` has, which is a draft's path, or "" for the master list.
+fn list_of(owner: Str) -> MasterList { json.decode<MasterList>(admin().get("{owner}/master").body) }
+
+// Reads that list, changes it and saves it.
+fn edit_list(owner: Str, change: fn(edit MasterList)) -> Reply {
+  read = admin().get("{owner}/master")
+  var list = json.decode<MasterList>(read.body)
+  change(edit list)
+  admin().put("{owner}/master", stamped(read.int_at("revision"), read.text_at("stamp"), list))
+}
+
+test "a draft starts as the master list, and has revisions and stamps of its own" {
+  with_server(() => {
+    ann = set_up_example()
+    (a, b) = (add_draft("A"), add_draft("B"))
+    stamp = admin().get("{a}/master").text_at("stamp")
+    expect admin().get("{a}/master").body == stamped(1, stamp, example_list(400))
+
+    body = stamped(1, stamp, example_list(410))
+    for other in ["/master", "{b}/master"] {
+      expect refusal(admin().put(other, body)) == "409 stale_revision"
+    }
+
+    saved = admin().put("{a}/master", body)
+    expect saved.int_at("revision") == 2 and saved.text_at("stamp") != stamp
+    for stale in [body, stamped(2, stamp, door()), stamped(0, none, door())] {
+      expect refusal(admin().put("{a}/master", stale)) == "409 stale_revision"
+    }
+
+    expect refusal(admin().put("{a}/master", stamped(2, none, door()))) == "400 no_stamp"
+    expect admin().get("/drafts/9/master").status() == 404
+    expect admin().put("/drafts/9/master", body).status() == 404
+
+    kill()
+    start([])
+    expect admin().get("{a}/master").body == stamped(2, saved.text_at("stamp"), example_list(410))
+    expect list_of(b) == example_list(400) and list_of("") == example_list(400)
+    expect ann.get("/variants/1/lines/1/splices").int_at("items.0.length_mm") == 900
+  })
+}
+
+test "a draft refuses what the master list does, except for dropping an option that's in use" {
+  with_server(() => {
+    _ = set_up_example()
+    draft = add_draft("A")
+    (live, drafted) = (admin().get("/master").body, admin().get("{draft}/master").body)
+    for (good, bad) in [
+      (`"length_mm":400`, `"length_mm":0`),
+      (`"name":"W2"`, `"name":"W1"`),
+      (`"to":"X2"`, `"to":"X9"`),
+      (`"to":"X2"`, `"to":"S1"`),
+      (`"colour":"red"`, `"colour":"r\u0000d"`),
+      (`"all_of":["mirror"]`, `"all_of":["miror"]`),
+      (`"all_of":["mirror"]`, `"only_lines":[3]`),
+      (`"all_of":[`, `"all_of":[` + `"mirror",`.repeat(10_000)),
+    ] {
+      refused = admin().put("{draft}/master", drafted.replace(good, bad))
+      expect refused.status() == 400
+      expect refused.body == admin().put("/master", live.replace(good, bad)).body
+    }
+
+    expect admin().get("{draft}/master").body == drafted
+    expect refusal(admin().put("/master", live.replace("mirror", "lock"))) == "409 option_in_use"
+    expect admin().put("{draft}/master", drafted.replace("mirror", "lock")).status() == 200
+  })
+}
+
+test "when two engineers save the same revision of a draft at once, one of them is told" {
+  with_server(() => {
+    _ = set_up_example()
+    path = "{add_draft("A")}/master"
+    stamp = admin().get(path).text_at("stamp")
+    replies = tasks.map_index(2, i => admin().put(path, stamped(1, stamp, example_list(410 + i))))
+    winner = replies.find_where(reply => reply.status() == 200) else panic("nobody could save")
+    expect refusal(replies[1 - winner]) == "409 stale_revision"
+    expect admin().get(path).int_at("wires.0.length_mm") == 410 + winner
+  })
+}
+
 // ## Faults, and keeping plants apart
 
 test "a save is whole or not made at all, whatever fails" {

@@ -12,7 +12,7 @@ import ./access { Caller, Engineer, NewRevision }
 import ./harness { MasterList, Mistake, Name, Point, Wire }
 
 // Twice this much, in short option names, would need more than a request's memory.
-const max_body = 8 << 20
+pub const max_body = 8 << 20
 
 pub fn add_routes(edit router: http.Router<Caller>) {
   router.with(http.Options { max_body, cpu: 5s }, group => {
@@ -48,18 +48,33 @@ fn load_points(edit tx: Tx, are_splices: Bool) -> List<Point> {
 }
 
 // A save sends the revision that was edited, so it has the same form as what `show` returns.
-data Revised is Json { revision: Int, stamp: Text?, list: format.Flat<MasterList> }
+pub data Revised is Json { revision: Int, stamp: Text?, list: format.Flat<MasterList> }
+
+// The revision and the stamp that have to be current for this to be saved.
+pub fn Revised.was_read(self) -> access.RevisionRow {
+  if @stamp is none and @revision != 0 {
+    fail error.bad_request("Send the stamp that was read with the revision.", code: "no_stamp")
+  }
+
+  access.RevisionRow { revision: @revision, stamp: @stamp else first_stamp }
+}
 
 fn show(_: Engineer, edit tx: Tx) -> http.Response {
   http.json(200, written(revision(edit tx), load(edit tx)))
 }
 
-fn written(current: Revision, take list: MasterList) -> Text {
+pub fn written(current: Revision, take list: MasterList) -> Text {
   whole = Revised { revision: current.number, stamp: current.stamp, list: format.Flat(list) }
 
   // `omits_defaults` can't leave out a record. This never matches in a string, whose quotes are
   // escaped.
   json.encode(whole).replace(`,"when":{}`, "")
+}
+
+// Fails as a save of `list` would, except that it doesn't know the variants' options.
+pub fn check_list(list: MasterList, line_ids: [Int]) {
+  list.validate(Set.of(line_ids)) catch mistake { fail refusal(mistake) }
+  check_fits_a_request(list)
 }
 
 // A list can read back larger than it was sent, as when a gauge of 1 becomes 1.00. It's measured
@@ -70,8 +85,8 @@ fn check_fits_a_request(list: MasterList) {
   }
 }
 
-data Saved is Json { revision: Int, stamp: Text }
-Saved is row_ids.Searchable { skip stamp }  // A repeated request may be shown it again.
+pub data Saved is Json { revision: Int, stamp: Text }
+pub Saved is row_ids.Searchable { skip stamp }  // A repeated request may be shown it again.
 
 fn save(engineer: Engineer, edit tx: Tx, edited: Revised) -> Saved {
   // What's stored is the list that was sent, and only once it has passed every check.
@@ -87,18 +102,11 @@ fn save(engineer: Engineer, edit tx: Tx, edited: Revised) -> Saved {
       and if edited.stamp is some(sent) { expected.stamp == sent } else { edited.revision == 0 }
   }
 
-  if edited.stamp is none and edited.revision != 0 {
-    fail error.bad_request("Send the stamp that was read with the revision.", code: "no_stamp")
-  }
-
-  was_read = access.RevisionRow { revision: edited.revision, stamp: edited.stamp else first_stamp }
-  raised = access.raise_revision(engineer, edit tx, was_read)
+  raised = access.raise_revision(engineer, edit tx, edited.was_read())
     else fail error.conflict("The master list is at another revision.", code: "stale_revision")
 
   list = edited.list.value
-  lines = tx.all<Int>("select id from {access.editable_lines(engineer)}")
-  list.validate(Set.of(lines)) catch mistake { fail refusal(mistake) }
-  check_fits_a_request(list)
+  check_list(list, tx.all<Int>("select id from {access.editable_lines(engineer)}"))
   check_keeps_used_options(engineer, edit tx, list.options)
   replace_rows(raised, edit tx, list)
   Saved { revision: raised.number, stamp: raised.stamp }
