@@ -1,0 +1,84 @@
+import ./harness { Condition }
+import ./samples { door, wire }
+
+fn door_with(change: fn(edit MasterList)) -> MasterList {
+  var list = door()
+  change(edit list)
+  list
+}
+
+fn point(name: Name) -> Point { Point { name, x_mm: 0, y_mm: 0 } }
+
+test "the master list keeps its order, and new items follow in the draft's" {
+  draft = door_with(list => {
+    list.wires[1].length_mm = 7
+    _ = list.wires.remove(2)
+    list.wires.insert(0, wire("D1", "X1", "X2"))
+    list.wires.push(wire("Both", "X1", "X2"))
+    list.wires.push(wire("D2", "X1", "X2"))
+    list.wires.reverse()
+  })
+
+  current = door_with(list => {
+    list.wires.swap(0, 4)
+    list.wires.insert(1, wire("Both", "X1", "X2"))
+    list.wires.push(wire("M1", "X1", "X2"))
+  })
+
+  result = apply(door(), draft, current)
+  expect result.wires.map(each => each.name) == ["W5", "Both", "W2", "W4", "W1", "M1", "D2", "D1"]
+  expect result.wires[2].length_mm == 7
+}
+
+// The wire's length, or none if the list doesn't have it.
+fn door_with_w9(length_mm: Int?) -> MasterList {
+  door_with(list => if length_mm is some(mm) { list.wires.push(wire("W9", "X1", "X2", mm)) })
+}
+
+test "an item conflicts just if both have changed it, with different results" {
+  versions: List<Int?> = [none, 1, 2, 3]
+  (copied, drafted, now) = (each(versions), each(versions), each(versions))
+  (base, draft, current) = (door_with_w9(copied), door_with_w9(drafted), door_with_w9(now))
+  if drafted == copied or drafted == now {
+    expect apply(base, draft, current) == current
+  } else if now == copied {
+    expect apply(base, draft, current) == draft
+  } else {
+    expect apply(base, draft, current) fails :conflict(:wire, "W9")
+  }
+}
+
+test "items are compared whole, so changes to different fields conflict" {
+  longer = door_with(list => list.wires[1].length_mm += 1)
+  other = each(
+    door_with(list => list.wires[1].colour = "BLUE"),
+    door_with(list => list.wires[1].when = Condition { all_of: ["central_lock", "central_lock"] }),
+  )
+
+  expect apply(door(), other, longer) fails :conflict(:wire, "W2")
+  expect apply(
+    door(),
+    door_with(list => list.splices[0].x_mm = 1),
+    door_with(list => list.splices[0].y_mm = 1),
+  ) fails :conflict(:splice, "S1")
+}
+
+test "items of different kinds don't conflict, even under one name" {
+  draft = door_with(list => list.connectors.push(point("P")))
+  current = door_with(list => {
+    list.options.push("P")
+    list.splices.push(point("P"))
+  })
+
+  expect apply(door(), draft, current) == MasterList { ..current, connectors: draft.connectors }
+}
+
+fn door_with_options(prefix: Str, count: Size) -> MasterList {
+  door_with(list => list.options.append(List.filled_by(count, i => "{prefix}{i}")))
+}
+
+test "two lists' additions may together be too many" {
+  current = door_with_options("a", 5000)
+  expect apply(door(), door_with_options("b", 4998), current).options.size == 10_000
+  expect apply(door(), door_with_options("b", 4999), current) fails :too_many(:option)
+}
