@@ -78,6 +78,22 @@ pub fn User.read_in_turn<R: Owned>(self, read: marks.Snapshot<Tx, R, error.Error
   }) else fail error.new(429, code: "busy")
 }
 
+// Runs `read` on one snapshot, and then `work` on what it returned, with no connection. It takes
+// turns as `read_in_turn` does, but in another queue, so that the account's lookups go on.
+pub fn Engineer.work_in_turn<S: Owned, R: Owned>(
+  self,
+  read: marks.Snapshot<Tx, S, error.Error>,
+  work: fn(S) -> R fails error.Error,
+) -> R {
+  by = http.caller_of_staff(@staff)
+  slots.run_when_free("work of {by.id.id}", () => connections_per_account, 20s, () => {
+    work(db.snapshot(tx => {
+      _ = confirm_account(by, edit tx)  // Their token may have ended while they waited.
+      read(edit tx)
+    }))
+  }) else fail error.new(429, code: "busy")
+}
+
 // The statements below already leave other plants' rows out, but no proof can see what a statement
 // returns. So their rows are tested with this as well.
 pub fn User.may_see(self, plant_id: Int) -> Bool { @plant_id is none or @plant_id == plant_id }

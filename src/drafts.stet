@@ -48,7 +48,7 @@ fn remove_draft(engineer: Engineer, edit tx: Tx, id: Int) {
 }
 
 // Fails with 404 if there's no such draft.
-fn revision(engineer: Engineer, edit tx: Tx, id: Int) -> Revision {
+pub fn revision(engineer: Engineer, edit tx: Tx, id: Int) -> Revision {
   error.found(
     tx.one<Revision>(
       "select revision as number, stamp from {access.editable_drafts(engineer)} where id = {id}"
@@ -88,4 +88,24 @@ fn save(engineer: Engineer, edit tx: Tx, id: Int, edited: Revised) -> Saved {
   }
 
   Saved { revision: saved.number, stamp: saved.stamp }
+}
+
+// A draft's two lists, and the master list as it is now. The first two are kept as JSON until
+// they're needed, so that no connection is held while they're parsed.
+pub type Lists { base_json: Text, edited_json: Text, pub readonly current: MasterList }
+
+data Stored is Row { base: Text, list: Text }
+
+pub fn load_lists(engineer: Engineer, edit tx: Tx, id: Int) -> Lists {
+  Stored { base, list } = take error.found(
+    tx.one<Stored>("select base, list from {access.editable_drafts(engineer)} where id = {id}")
+  )
+  Lists { base_json: base, edited_json: list, current: master.load(edit tx) }
+}
+
+pub fn Lists.base(self) -> MasterList { parse(@base_json) }
+pub fn Lists.edited(self) -> MasterList { parse(@edited_json) }
+
+fn parse(stored: Str) -> MasterList {
+  json.decode_saved<MasterList>(stored) catch _ { fail error.other("a stored draft is damaged") }
 }

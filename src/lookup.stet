@@ -105,9 +105,8 @@ TableInputs is cached.Question<Text> {
       }
     }
 
-    // It was validated when it was saved, but no proof can follow it through the database.
     list = master.load(edit tx)
-    list.check_wiring() catch _ { fail error.other("the stored master list has a mistake") }
+    master.check_stored(list)
 
     build = Build { options: Set.of(@options), line_id: @line_id }
     splice_table.derive(list, build) catch fault { fail refusal(fault) }

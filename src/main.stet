@@ -15,6 +15,7 @@ import ./database
 import ./drafts
 import ./master
 import ./plants
+import ./releases
 import ./station
 import ./variants
 
@@ -23,6 +24,7 @@ fn add_routes(edit router: http.Router<Caller>) {
   plants.add_routes(edit router)
   master.add_routes(edit router)
   drafts.add_routes(edit router)
+  releases.add_routes(edit router)
   variants.add_routes(edit router)
   station.add_routes(edit router)
   router.health("/healthz", () => true)

@@ -1227,6 +1227,84 @@ test "when two engineers save the same revision of a draft at once, one of them 
   })
 }
 
+// ## Impact
+
+fn draft_with(name: Str, change: fn(edit MasterList)) -> Text {
+  draft = add_draft(name)
+  expect edit_list(draft, change).status() == 200
+  draft
+}
+
+fn impact_of(draft: Str) -> Reply { admin().get("{draft}/impact") }
+
+// Each item's variant, line, and rows removed and added, and then its refusals if it has any.
+fn impact_items(draft: Str) -> List<Text> {
+  read = impact_of(draft)
+  List.filled_by(read.int_at("items.size"), i => {
+    numbers =
+      ["variant_id", "line_id", "removed", "added"].map(field => read.json_at("items.{i}.{field}"))
+    var item = numbers.join(" ")
+    for side in ["before", "after"] {
+      refused = read.json_at("items.{i}.{side}")
+      if refused != "null" { item.add(" {side} {refused}") }
+    }
+
+    item
+  })
+}
+
+const loose_s1: Str = `{"code":"loose_end","splice":"S1"}`
+
+fn give_base(options: [Text]) {
+  body = json.object().put("options", copy options).finish()
+  expect admin().put("/variants/1/options", body).status() == 204
+}
+
+test "an impact lists the tables whose rows or refusal would differ" {
+  with_server(() => {
+    _ = set_up_example()
+    _ = add_line("East", 1)
+    expect impact_of(add_draft("Same")).int_at("tables") == 5
+    expect impact_items("/drafts/1") == []
+    expect impact_of("/drafts/9").status() == 404
+
+    moved = draft_with("Moved", list => list.splices[0].y_mm = 1)
+    expect impact_items(moved) == ["2 1 3 3", "2 3 3 3", "3 2 3 3"]
+
+    broken = draft_with("Broken", list => list.wires[1].when.except_lines = [3])
+    expect impact_items(broken) == ["1 3 1 0 after {loose_s1}", "2 3 3 1"]
+
+    // A table that's refused either way is only listed if its refusal changes.
+    _ = edit_list("", list => list.wires[1].when.except_lines = [3])
+    expect impact_items(broken) == []
+    renamed = draft_with("Renamed", list => {
+      list.splices[0].name = "S2"
+      (list.wires[0].to, list.wires[1].from, list.wires[2].from) = ("S2", "S2", "S2")
+    })
+
+    expect impact_items(renamed)[0]
+      == "1 3 0 0 before {loose_s1} after {loose_s1.replace("S1", "S2")}"
+  })
+}
+
+test "an impact is refused as a save of its list would be" {
+  with_server(() => {
+    _ = set_up_example()
+    added = Point { name: "P", x_mm: 0, y_mm: 0 }
+    clashing = draft_with("Clashing", list => list.connectors.push(added))
+    crowded = draft_with("Crowded", list => list.options.append(List.filled_by(9999, i => "o{i}")))
+    _ = edit_list("", list => {
+      list.splices.push(added)
+      list.options.push("heater")
+    })
+
+    expect refusal(impact_of(clashing)) == "400 repeated_name"
+    too_many = revised(2, door()).replace(`"options":[`, `"options":[` + `"a",`.repeat(10_000))
+    expect impact_of(crowded).status() == 400
+    expect impact_of(crowded).body == admin().put("/master", too_many).body
+  })
+}
+
 // ## Faults, and keeping plants apart
 
 test "a save is whole or not made at all, whatever fails" {

@@ -41,6 +41,11 @@ pub fn load(edit tx: Tx) -> MasterList {
   }
 }
 
+// It was validated when it was saved, but no proof can follow it through the database.
+pub fn check_stored(list: MasterList) {
+  list.check_wiring() catch _ { fail error.other("the stored master list has a mistake") }
+}
+
 fn load_points(edit tx: Tx, are_splices: Bool) -> List<Point> {
   tx.all<Point>(
     "select * from {access.master_points()} where is_splice = {are_splices} order by sequence"
@@ -107,15 +112,17 @@ fn save(engineer: Engineer, edit tx: Tx, edited: Revised) -> Saved {
 
   list = edited.list.value
   check_list(list, tx.all<Int>("select id from {access.editable_lines(engineer)}"))
-  check_keeps_used_options(engineer, edit tx, list.options)
+  check_keeps_options(
+    list,
+    tx.all<Name>("select distinct unnest(options) from {access.editable_variants(engineer)}"),
+  )
   replace_rows(raised, edit tx, list)
   Saved { revision: raised.number, stamp: raised.stamp }
 }
 
 // Otherwise renaming an option would silently take its wires out of the variants that have it.
-fn check_keeps_used_options(engineer: Engineer, edit tx: Tx, options: [Name]) {
-  kept = Set.of(options)
-  used = tx.all<Name>("select distinct unnest(options) from {access.editable_variants(engineer)}")
+pub fn check_keeps_options(list: MasterList, used: [Name]) {
+  kept = Set.of(list.options)
   if used.first_where(option => not kept.has(option)) is some(dropped) {
     fail error.with_sentence(
       error.conflict(code: "option_in_use"),

@@ -1,0 +1,100 @@
+// Works out what a new master list would do to each table.
+import json { Json }
+import ./harness { Build, MasterList, Name }
+import ./merging { Fault }
+import ./plants { Line }
+import ./splice_table { Row }
+import ./variants { Variant }
+
+// ## One table
+
+pub type Code = loose_end | closed_loop
+
+pub data Refusal is Json { code: Code, splice: Name }
+
+// What a lookup finds. A table that's refused has no rows.
+pub data Outcome { refusal: Refusal?, rows: List<Row> }
+
+pub fn outcome(list: MasterList, variant: Variant, line: Line) -> Outcome {
+  proved require list.is_well_wired()
+
+  build = Build { options: Set.of(variant.options), line_id: line.id }
+  rows = splice_table.derive(list, build) catch fault {
+    return Outcome { refusal: refusal(fault), rows: [] }
+  }
+
+  Outcome { refusal: none, rows }
+}
+
+fn refusal(fault: Fault) -> Refusal {
+  match fault {
+    :loose_end(splice) => Refusal { code: :loose_end, splice }
+    :closed_loop(splice) => Refusal { code: :closed_loop, splice }
+  }
+}
+
+// The rows that `other` doesn't have.
+pub fn Outcome.without(self, other: Outcome) -> List<Row> {
+  claim result == @rows.filter(row => not other.rows.has(row))
+
+  others = Set.of(other.rows)
+  @rows.filter(row => not others.has(row))
+}
+
+// ## Every table
+
+// A table that would differ. `removed` and `added` count rows.
+pub data Item {
+  variant_id: Int,
+  line_id: Int,
+  before: Refusal?,
+  after: Refusal?,
+  removed: Int,
+  added: Int,
+}
+
+pub Item is Json { writes_null = true }
+
+// The list as it is, and as it would be.
+pub type Proposal { pub readonly current: MasterList, pub readonly next: MasterList }
+  claim @current.is_well_wired() and @next.is_well_wired()
+
+pub fn Proposal.new(take current: MasterList, take next: MasterList) -> Proposal {
+  proved require current.is_well_wired() and next.is_well_wired()
+
+  Proposal { current, next }
+}
+
+// Returns none if the table would stay as it is.
+fn Proposal.item(self, variant: Variant, line: Line) -> Item? {
+  (before, after) = (outcome(@current, variant, line), outcome(@next, variant, line))
+  (removed, added) = (before.without(after).size, after.without(before).size)
+  if before.refusal == after.refusal and removed == 0 and added == 0 { return none }
+
+  Item {
+    variant_id: variant.id,
+    line_id: line.id,
+    before: before.refusal,
+    after: after.refusal,
+    removed,
+    added,
+  }
+}
+
+pub fn count_tables(variants: [Variant], lines: [Line]) -> Int {
+  variants.sum(variant => lines.count(line => line.plant_id == variant.plant_id))
+}
+
+// Tries every variant on every line of its plant, in the order that they're given.
+pub fn Proposal.items(self, variants: [Variant], lines: [Line]) -> List<Item> {
+  var items = List<Item>()
+  for variant in variants {
+    for line in lines {
+      if line.plant_id == variant.plant_id and @item(variant, line) is some(item) {
+        items.push(item)
+      }
+    }
+  }
+
+  items
+}

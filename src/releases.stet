@@ -1,0 +1,79 @@
+// Shows what a draft would do to the tables, and releases it.
+import codec
+import error
+import json { Json }
+import sha256
+import server/db { Tx }
+import server/http
+import server/verbs { Verbs }
+import ./access { Caller, Engineer }
+import ./drafts
+import ./edits { Obstacle }
+import ./impact { Item, Proposal }
+import ./master { Revision }
+import ./plants { Line }
+import ./variants { Variant }
+
+pub fn add_routes(edit router: http.Router<Caller>) {
+  // These hold four lists at once, and may wait for a turn before they begin.
+  router.with(http.Options { cpu: 5s, memory: 1 << 30, time_limit: 2m }, group => {
+    group.read("GET /drafts/:id/impact", show_impact)
+  })
+}
+
+// ## What an impact depends on
+
+// Each stamp is random, and stands for one list. So two impacts with the same basis are the same.
+data Basis is Json { draft: Revision, master: Revision, variants: List<Variant>, lines: List<Line> }
+
+// Fails with 404 if there's no such draft.
+fn read_basis(engineer: Engineer, edit tx: Tx, id: Int) -> Basis {
+  Basis {
+    draft: drafts.revision(engineer, edit tx, id),
+    master: master.revision(edit tx),
+    variants: tx.all<Variant>("select * from {access.editable_variants(engineer)} order by id"),
+    lines: tx.all<Line>("select * from {access.editable_lines(engineer)} order by id"),
+  }
+}
+
+fn Basis.seal(self) -> Text { codec.hex(sha256.sha256(json.encode(self))) }
+
+// Returns what the draft would release, or fails as a save of that would.
+fn propose(basis: Basis, lists: drafts.Lists) -> Proposal {
+  next = edits.apply(lists.base(), lists.edited(), lists.current) catch Obstacle(obstacle) {
+    fail refusal(obstacle)
+  }
+
+  master.check_list(next, basis.lines.map(line => line.id))
+  master.check_keeps_options(next, basis.variants.flat_map(variant => copy variant.options))
+  master.check_stored(lists.current)
+  Proposal.new(lists.current, next)
+}
+
+fn refusal(obstacle: Obstacle) -> error.Error {
+  match obstacle {
+    :conflict(kind, name) => error.with_sentence(
+      error.conflict(code: "edit_conflict"),
+      `The draft and the master list have both changed the {kind} {name}.`,
+      [("kind", kind.name), ("name", name)],
+    )
+    :too_many(kind) =>
+      error.with_field(error.bad_request("can't have more than 10,000 items"), "{kind.name}s")
+  }
+}
+
+// ## Impact
+
+data Impact is Json { tables: Int, seal: Text, items: List<Item> }
+
+fn show_impact(engineer: Engineer, request: http.Request, id: Int) -> Impact {
+  engineer.work_in_turn(
+    tx => (read_basis(engineer, edit tx, id), drafts.load_lists(engineer, edit tx, id)),
+    ((basis, lists)) => request.compute(() => impact_of(basis, lists)),
+  )
+}
+
+fn impact_of(basis: Basis, lists: drafts.Lists) -> Impact {
+  items = propose(basis, lists).items(basis.variants, basis.lines)
+  Impact { tables: impact.count_tables(basis.variants, basis.lines), seal: basis.seal(), items }
+}
