@@ -6,6 +6,16 @@ import ./plants { Line }
 import ./splice_table { Row }
 import ./variants { Variant }
 
+// The list as it is, and as it would be.
+pub type Proposal { pub readonly current: MasterList, pub readonly next: MasterList }
+  claim @current.is_well_wired() and @next.is_well_wired()
+
+pub fn Proposal.new(take current: MasterList, take next: MasterList) -> Proposal {
+  proved require current.is_well_wired() and next.is_well_wired()
+
+  Proposal { current, next }
+}
+
 // ## One table
 
 pub type Code = loose_end | closed_loop
@@ -41,6 +51,19 @@ pub fn Outcome.without(self, other: Outcome) -> List<Row> {
   @rows.filter(row => not others.has(row))
 }
 
+pub data Changes is Json { removed: List<Row>, added: List<Row> }
+
+pub fn Proposal.changes(self, variant: Variant, line: Line) -> Changes {
+  (before, after) = (outcome(@current, variant, line), outcome(@next, variant, line))
+  Changes { removed: in_order(before.without(after)), added: in_order(after.without(before)) }
+}
+
+// The order that search.stet has the database give a table by default.
+fn in_order(take rows: List<Row>) -> List<Row> {
+  rows.sort_by(row => (row.x_mm, row.y_mm, row.from[..], row.wire[..]))
+  rows
+}
+
 // ## Every table
 
 // A table that would differ. `removed` and `added` count rows.
@@ -54,16 +77,6 @@ pub data Item {
 }
 
 pub Item is Json { writes_null = true }
-
-// The list as it is, and as it would be.
-pub type Proposal { pub readonly current: MasterList, pub readonly next: MasterList }
-  claim @current.is_well_wired() and @next.is_well_wired()
-
-pub fn Proposal.new(take current: MasterList, take next: MasterList) -> Proposal {
-  proved require current.is_well_wired() and next.is_well_wired()
-
-  Proposal { current, next }
-}
 
 // Returns none if the table would stay as it is.
 fn Proposal.item(self, variant: Variant, line: Line) -> Item? {

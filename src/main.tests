@@ -1305,6 +1305,31 @@ test "an impact is refused as a save of its list would be" {
   })
 }
 
+fn changes_in(draft: Str, variant: Int, line: Int) -> Reply {
+  admin().get("{draft}/variants/{variant}/lines/{line}/changes")
+}
+
+test "a table's changes are its rows as they're shown, in order of position" {
+  with_server(() => {
+    ann = set_up_door()
+    draft = draft_with("A", list => for edit each in list.wires { each.length_mm = 7 })
+    (changes, before) = (changes_in(draft, 1, 1), ann.get(full_table))
+    expect changes.json_at("removed") == before.json_at("items")
+    _ = save_master(1, door_with_lengths(7))
+    expect changes.json_at("added") == ann.get(full_table).json_at("items")
+    expect changes_in(draft, 1, 1).body == `{"removed":[],"added":[]}`
+
+    // A table that's missing gets 404 even if the draft conflicts.
+    _ = (save_master(2, door_with_lengths(8)), add_line("South", add_plant("Graz")))
+    expect refusal(changes_in(draft, 1, 1)) == "409 edit_conflict"
+    for (variant, line) in [(9, 1), (1, 9), (1, 2)] {
+      expect changes_in(draft, variant, line).status() == 404
+    }
+
+    expect changes_in("/drafts/9", 1, 1).status() == 404
+  })
+}
+
 // ## Faults, and keeping plants apart
 
 test "a save is whole or not made at all, whatever fails" {

@@ -9,7 +9,7 @@ import server/verbs { Verbs }
 import ./access { Caller, Engineer }
 import ./drafts
 import ./edits { Obstacle }
-import ./impact { Item, Proposal }
+import ./impact { Changes, Item, Proposal }
 import ./master { Revision }
 import ./plants { Line }
 import ./variants { Variant }
@@ -18,6 +18,7 @@ pub fn add_routes(edit router: http.Router<Caller>) {
   // These hold four lists at once, and may wait for a turn before they begin.
   router.with(http.Options { cpu: 5s, memory: 1 << 30, time_limit: 2m }, group => {
     group.read("GET /drafts/:id/impact", show_impact)
+    group.read("GET /drafts/:id/variants/:variant/lines/:line/changes", show_changes)
   })
 }
 
@@ -76,4 +77,25 @@ fn show_impact(engineer: Engineer, request: http.Request, id: Int) -> Impact {
 fn impact_of(basis: Basis, lists: drafts.Lists) -> Impact {
   items = propose(basis, lists).items(basis.variants, basis.lines)
   Impact { tables: impact.count_tables(basis.variants, basis.lines), seal: basis.seal(), items }
+}
+
+fn show_changes(
+  engineer: Engineer,
+  request: http.Request,
+  id: Int,
+  variant: Int,
+  line: Int,
+) -> Changes {
+  engineer.work_in_turn(
+    tx => (read_basis(engineer, edit tx, id), drafts.load_lists(engineer, edit tx, id)),
+    ((basis, lists)) => request.compute(() => changes_of(basis, lists, variant, line)),
+  )
+}
+
+fn changes_of(basis: Basis, lists: drafts.Lists, variant_id: Int, line_id: Int) -> Changes {
+  variant = error.found(basis.variants.first_where(each => each.id == variant_id))
+  line = error.found(
+    basis.lines.first_where(each => each.id == line_id and each.plant_id == variant.plant_id)
+  )
+  propose(basis, lists).changes(variant, line)
 }
