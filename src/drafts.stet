@@ -12,7 +12,7 @@ import ./master { Revised, Revision, Saved }
 
 pub fn add_routes(edit router: http.Router<Caller>) {
   router.query("GET /drafts", list_drafts)
-  router.change("DELETE /drafts/:id", remove_draft)
+  router.change("DELETE /drafts/:id", remove)
   router.with(http.Options { cpu: 5s, memory: 512 << 20 }, group => {
     group.change("POST /drafts", add_draft)
     group.with(http.Options { max_body: master.max_body }, whole_lists => {
@@ -43,7 +43,7 @@ fn add_draft(engineer: Engineer, edit tx: Tx, new: NewDraft) -> Created<Added> {
   )
 }
 
-fn remove_draft(engineer: Engineer, edit tx: Tx, id: Int) {
+pub fn remove(engineer: Engineer, edit tx: Tx, id: Int) {
   tx.must_change("delete from {access.editable_drafts(engineer)} where id = {id}")
 }
 

@@ -1330,6 +1330,188 @@ test "a table's changes are its rows as they're shown, in order of position" {
   })
 }
 
+// ## Release
+
+fn seal_of(draft: Str) -> Text { impact_of(draft).text_at("seal") }
+
+fn release_with(draft: Str, seal: Str) -> Reply {
+  admin().post("{draft}/release", json.object().put("seal", seal).finish())
+}
+
+fn release(draft: Str) -> Reply { release_with(draft, seal_of(draft)) }
+
+fn base_table() -> Reply { admin().get("/variants/1/lines/1/splices") }
+
+fn lengths_in(list: MasterList) -> Text {
+  list.wires.map(each => "{each.name}={each.length_mm}").join(" ")
+}
+
+fn needing(option: Name) -> Condition { Condition { all_of: [option] } }
+
+const with_mirror_changed: List<Text> = ["2 1 1 1", "3 2 1 1"]
+const all_changed: List<Text> = ["1 1 1 1", "2 1 1 1", "3 2 1 1"]
+
+test "drafts are prepared side by side, tried and released" {
+  set_time_limit(120s)
+  with_server(() => {
+    a = draft_and_save(set_up_example())
+    seal_of_a = see_the_impact(a)
+    b = refuse_to_break_a_table(seal_of_a)
+    release_two_in_turn(a, seal_of_a)
+    release_one_of_two_that_conflict(b)
+    refuse_what_a_save_would()
+    release_past_a_refused_table()
+    release_two_at_once()
+  })
+}
+
+fn draft_and_save(ann: TestClient) -> Text {
+  a = add_draft("A")
+  expect admin().get("/drafts").json_at("items") == `[{"id":1,"name":"A","base_revision":1}]`
+  expect refusal(admin().post("/drafts", named("A"))) == "409 name_taken"
+  stamp = admin().get("{a}/master").text_at("stamp")
+  expect admin().get("{a}/master").body == stamped(1, stamp, list_of(""))
+  expect stamp != admin().get("/master").text_at("stamp")
+  expect impact_of(a).int_at("tables") == 3 and impact_items(a) == []
+
+  var list = example_list(400)
+  list.wires[2].length_mm = 300
+  body = stamped(1, stamp, list)
+  expect admin().put("{a}/master", body).int_at("revision") == 2
+  expect refusal(admin().put("{a}/master", body)) == "409 stale_revision"
+  expect refusal(admin().put("/master", admin().get("{a}/master").body)) == "409 stale_revision"
+
+  for refused in [
+    ann.post("/drafts", named("Mine")),
+    ann.get("/drafts"),
+    ann.delete(a),
+    ann.get("{a}/master"),
+    ann.put("{a}/master", admin().get("{a}/master").body),
+    ann.get("{a}/impact"),
+    ann.get("{a}/variants/2/lines/1/changes"),
+    ann.post("{a}/release", json.object().put("seal", seal_of(a)).finish()),
+  ] {
+    expect refused.status() == 403
+  }
+
+  kill()
+  start([])
+  expect list_of(a) == list
+  comfort = ann.get(with_filter("/variants/2/lines/1/splices", `wire = "W3"`))
+  expect comfort.int_at("revision") == 1 and comfort.int_at("items.0.length_mm") == 250
+  a
+}
+
+fn see_the_impact(a: Str) -> Text {
+  expect impact_of(a).int_at("tables") == 3 and impact_items(a) == with_mirror_changed
+  w3 = admin().get("/variants/2/lines/1/splices").json_at("items.2")
+  expect w3.contains(`"wire":"W3"`) and w3.contains(`"length_mm":250`)
+  expect changes_in(a, 2, 1).body
+    == `{"removed":[` + w3 + `],"added":[` + w3.replace("250", "300") + "]}"
+  expect changes_in(a, 1, 1).body == `{"removed":[],"added":[]}`
+  expect changes_in(a, 3, 1).status() == 404
+  seal_of(a)
+}
+
+fn refuse_to_break_a_table(seal_of_a: Str) -> Text {
+  b = draft_with("B", list => list.wires[1].when = needing("mirror"))
+  expect impact_items(b) == ["1 1 1 0 after {loose_s1}"]
+  expect refusal(release(b)) == "409 breaks_tables"
+
+  give_base(["mirror"])
+  expect impact_items(b) == []
+  last = seal_of(b)
+  give_base([])
+  expect refusal(release_with(b, last)) == "409 stale_impact"
+  expect refusal(release_with(b, seal_of_a)) == "409 stale_impact"
+  expect admin().get("/master").int_at("revision") == 1
+  expect admin().get("/drafts").text_at("items.1.name") == "B"
+  b
+}
+
+fn release_two_in_turn(a: Str, seal_of_a: Str) {
+  c = draft_with("C", list => {
+    list.wires[0].length_mm = 410
+    list.options.push("heater")
+    list.wires.push(wire("W4", "S1", "X3", 250, 0.5, "black", needing("heater")))
+  })
+
+  expect impact_items(c) == all_changed
+  expect release(c).body == `{"revision":2,"stamp":` + admin().get("/master").json_at("stamp") + "}"
+  expect admin().get("{c}/master").status() == 404 and release_with(c, "").status() == 404
+  expect base_table().int_at("items.0.length_mm") == 910
+  expect refusal(release_with(a, seal_of_a)) == "409 stale_impact"
+
+  give_base(["heater"])
+  expect list_of(a).options == ["mirror"]
+  expect admin().put("{a}/master", admin().get("{a}/master").body).status() == 200
+  expect impact_items(a) == with_mirror_changed and release(a).int_at("revision") == 3
+  expect list_of("").options == ["mirror", "heater"]
+  expect lengths_in(list_of("")) == "W1=410 W2=500 W3=300 W4=250"
+}
+
+fn release_one_of_two_that_conflict(b: Str) {
+  d = draft_with("D", list => list.wires[1].length_mm = 510)
+  e = draft_with("E", list => list.wires[1].colour = "BLUE")
+  f = draft_with("F", list => {
+    list.wires[1].length_mm = 510
+    list.wires.reverse()
+  })
+
+  expect impact_items(e) == all_changed and release(d).int_at("revision") == 4
+  for refused in [impact_of(e), impact_of(b)] {
+    expect refusal(refused) == "409 edit_conflict"
+    expect refused.text_at("error")
+      == "The draft and the master list have both changed the wire W2."
+  }
+
+  expect impact_items(f) == [] and release(f).int_at("revision") == 5
+  expect lengths_in(list_of("")) == "W1=410 W2=510 W3=300 W4=250"
+  expect admin().delete(b).status() == 204 and admin().delete(e).status() == 204
+  expect admin().get("/drafts").int_at("items.size") == 0
+}
+
+fn refuse_what_a_save_would() {
+  _ = edit_list("", list => list.connectors.push(Point { name: "X4", x_mm: 0, y_mm: 0 }))
+  g = draft_with("G", list => list.wires.push(wire("W5", "X1", "X4")))
+  expect edit_list("", list => list.connectors.truncate(3)).int_at("revision") == 7
+  expect refusal(impact_of(g)) == "400 unknown_point"
+
+  h = draft_with("H", list => {
+    list.options = ["mirror"]
+    list.wires.truncate(3)
+  })
+
+  expect refusal(impact_of(h)) == "409 option_in_use"
+}
+
+fn release_past_a_refused_table() {
+  give_base([])
+  expect edit_list("", list => list.wires[1].when = needing("mirror")).int_at("revision") == 8
+  expect refusal(base_table()) == "409 loose_end"
+  j = draft_with("J", list => list.wires[2].length_mm = 320)
+  expect impact_items(j) == with_mirror_changed and release(j).int_at("revision") == 9
+
+  k = draft_with("K", list => list.wires[1].when = Condition {})
+  expect impact_items(k) == ["1 1 0 1 before {loose_s1}"] and release(k).status() == 200
+  expect rows_in(base_table()) == "X1:W1+W2" and base_table().int_at("items.0.length_mm") == 920
+}
+
+fn release_two_at_once() {
+  both = [
+    draft_with("L", list => list.wires[0].length_mm = 420),
+    draft_with("M", list => list.wires[2].length_mm = 330),
+  ]
+
+  seals = both.map(draft => seal_of(draft))
+  replies = tasks.map_index(2, i => release_with(both[i], seals[i]))
+  winner = replies.find_where(reply => reply.status() == 200) else panic("neither was released")
+  expect replies[winner].int_at("revision") == 11
+  expect refusal(replies[1 - winner]) == "409 stale_impact"
+  expect release(both[1 - winner]).int_at("revision") == 12
+  expect lengths_in(list_of("")) == "W1=420 W2=510 W3=330 W4=250"
+}
+
 // ## Faults, and keeping plants apart
 
 test "a save is whole or not made at all, whatever fails" {

@@ -93,7 +93,7 @@ fn check_fits_a_request(list: MasterList) {
 pub data Saved is Json { revision: Int, stamp: Text }
 pub Saved is row_ids.Searchable { skip stamp }  // A repeated request may be shown it again.
 
-fn save(engineer: Engineer, edit tx: Tx, edited: Revised) -> Saved {
+pub fn save(engineer: Engineer, edit tx: Tx, edited: Revised) -> Saved {
   // What's stored is the list that was sent, and only once it has passed every check.
   claim before replace_rows(_, _, stored) {
     identical(stored, edited.list.value)

@@ -1,6 +1,7 @@
 // Shows what a draft would do to the tables, and releases it.
 import codec
 import error
+import format
 import json { Json }
 import sha256
 import server/db { Tx }
@@ -9,8 +10,9 @@ import server/verbs { Verbs }
 import ./access { Caller, Engineer }
 import ./drafts
 import ./edits { Obstacle }
+import ./harness { MasterList }
 import ./impact { Changes, Item, Proposal }
-import ./master { Revision }
+import ./master { Revised, Revision, Saved }
 import ./plants { Line }
 import ./variants { Variant }
 
@@ -19,6 +21,7 @@ pub fn add_routes(edit router: http.Router<Caller>) {
   router.with(http.Options { cpu: 5s, memory: 1 << 30, time_limit: 2m }, group => {
     group.read("GET /drafts/:id/impact", show_impact)
     group.read("GET /drafts/:id/variants/:variant/lines/:line/changes", show_changes)
+    group.change_after("POST /drafts/:id/release", try_release, release)
   })
 }
 
@@ -98,4 +101,67 @@ fn changes_of(basis: Basis, lists: drafts.Lists, variant_id: Int, line_id: Int) 
     basis.lines.first_where(each => each.id == line_id and each.plant_id == variant.plant_id)
   )
   propose(basis, lists).changes(variant, line)
+}
+
+// ## Release
+
+data Sealed is Json { seal: Text }
+
+// A list that breaks no table, for as long as the draft's basis has this seal.
+data Tried { draft_id: Int, seal: Text, list: MasterList }
+
+// Trying the tables can take longer than a transaction may be idle, so it comes first.
+fn try_release(
+  engineer: Engineer,
+  take _key: http.CallKey,
+  request: http.Request,
+  id: Int,
+  sent: Sealed,
+) -> Tried {
+  list = engineer.work_in_turn(
+    tx => (
+      sealed_basis(engineer, edit tx, id, sent.seal),
+      drafts.load_lists(engineer, edit tx, id),
+    ),
+    ((basis, lists)) => request.compute(() => harmless_list(basis, lists)),
+  )
+
+  Tried { draft_id: id, seal: sent.seal, list }
+}
+
+fn sealed_basis(engineer: Engineer, edit tx: Tx, id: Int, seal: Str) -> Basis {
+  basis = read_basis(engineer, edit tx, id)
+  if basis.seal() != seal {
+    fail error.conflict(
+      "That isn't the seal of this draft's impact as it is now.",
+      code: "stale_impact",
+    )
+  }
+
+  basis
+}
+
+fn harmless_list(basis: Basis, lists: drafts.Lists) -> MasterList {
+  proposal = propose(basis, lists)
+  items = proposal.items(basis.variants, basis.lines)
+  if items.first_where(item => item.before is none and item.after is not none) is some(broken) {
+    fail error.with_sentence(
+      error.conflict(code: "breaks_tables"),
+      `Variant {variant} would be left with no table on line {line}.`,
+      [("variant", "{broken.variant_id}"), ("line", "{broken.line_id}")],
+    )
+  }
+
+  proposal.next
+}
+
+fn release(engineer: Engineer, edit tx: Tx, tried: Tried) -> Saved {
+  // Anything may have changed while the tables were tried.
+  current = sealed_basis(engineer, edit tx, tried.draft_id, tried.seal).master
+  drafts.remove(engineer, edit tx, tried.draft_id)
+  master.save(engineer, edit tx, Revised {
+    revision: current.number,
+    stamp: current.stamp,
+    list: format.Flat(tried.list),
+  })
 }
