@@ -49,7 +49,10 @@ fn main() {
   // handler has checked is still true when it commits.
   var opened = db.open_from_settings(db.all_serializable())
   opened.migrate<database.Migrations>()
-  opened.track_changes()  // The cache of splice tables needs this.
+
+  // The cache of splice tables needs this. It also has engineers' writes conflict, so a release
+  // starts again if a line or a variant is saved before it commits.
+  opened.track_changes()
 
   // Up to four cores serve requests. They share what's created above, and the database's
   // connections. Each has its own copy of anything that's created inside this call.

@@ -1512,6 +1512,176 @@ fn release_two_at_once() {
   expect lengths_in(list_of("")) == "W1=420 W2=510 W3=330 W4=250"
 }
 
+// Holds the release up at its first write to the wires, by when it has checked its seal for the
+// last time, and calls `meanwhile`.
+fn release_around(draft: Str, meanwhile: concurrent fn() -> Reply) -> Reply {
+  seal = seal_of(draft)
+  replies = tasks.map_index(2, i => {
+    if i == 0 {
+      _ = tasks.sleep(500ms)
+      return release_with(draft, seal)
+    }
+
+    with db.Pool = db.new_pool(), db.Db = test_db.of_scene() {
+      db.transaction_no_retry(tx => {
+        _ = tx.execute_and_count("lock table master_wire in share mode")
+        _ = tasks.sleep(1s)
+        meanwhile()
+      })
+    }
+  })
+
+  expect replies[1].status() < 300
+  replies[0]
+}
+
+// With no options at all, a variant's write and the release have no row of the list in common.
+test "a release doesn't break a table that appears while it's being saved" {
+  is_new_line = each(true, false)
+  with_server(() => {
+    ghent = add_plant("Ghent")
+    _ = if is_new_line { add_variant("Base", ghent, []) } else { add_line("North", ghent) }
+    var list = example_list(400)
+    list.options = []
+    list.wires.truncate(2)
+    _ = save_master(0, list)
+
+    draft = draft_with("A", drafted => drafted.wires.truncate(1))
+    reply = release_around(draft, () => {
+      if is_new_line { post_line("North", ghent) } else { post_variant("Base", ghent, []) }
+    })
+
+    expect base_table().status() == 200 and refusal(reply) == "409 stale_impact"
+  })
+}
+
+test "a release doesn't break a table whose options change while it's being saved" {
+  with_server(() => {
+    _ = set_up_example()
+    give_base(["mirror"])
+    draft = draft_with("A", list => list.wires[1].when = needing("mirror"))
+    reply = release_around(draft, () => admin().put("/variants/1/options", `{"options":[]}`))
+    expect base_table().status() == 200 and refusal(reply) == "409 stale_impact"
+  })
+}
+
+test "of a release and a save at the same time, one is told, and the other's edit is kept" {
+  set_time_limit(120s)
+  is_of_draft = each(true, false)
+  with_server(() => {
+    _ = set_up_example()
+    for round in 1..=12 {
+      draft = draft_with("Draft {round}", list => list.wires[0].length_mm = round)
+      owner = if is_of_draft { draft } else { "" }
+      (seal, read) = (seal_of(draft), admin().get("{owner}/master"))
+      body = read.body.replace(`"colour":"grey`, `"colour":"grey!`)
+      replies = tasks.map_index(2, i => {
+        if i == 0 { return release_with(draft, seal) }
+        _ = tasks.sleep(1ms * (round - 1) * (round - 1))
+        admin().put("{owner}/master", body)
+      })
+
+      if replies[0].status() == 200 {
+        expect replies[1].status() == if is_of_draft { 404 } else { 409 }
+        expect list_of("").wires[0].length_mm == round
+      } else {
+        expect refusal(replies[0]) == "409 stale_impact" and replies[1].status() == 200
+        expect list_of(owner) == json.decode<MasterList>(body)
+      }
+    }
+  })
+}
+
+test "engineers can make, save and try many drafts at the same time" {
+  with_server(() => {
+    _ = set_up_example()
+    found = tasks.map_index(12, i => {
+      impact_items(draft_with("Draft {i}", list => list.wires[2].length_mm = i + 1))
+    })
+
+    expect found.all(items => items == with_mirror_changed)
+  })
+}
+
+test "a repeated release gets its first reply" {
+  with_server(() => {
+    _ = set_up_example()
+    draft = add_draft("A")
+    body = json.object().put("seal", seal_of(draft)).finish()
+    client = admin().with_header("idempotency-key", "the-first-release")
+    released = client.post("{draft}/release", body)
+    expect released.int_at("revision") == 2
+    expect client.post("{draft}/release", body).body == released.body
+  })
+}
+
+test "a seal ends with any save, a restore, or a change to the variants or the lines" {
+  set_time_limit(120s)
+  with_server(() => {
+    _ = set_up_example()
+    (draft, twin) = (add_draft("A"), add_draft("B"))
+    expect refusal(release_with(draft, seal_of(twin))) == "409 stale_impact"
+    expect refusal(release_with(draft, "")) == "409 stale_impact"
+
+    back_up()
+    for step in 0..6 {
+      seal = seal_of(draft)
+      changed = match step {
+        0 => edit_list(draft, _ => {})
+        1 => edit_list("", _ => {})
+        2 => {
+          restore()
+          edit_list("", _ => {})
+        }
+        3 => post_line("East", add_plant("Turin"))
+        4 => post_variant("Sport", 1, [])
+        else => admin().delete("/variants/4")
+      }
+
+      expect changed.status() < 300 and refusal(release_with(draft, seal)) == "409 stale_impact"
+    }
+
+    // Other drafts, plants and accounts don't matter, and nor does a change that's been undone.
+    seal = seal_of(draft)
+    _ = (edit_list(twin, list => list.wires.clear()), add_plant("Linz"), add_engineer("eve"))
+    give_base(["mirror"])
+    give_base([])
+    expect release_with(draft, seal).status() == 200
+  })
+}
+
+test "a release saves the list and removes the draft, both or neither, whatever fails" {
+  set_time_limit(120s)
+  with_server(() => {
+    _ = set_up_example()
+    draft = draft_with("A", list => list.wires[0].length_mm = 410)
+    seal = seal_of(draft)
+    reply = simulate(() => release_with(draft, seal))
+
+    expect becomes_true(1m, () => admin().get("/master").end is :status(200))
+    is_released = admin().get("{draft}/master").status() == 404
+    expect is_released or reply.end is not :status(200)
+    expect list_of("") == example_list(if is_released { 410 } else { 400 })
+    expect base_table().int_at("revision") == if is_released { 2 } else { 1 }
+  })
+}
+
+test "line staff are sent the same bytes after a draft is made, saved, tried and refused" {
+  with_server(() => {
+    ann = set_up_door()
+    paths = ["/plants", "/lines", "/variants"] + tables_to_try()
+    before = paths.map(path => ann.get(path).body)
+    draft = draft_with("A", list => list.wires.truncate(3))
+    expect changes_in(draft, 1, 1).int_at("removed.size") > 0
+    expect refusal(release(draft)) == "409 breaks_tables"
+    expect paths.map(path => ann.get(path).body) == before
+
+    kill()  // This empties the cache.
+    start([])
+    expect paths.map(path => ann.get(path).body) == before
+  })
+}
+
 // ## Faults, and keeping plants apart
 
 test "a save is whole or not made at all, whatever fails" {
