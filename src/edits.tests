@@ -1,4 +1,7 @@
+import random
+import ./drawn
 import ./harness { Condition }
+import ./release_model
 import ./samples { door, wire }
 
 fn door_with(change: fn(edit MasterList)) -> MasterList {
@@ -81,4 +84,25 @@ test "two lists' additions may together be too many" {
   current = door_with_options("a", 5000)
   expect apply(door(), door_with_options("b", 4998), current).options.size == 10_000
   expect apply(door(), door_with_options("b", 4999), current) fails :too_many(:option)
+}
+
+test "drawn edits give the list that a plain model does, in its order, and some conflict" {
+  var rng = random.new(1), conflicts = 0
+  for _ in 0..1000 {
+    base = drawn.draw_list(edit rng, [1])
+    var draft = copy base, current = copy base
+    for _ in 0..2 {
+      release_model.draw_edits(edit rng, edit draft)
+      release_model.draw_edits(edit rng, edit current)
+    }
+
+    if release_model.released(base, draft, current) is some(expected) {
+      expect apply(base, draft, current) == expected
+    } else {
+      expect apply(base, draft, current) fails :conflict(_, _)
+      conflicts += 1
+    }
+  }
+
+  expect 100 < conflicts < 500
 }

@@ -1,0 +1,69 @@
+// A plain model of what a draft would release, and edits to try it on.
+import random { Rng }
+import ./drawn { pick }
+import ./harness { Condition, MasterList, Name, Point, Wire }
+import ./samples { wire }
+
+// Returns none if there's a conflict.
+pub fn released(base: MasterList, draft: MasterList, current: MasterList) -> MasterList? {
+  options = try with_changes(base.options, draft.options, current.options, name => copy name)
+  connectors =
+    try with_changes(base.connectors, draft.connectors, current.connectors, each => each.name)
+  splices = try with_changes(base.splices, draft.splices, current.splices, each => each.name)
+  wires = try with_changes(base.wires, draft.wires, current.wires, each => each.name)
+  MasterList { options, connectors, splices, wires }
+}
+
+// Goes by whole items: a list has lost some and gained others, and an altered item is one of each.
+fn with_changes<T: Equal + Copy + Owned>(
+  base: [T],
+  draft: [T],
+  current: [T],
+  name_of: fn(T) -> Name,
+) -> List<T>? {
+  var items = copy current
+  for changed in draft.filter(item => not base.has(item))
+      + base.filter(item => not draft.has(item)) {
+    name = name_of(changed)
+    wanted = draft.filter(item => name_of(item) == name)
+    now = current.filter(item => name_of(item) == name)
+    if now != wanted and now != base.filter(item => name_of(item) == name) { return none }
+
+    if wanted.is_empty() {
+      items.retain(item => name_of(item) != name)
+    } else if items.find_where(item => name_of(item) == name) is some(at) {
+      items[at] = wanted[0]
+    } else {
+      items.push(wanted[0])
+    }
+  }
+
+  items
+}
+
+// Edits a drawn list in a few places, and leaves it valid. Two engineers often pick the same item.
+pub fn draw_edits(edit rng: Rng, edit list: MasterList) {
+  for _ in 0..=rng.below(3) {
+    at = rng.below(list.wires.size)
+    added: Name = "New{rng.below(3)}"
+    match rng.below(9) {
+      0 => list.wires[at].length_mm = pick(edit rng, [5, 6])
+      1 => list.wires[at].colour = pick(edit rng, ["red", "RED"])
+      2 => list.wires[at].when = Condition { all_of: drawn.some_of(edit rng, drawn.options, 3) }
+      3 => if list.wires.size > 1 { _ = list.wires.remove(at) }
+      4 => if not list.wires.any(each => each.name == added) {
+        list.wires.insert(at, wire(added, pick(edit rng, drawn.splices), "X1"))
+      }
+      5 => list.splices[rng.below(list.splices.size)].y_mm += 1
+      6 => if not list.connectors.any(each => each.name == added) {
+        list.connectors.insert(0, Point { name: added, x_mm: 0, y_mm: rng.below(2) })
+      }
+      7 => if list.options.find(added) is some(index) {
+        _ = list.options.remove(index)
+      } else {
+        list.options.insert(0, added)
+      }
+      else => rng.shuffle(edit list.wires)
+    }
+  }
+}
