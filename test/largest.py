@@ -6,51 +6,13 @@ import io
 import json
 import os
 import socket
-import subprocess
 import time
-import urllib.error
 import urllib.parse
-import urllib.request
 from concurrent.futures import ThreadPoolExecutor
 
-TOKEN = "the-admin-token-for-this-script"
-MOST = 10_000
-MOST_BYTES = 8 << 20
+from client import MOST, MOST_BYTES, call, encode, name, running_server, send
+
 TABLE = "/variants/1/lines/1/splices"
-opener = urllib.request.build_opener(urllib.request.ProxyHandler({}))
-
-
-def encode(body):
-    return json.dumps(body, separators=(",", ":"), ensure_ascii=False).encode()
-
-
-def send(method, path, data=None):
-    """Returns the reply's status and its bytes."""
-    request = urllib.request.Request(
-        os.environ["URL"] + path,
-        method=method,
-        data=data,
-        headers={"Authorization": f"Bearer {TOKEN}", "Content-Type": "application/json"},
-    )
-    began = time.monotonic()
-    try:
-        reply = opener.open(request, timeout=60)
-    except urllib.error.HTTPError as refusal:
-        reply = refusal
-    content = reply.read()
-    print(f"{time.monotonic() - began:.3f} s  {method} {path[:70]}  {len(content)} bytes")
-    return reply.status, content
-
-
-def call(method, path, body=None, expected=200):
-    status, content = send(method, path, None if body is None else encode(body))
-    text = content.decode("utf-8-sig")
-    assert status == expected, (status, text[:300])
-    return json.loads(text) if text.startswith("{") else text
-
-
-def name(kind, number):
-    return f"{kind}{number:039}"
 
 
 def wire(number, start, end, options=1):
@@ -261,18 +223,7 @@ def test_fullest_conditions():
         assert len(call("GET", table + ".csv").splitlines()) == 7 + count
 
 
-def wait_until_up():
-    for _ in range(300):
-        try:
-            return call("GET", "/healthz")
-        except OSError:
-            time.sleep(0.1)
-    raise SystemExit("the server didn't start")
-
-
-server = subprocess.Popen([os.environ["PROGRAM"]], env={**os.environ, "ADMIN_TOKEN": TOKEN})
-try:
-    wait_until_up()
+with running_server():
     call("POST", "/plants", {"name": "Ghent"}, 201)
     call("POST", "/lines", {"plant_id": 1, "name": "North"}, 201)
     test_most_rows()
@@ -284,6 +235,3 @@ try:
     test_fullest_list_sends_back()
     test_very_long_condition()
     test_fullest_conditions()
-finally:
-    server.terminate()
-    server.wait()
