@@ -98,6 +98,33 @@ pub fn count_tables(variants: [Variant], lines: [Line]) -> Int {
   variants.sum(variant => lines.count(line => line.plant_id == variant.plant_id))
 }
 
+// README.md gives these limits. The most that they allow takes about 25 s.
+const max_tables = 20_000
+const max_wires_tried = 2_000_000
+
+// What it costs to derive one table, in hundredths of what a wire costs. Wires that are left out
+// count too, so that this is known before any table is tried.
+fn cost_of_table(list: MasterList) -> Int {
+  entries = list.wires.sum(wire => {
+    when = wire.when
+    when.all_of.size
+      + when.any_of.size
+      + when.none_of.size
+      + when.only_lines.size
+      + when.except_lines.size
+  })
+
+  100 * list.wires.size
+    + 10 * (list.connectors.size + list.splices.size)
+    + list.options.size
+    + entries
+}
+
+pub fn Proposal.can_try(self, tables: Int) -> Bool {
+  tables <= max_tables
+    and tables * max(cost_of_table(@current), cost_of_table(@next)) <= 100 * max_wires_tried
+}
+
 // Tries every variant on every line of its plant, in the order that they're given.
 pub fn Proposal.items(self, variants: [Variant], lines: [Line]) -> List<Item> {
   var items = List<Item>()

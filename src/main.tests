@@ -1775,6 +1775,15 @@ test "a release changes the list as a plain model does, and the tables as its im
   })
 }
 
+test "variants with too many options to hold are refused, before any is read" {
+  with_server(() => {
+    _ = set_up_example()
+    draft = add_draft("A")
+    by_hand(["update variant set options = array_fill('mirror'::text, array[666667])"])
+    expect refusal(impact_of(draft)) == "422 too_much_to_check"
+  })
+}
+
 // ## Faults, and keeping plants apart
 
 test "a save is whole or not made at all, whatever fails" {

@@ -6,6 +6,7 @@ import json { Json }
 import sha256
 import server/db { Tx }
 import server/http
+import server/row
 import server/verbs { Verbs }
 import ./access { Caller, Engineer }
 import ./drafts
@@ -30,12 +31,21 @@ pub fn add_routes(edit router: http.Router<Caller>) {
 // Each stamp is random, and stands for one list. So two impacts with the same basis are the same.
 data Basis is Json { draft: Revision, master: Revision, variants: List<Variant>, lines: List<Line> }
 
+// Of all the variants together, which are held in memory.
+const max_options = 2_000_000
+
 // Fails with 404 if there's no such draft.
 fn read_basis(engineer: Engineer, edit tx: Tx, id: Int) -> Basis {
+  draft = drafts.revision(engineer, edit tx, id)
+  every_variant = access.editable_variants(engineer)
+  options =
+    row.required(tx.one<Int>("select coalesce(sum(cardinality(options)), 0) from {every_variant}"))
+  if options > max_options { fail too_much_to_check() }
+
   Basis {
-    draft: drafts.revision(engineer, edit tx, id),
+    draft,
     master: master.revision(edit tx),
-    variants: tx.all<Variant>("select * from {access.editable_variants(engineer)} order by id"),
+    variants: tx.all<Variant>("select * from {every_variant} order by id"),
     lines: tx.all<Line>("select * from {access.editable_lines(engineer)} order by id"),
   }
 }
@@ -66,6 +76,14 @@ fn refusal(obstacle: Obstacle) -> error.Error {
   }
 }
 
+fn too_much_to_check() -> error.Error {
+  error.new(
+    422,
+    "There are too many tables, or they're too large, to check.",
+    code: "too_much_to_check",
+  )
+}
+
 // ## Impact
 
 data Impact is Json { tables: Int, seal: Text, items: List<Item> }
@@ -73,13 +91,14 @@ data Impact is Json { tables: Int, seal: Text, items: List<Item> }
 fn show_impact(engineer: Engineer, request: http.Request, id: Int) -> Impact {
   engineer.work_in_turn(
     tx => (read_basis(engineer, edit tx, id), drafts.load_lists(engineer, edit tx, id)),
-    ((basis, lists)) => request.compute(() => impact_of(basis, lists)),
+    ((basis, lists)) => request.compute(() => impact_of(basis, propose(basis, lists))),
   )
 }
 
-fn impact_of(basis: Basis, lists: drafts.Lists) -> Impact {
-  items = propose(basis, lists).items(basis.variants, basis.lines)
-  Impact { tables: impact.count_tables(basis.variants, basis.lines), seal: basis.seal(), items }
+fn impact_of(basis: Basis, proposal: Proposal) -> Impact {
+  tables = impact.count_tables(basis.variants, basis.lines)
+  if not proposal.can_try(tables) { fail too_much_to_check() }
+  Impact { tables, seal: basis.seal(), items: proposal.items(basis.variants, basis.lines) }
 }
 
 fn show_changes(
@@ -143,7 +162,7 @@ fn sealed_basis(engineer: Engineer, edit tx: Tx, id: Int, seal: Str) -> Basis {
 
 fn harmless_list(basis: Basis, lists: drafts.Lists) -> MasterList {
   proposal = propose(basis, lists)
-  items = proposal.items(basis.variants, basis.lines)
+  items = impact_of(basis, proposal).items
   if items.first_where(item => item.before is none and item.after is not none) is some(broken) {
     fail error.with_sentence(
       error.conflict(code: "breaks_tables"),
