@@ -28,6 +28,19 @@ pub data Outcome { refusal: Refusal?, rows: List<Row> }
 pub fn outcome(list: MasterList, variant: Variant, line: Line) -> Outcome {
   proved require list.is_well_wired()
 
+  // It's derived as a lookup's table is, for this variant's options and this line.
+  claim before splice_table.derive(from, asked) {
+    identical(from, list)
+      and asked.line_id == line.id
+      and every option: Name { asked.options.has(option) == variant.options.has(option) }
+  }
+
+  claim if result.refusal is none {
+    any splice_table.derive(_, _) returned rows { rows == result.rows }
+  } else {
+    result.rows.is_empty() and splice_table.derive failed
+  }
+
   build = Build { options: Set.of(variant.options), line_id: line.id }
   rows = splice_table.derive(list, build) catch fault {
     return Outcome { refusal: refusal(fault), rows: [] }
@@ -44,7 +57,7 @@ fn refusal(fault: Fault) -> Refusal {
 }
 
 // The rows that `other` doesn't have.
-pub fn Outcome.without(self, other: Outcome) -> List<Row> {
+fn Outcome.without(self, other: Outcome) -> List<Row> {
   claim result == @rows.filter(row => not other.rows.has(row))
 
   others = Set.of(other.rows)
@@ -54,6 +67,14 @@ pub fn Outcome.without(self, other: Outcome) -> List<Row> {
 pub data Changes is Json { removed: List<Row>, added: List<Row> }
 
 pub fn Proposal.changes(self, variant: Variant, line: Line) -> Changes {
+  // A row is listed just if one table has it and the other doesn't.
+  claim every row: Row {
+    was_there = outcome(@current, variant, line).rows.has(row)
+    is_there = outcome(@next, variant, line).rows.has(row)
+    result.removed.has(row) == (was_there and not is_there)
+      and result.added.has(row) == (is_there and not was_there)
+  }
+
   (before, after) = (outcome(@current, variant, line), outcome(@next, variant, line))
   Changes { removed: in_order(before.without(after)), added: in_order(after.without(before)) }
 }
@@ -78,8 +99,28 @@ pub data Item {
 
 pub Item is Json { writes_null = true }
 
+pub spec fn Proposal.alters(self, variant: Variant, line: Line) -> Bool {
+  (before, after) = (outcome(@current, variant, line), outcome(@next, variant, line))
+  before.refusal != after.refusal
+    or (any row in before.rows { not after.rows.has(row) })
+    or (any row in after.rows { not before.rows.has(row) })
+}
+
+// Whether all that `item` says is true of this variant's table on this line.
+pub spec fn Proposal.is_told_by(self, item: Item, variant: Variant, line: Line) -> Bool {
+  (before, after) = (outcome(@current, variant, line), outcome(@next, variant, line))
+  (item.variant_id, item.line_id) == (variant.id, line.id)
+    and item.before == before.refusal
+    and item.after == after.refusal
+    and item.removed == before.rows.count(row => not after.rows.has(row))
+    and item.added == after.rows.count(row => not before.rows.has(row))
+}
+
 // Returns none if the table would stay as it is.
 fn Proposal.item(self, variant: Variant, line: Line) -> Item? {
+  claim (result is not none) == @alters(variant, line)
+  claim if result is some(item) { @is_told_by(item, variant, line) }
+
   (before, after) = (outcome(@current, variant, line), outcome(@next, variant, line))
   (removed, added) = (before.without(after).size, after.without(before).size)
   if before.refusal == after.refusal and removed == 0 and added == 0 { return none }
@@ -127,6 +168,22 @@ pub fn Proposal.can_try(self, tables: Int) -> Bool {
 
 // Tries every variant on every line of its plant, in the order that they're given.
 pub fn Proposal.items(self, variants: [Variant], lines: [Line]) -> List<Item> {
+  // Each table that would differ is listed, as it would differ.
+  claim every variant in variants, line in lines {
+    if line.plant_id == variant.plant_id and @alters(variant, line) {
+      any item in result { @is_told_by(item, variant, line) }
+    }
+  }
+
+  // Nothing else is.
+  claim every item in result {
+    any variant in variants, line in lines {
+      line.plant_id == variant.plant_id
+        and @alters(variant, line)
+        and @is_told_by(item, variant, line)
+    }
+  }
+
   var items = List<Item>()
   for variant in variants {
     for line in lines {

@@ -161,6 +161,18 @@ fn sealed_basis(engineer: Engineer, edit tx: Tx, id: Int, seal: Str) -> Basis {
 }
 
 fn harmless_list(basis: Basis, lists: drafts.Lists) -> MasterList {
+  // No line loses a table that works.
+  claim if succeeds {
+    lists.current.is_well_wired()
+      and result.is_well_wired()
+      and every variant in basis.variants, line in basis.lines {
+        if line.plant_id == variant.plant_id
+            and impact.outcome(lists.current, variant, line).refusal is none {
+          impact.outcome(result, variant, line).refusal is none
+        }
+      }
+  }
+
   proposal = propose(basis, lists)
   items = impact_of(basis, proposal).items
   if items.first_where(item => item.before is none and item.after is not none) is some(broken) {
@@ -175,6 +187,16 @@ fn harmless_list(basis: Basis, lists: drafts.Lists) -> MasterList {
 }
 
 fn release(engineer: Engineer, edit tx: Tx, tried: Tried) -> Saved {
+  // Only the list that was tried is saved, and only over the revision that has the same seal.
+  claim before master.save(_, _, edited) {
+    identical(edited.list.value, tried.list) and any read_basis(_, _, id) returned basis {
+      id == tried.draft_id
+        and basis.seal() == tried.seal
+        and edited.revision == basis.master.number
+        and edited.stamp == some(basis.master.stamp)
+    }
+  }
+
   // Anything may have changed while the tables were tried.
   current = sealed_basis(engineer, edit tx, tried.draft_id, tried.seal).master
   drafts.remove(engineer, edit tx, tried.draft_id)
