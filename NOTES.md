@@ -39,6 +39,7 @@
 - A sheet is CSV. It begins with its variant, options, line, revision, filter and how many of the table's rows it has. A cell that a spreadsheet could take for a formula gets a `'` in front.
 - To change the master list by hand in SQL, begin the transaction with `update master set revision = revision + 1`. If that leaves the wiring invalid, every table gets 500 until an engineer saves a valid list, and so does the impact of a draft that would mend it.
 - After the database is restored from a backup, the numbers of the revisions that were lost are used again, with new stamps. A sheet only has the number, so withdraw those of the lost revisions.
+- A server works on three of an account's impacts, changes or releases at a time, apart from its pages and sheets. The others wait, and get 429 after 20 s.
 - Any engineer may edit, release or discard any draft. Its name is free again once it's gone.
 - The order of a condition's entries is part of its wire, so changing it is a change, and can conflict.
 - A seal is good again if the variants' options go back to what they were. Any save ends it, even one that changes nothing.

@@ -139,7 +139,7 @@ pub fn count_tables(variants: [Variant], lines: [Line]) -> Int {
   variants.sum(variant => lines.count(line => line.plant_id == variant.plant_id))
 }
 
-// README.md gives these limits. The most that they allow takes about 25 s.
+// README.md gives these limits. The most that they allow takes about 20 s.
 const max_tables = 20_000
 const max_wires_tried = 2_000_000
 
