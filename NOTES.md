@@ -1,7 +1,7 @@
 # Notes
 
 ## Open questions about the spec
-- Should a draft conflict with an item that was changed in the master list and then changed back? For now it doesn't, since items are compared as they were copied and as they are. So if two drafts make the same change, one is released and a save takes it back, the other makes it again. Its impact shows that.
+- What should a copy of a draft be, if the master list has had an edit that the original lacks? The ticket makes it a new draft of the current master list, but then its release would take that edit back, against rule 12. So for now just such a copy counts its changes from the same list as its original, and has the same conflicts. Its list and its `base_revision` are as the ticket says, so that number doesn't show that it's behind. Should it show the original's number, or should the copy's list be brought up to date?
 
 ## Rules that must always hold
 1. No splice in my table joins fewer than three wires.
@@ -17,6 +17,8 @@
 11. A release changes exactly the tables that its impact listed, just as it said, and never takes a working table from a line.
 12. A release never undoes another's edit, whether that was saved or released.
 13. Until it's released, a draft changes nothing that line staff see.
+14. Copying a draft changes nothing else: not the original, not its seal, and no table.
+15. Saving or discarding a draft never changes its copy or its original.
 
 ## Other rules that a user would notice
 - A variant has no table on a line if its options leave a splice with one wire in all, or leave wires that would merge into a ring or into a loop from a splice back to itself. It gets 409 there, with the code `loose_end` or `closed_loop` and the first splice at fault.
@@ -41,6 +43,7 @@
 - After the database is restored from a backup, the numbers of the revisions that were lost are used again, with new stamps. A sheet only has the number, so withdraw those of the lost revisions.
 - A server works on three of an account's impacts, changes or releases at a time, apart from its pages and sheets. The others wait, and get 429 after 20 s.
 - Any engineer may edit, release or discard any draft. Its name is free again once it's gone.
+- An item that was changed in the master list and then changed back isn't a conflict. So if two drafts make the same change, one is released and a save takes it back, the other makes it again. Its impact shows that.
 - The order of a condition's entries is part of its wire, so changing it is a change, and can conflict.
 - A seal is good again if the variants' options go back to what they were. Any save ends it, even one that changes nothing.
 - Releasing a draft that changes nothing still makes a new revision.
