@@ -28,19 +28,42 @@ fn list_drafts(engineer: Engineer, edit tx: Tx, paging: Paging) -> Page<Listed> 
   tx.page<Listed>(access.editable_drafts(engineer).read_only(), "id", paging.page())
 }
 
-data NewDraft is Json { name: Title }
+data NewDraft is Json { name: Title, from: Int? }
+
+// A draft's changes are the differences between these two lists, which are JSON.
+data Stored is Row { base: Text, list: Text }
+
+fn find_stored(engineer: Engineer, edit tx: Tx, id: Int) -> Stored? {
+  tx.one<Stored>("select base, list from {access.editable_drafts(engineer)} where id = {id}")
+}
 
 fn add_draft(engineer: Engineer, edit tx: Tx, new: NewDraft) -> Created<Added> {
   base_revision = master.revision(edit tx).number
-  copied = json.AsText(master.load(edit tx))
+  Stored { base, list } = take match new.from {
+    some(original) => copy_of_draft(engineer, edit tx, original)
+    none => copy_of_master(edit tx)
+  }
+
   Created(
     tx.execute_one<Added>("""
       insert into {access.editable_drafts(engineer)} (name, base_revision, base, list)
-      values ({new.name}, {base_revision}, {copied}, {copied})
+      values ({new.name}, {base_revision}, {base}, {list})
       on conflict (name) do nothing returning id
       """)
       else fail error.conflict("A draft has that name.", code: "name_taken")
   )
+}
+
+fn copy_of_master(edit tx: Tx) -> Stored {
+  list = json.encode(master.load(edit tx))
+  Stored { base: list, list }
+}
+
+// It keeps the original's base. Against the master list as it is now, each edit that the original
+// lacks would look like a change, and a release would undo it.
+fn copy_of_draft(engineer: Engineer, edit tx: Tx, id: Int) -> Stored {
+  find_stored(engineer, edit tx, id)
+    else fail error.bad_request("No draft has that id.", code: "unknown_draft")
 }
 
 pub fn remove(engineer: Engineer, edit tx: Tx, id: Int) {
@@ -94,12 +117,8 @@ fn save(engineer: Engineer, edit tx: Tx, id: Int, edited: Revised) -> Saved {
 // they're needed, so that no connection is held while they're parsed.
 pub type Lists { base_json: Text, edited_json: Text, pub readonly current: MasterList }
 
-data Stored is Row { base: Text, list: Text }
-
 pub fn load_lists(engineer: Engineer, edit tx: Tx, id: Int) -> Lists {
-  Stored { base, list } = take error.found(
-    tx.one<Stored>("select base, list from {access.editable_drafts(engineer)} where id = {id}")
-  )
+  Stored { base, list } = take error.found(find_stored(engineer, edit tx, id))
   Lists { base_json: base, edited_json: list, current: master.load(edit tx) }
 }
 

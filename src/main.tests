@@ -1355,7 +1355,8 @@ const all_changed: List<Text> = ["1 1 1 1", "2 1 1 1", "3 2 1 1"]
 test "drafts are prepared side by side, tried and released" {
   set_time_limit(120s)
   with_server(() => {
-    a = draft_and_save(set_up_example())
+    ann = set_up_example()
+    a = draft_and_save(ann)
     seal_of_a = see_the_impact(a)
     b = refuse_to_break_a_table(seal_of_a)
     release_two_in_turn(a, seal_of_a)
@@ -1363,6 +1364,7 @@ test "drafts are prepared side by side, tried and released" {
     refuse_what_a_save_would()
     release_past_a_refused_table()
     release_two_at_once()
+    try_a_second_way(ann)
   })
 }
 
@@ -1398,7 +1400,7 @@ fn draft_and_save(ann: TestClient) -> Text {
   kill()
   start([])
   expect list_of(a) == list
-  comfort = ann.get(with_filter("/variants/2/lines/1/splices", `wire = "W3"`))
+  comfort = comfort_w3(ann)
   expect comfort.int_at("revision") == 1 and comfort.int_at("items.0.length_mm") == 250
   a
 }
@@ -1680,6 +1682,172 @@ test "line staff are sent the same bytes after a draft is made, saved, tried and
     kill()  // This empties the cache.
     start([])
     expect paths.map(path => ann.get(path).body) == before
+  })
+}
+
+// ## Copies of drafts
+
+fn id_of(draft: Str) -> Str { draft.trim_prefix("/drafts/") }
+
+// `from` is JSON.
+fn named_from(name: Str, from: Str) -> Text { "\{\"name\":{json.quote(name)},\"from\":{from}}" }
+
+fn post_copy(name: Str, original: Str) -> Reply {
+  admin().post("/drafts", named_from(name, id_of(original)))
+}
+
+// Returns its path.
+fn add_copy(name: Str, original: Str) -> Text {
+  made = post_copy(name, original)
+  expect made.status() == 201
+  "/drafts/{made.int_at("id")}"
+}
+
+// Each draft's name and base revision, as in "A@1 B@2".
+fn drafts_listed() -> Text {
+  page = admin().get("/drafts")
+  List
+    .filled_by(page.int_at("items.size"), i => {
+      "{page.text_at("items.{i}.name")}@{page.int_at("items.{i}.base_revision")}"
+    })
+    .join(" ")
+}
+
+fn revision_of(owner: Str) -> Int { admin().get("{owner}/master").int_at("revision") }
+
+fn comfort_w3(ann: TestClient) -> Reply {
+  ann.get(with_filter("/variants/2/lines/1/splices", `wire = "W3"`))
+}
+
+const w1_and_w3_changed: List<Text> = ["1 1 1 1", "2 1 2 2", "3 2 2 2"]
+
+// This goes on from `release_two_at_once`.
+fn try_a_second_way(ann: TestClient) {
+  expect drafts_listed() == "G@6 H@7"
+  for _ in 0..2 {
+    expect admin().delete("/drafts/{admin().get("/drafts").int_at("items.0.id")}").status() == 204
+  }
+
+  (n, p) = copy_a_draft(ann)
+  edit_the_copy(n, p)
+  q = copy_the_copy(p)
+  refuse_bad_copies(ann, p, q)
+  copy_what_cannot_be_released()
+
+  expect release(q).int_at("revision") == 13
+  expect rows_in(base_table()) == "X1:W1+W2" and base_table().int_at("items.0.length_mm") == 940
+  expect comfort_w3(ann).int_at("items.0.length_mm") == 340
+  expect drafts_listed() == "N@12" and list_of(n).wires[0].length_mm == 420
+  expect impact_items(n) == []
+}
+
+fn copy_a_draft(ann: TestClient) -> (Text, Text) {
+  n = draft_with("N", list => list.wires[2].length_mm = 335)
+  expect edit_list(n, list => list.wires[2].length_mm = 340).int_at("revision") == 3
+  (original, seal) = (admin().get("{n}/master"), seal_of(n))
+
+  p = add_copy("P", n)
+  expect drafts_listed() == "N@12 P@12"
+  stamp = admin().get("{p}/master").text_at("stamp")
+  expect admin().get("{p}/master").body == stamped(1, stamp, list_of(n))
+  expect list_of(p).wires[2].length_mm == 340 and stamp != original.text_at("stamp")
+  expect impact_items(p) == with_mirror_changed
+
+  expect admin().get("{n}/master").body == original.body and seal_of(n) == seal
+  comfort = comfort_w3(ann)
+  expect comfort.int_at("revision") == 12 and comfort.int_at("items.0.length_mm") == 330
+  (n, p)
+}
+
+fn edit_the_copy(n: Str, p: Str) {
+  expect edit_list(p, list => list.wires[0].length_mm = 430).int_at("revision") == 2
+  expect list_of(n).wires[0].length_mm == 420
+  expect impact_items(p) == w1_and_w3_changed
+  expect refusal(admin().put("{p}/master", admin().get("{n}/master").body)) == "409 stale_revision"
+  expect refusal(release_with(p, seal_of(n))) == "409 stale_impact"
+}
+
+fn copy_the_copy(p: Str) -> Text {
+  q = add_copy("Q", p)
+  expect admin().delete(p).status() == 204
+  kill()
+  start([])
+  expect revision_of(q) == 1 and lengths_in(list_of(q)) == "W1=430 W2=510 W3=340 W4=250"
+  expect impact_items(q) == w1_and_w3_changed
+  q
+}
+
+fn refuse_bad_copies(ann: TestClient, discarded: Str, q: Str) {
+  for name in ["R", "N"] {
+    expect refusal(post_copy(name, discarded)) == "400 unknown_draft"
+  }
+
+  expect refusal(post_copy("N", q)) == "409 name_taken"
+  for from in [`"Q"`, json.quote(id_of(q)), "{id_of(q)}.5", "true", "[]", "1e30"] {
+    expect admin().post("/drafts", named_from("R", from)).status() == 400
+  }
+
+  for from in ["0", "-1", "{Int.max_value()}"] {
+    expect refusal(admin().post("/drafts", named_from("R", from))) == "400 unknown_draft"
+  }
+
+  expect ann.post("/drafts", named_from("R", id_of(q))).status() == 403
+  expect drafts_listed() == "N@12 Q@12"
+}
+
+fn copy_what_cannot_be_released() {
+  made = admin().post("/drafts", named_from("R", "null"))
+  r = "/drafts/{made.int_at("id")}"
+  expect made.status() == 201 and list_of(r).wires[2].length_mm == 330
+  saved = edit_list(r, list => {
+    list.options = ["heater"]
+    _ = list.wires.remove(2)
+    list.wires.reverse()
+  })
+
+  expect saved.status() == 200
+  s = add_copy("S", r)
+  expect lengths_in(list_of(s)) == "W4=250 W2=510 W1=420"
+  expect refusal(impact_of(s)) == "409 option_in_use"
+  expect admin().delete(r).status() == 204 and admin().delete(s).status() == 204
+}
+
+test "a draft that would break a table can be copied, and neither can be released" {
+  with_server(() => {
+    _ = set_up_example()
+    original = draft_with("A", list => list.wires[1].when = needing("mirror"))
+    for draft in [add_copy("B", original), original] {
+      expect refusal(release(draft)) == "409 breaks_tables"
+    }
+  })
+}
+
+test "releasing a copy doesn't undo the edits that its original lacks" {
+  with_server(() => {
+    _ = set_up_example()
+    _ = edit_list("", list => list.options.push("lock"))
+    original = draft_with("A", list => list.wires[2].length_mm = 300)
+    _ = release(draft_with("Other", list => list.wires[0].length_mm = 410))
+    _ = edit_list("", list => {
+      list.options = ["mirror"]
+      list.wires.push(wire("W4", "X1", "X2", 900))
+    })
+
+    first = add_copy("B", original)
+    second = add_copy("C", first)
+    expect drafts_listed() == "A@2 B@4 C@4" and list_of(second) == list_of(original)
+    expect impact_items(first) == with_mirror_changed and release(second).status() == 200
+    expect lengths_in(list_of("")) == "W1=410 W2=500 W3=300 W4=900"
+    expect list_of("").options == ["mirror"]
+  })
+}
+
+test "copying a draft doesn't get past its conflict" {
+  with_server(() => {
+    _ = set_up_example()
+    original = draft_with("A", list => list.wires[2].length_mm = 300)
+    _ = edit_list("", list => list.wires[2].length_mm = 260)
+    expect refusal(impact_of(add_copy("B", original))) == "409 edit_conflict"
   })
 }
 
