@@ -7,6 +7,7 @@ import server/http { Created }
 import server/verbs { Verbs }
 import ./access { Caller, Engineer }
 import ./api { Added, Paging, Title }
+import ./edits
 import ./harness { MasterList }
 import ./master { Revised, Revision, Saved }
 
@@ -59,11 +60,19 @@ fn copy_of_master(edit tx: Tx) -> Stored {
   Stored { base: list, list }
 }
 
-// It keeps the original's base. Against the master list as it is now, each edit that the original
-// lacks would look like a change, and a release would undo it.
 fn copy_of_draft(engineer: Engineer, edit tx: Tx, id: Int) -> Stored {
-  find_stored(engineer, edit tx, id)
+  original = find_stored(engineer, edit tx, id)
     else fail error.bad_request("No draft has that id.", code: "unknown_draft")
+  current = master.load(edit tx)
+  rebased = Stored { base: json.encode(current), list: original.list }
+
+  // Against the master list as it is now, an edit that the original lacks would look like a change,
+  // and a release would undo it. So that copy keeps the original's base.
+  if edits.is_up_to_date(parse(original.base), parse(original.list), current) {
+    rebased
+  } else {
+    original
+  }
 }
 
 pub fn remove(engineer: Engineer, edit tx: Tx, id: Int) {

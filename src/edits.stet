@@ -168,3 +168,49 @@ fn combine_named<T: Equal + Copy + Owned>(
   current.retain((name, _) => draft.has(name) or not base.has(name))
   current
 }
+
+// Whether `draft` already has each edit that the master list has had since `base`.
+pub fn is_up_to_date(
+  take base: MasterList,
+  take draft: MasterList,
+  take current: MasterList,
+) -> Bool {
+  claim result == every kind: Kind, name: Name {
+    now = item_in(old current, kind, name)
+    now == item_in(old base, kind, name) or now == item_in(old draft, kind, name)
+  }
+
+  has_each_edit(take base.options, take draft.options, take current.options, name => copy name)
+    and has_each_edit(
+      take base.connectors,
+      take draft.connectors,
+      take current.connectors,
+      point => point.name,
+    )
+    and has_each_edit(
+      take base.splices,
+      take draft.splices,
+      take current.splices,
+      point => point.name,
+    )
+    and has_each_edit(take base.wires, take draft.wires, take current.wires, wire => wire.name)
+}
+
+fn has_each_edit<T: Equal + Copy + Owned>(
+  take base: List<T>,
+  take draft: List<T>,
+  take current: List<T>,
+  name_of: fn(T) -> Name,
+) -> Bool {
+  claim result == every name: Name {
+    now = (old current).last_where(item => name_of(item) == name)
+    now == (old base).last_where(item => name_of(item) == name)
+      or now == (old draft).last_where(item => name_of(item) == name)
+  }
+
+  (copied, drafted, now) =
+    (by_name(base, name_of), by_name(draft, name_of), by_name(current, name_of))
+  (copied.keys() + now.keys()).all(
+    name => now.get(name) == copied.get(name) or now.get(name) == drafted.get(name)
+  )
+}

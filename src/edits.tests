@@ -51,6 +51,25 @@ test "an item conflicts just if both have changed it, with different results" {
   }
 }
 
+test "a draft is up to date unless the master list has an edit that it lacks" {
+  versions: List<Int?> = [none, 1, 2, 3]
+  (copied, drafted, now) = (each(versions), each(versions), each(versions))
+  expect is_up_to_date(door_with_w9(copied), door_with_w9(drafted), door_with_w9(now))
+    == (now == copied or now == drafted)
+}
+
+test "an edit to any kind of item leaves a draft behind, and a new order doesn't" {
+  current = each(
+    door_with(list => list.options.push("P")),
+    door_with(list => list.connectors.truncate(1)),
+    door_with(list => list.splices[0].y_mm += 1),
+    door_with(list => list.wires[1].colour = "BLUE"),
+  )
+
+  expect not is_up_to_date(door(), door(), current) and is_up_to_date(door(), current, current)
+  expect is_up_to_date(door(), current, door_with(list => list.wires.reverse()))
+}
+
 test "items are compared whole, so changes to different fields conflict" {
   longer = door_with(list => list.wires[1].length_mm += 1)
   other = each(

@@ -1851,6 +1851,20 @@ test "copying a draft doesn't get past its conflict" {
   })
 }
 
+test "a copy of a draft that has all of the master list's edits starts from them" {
+  with_server(() => {
+    _ = set_up_example()
+    original = draft_with("A", list => list.wires[2].length_mm = 300)
+    expect release(add_copy("B", original)).int_at("revision") == 2
+
+    // The original would conflict if it took its own change further, but a new draft doesn't.
+    further = add_copy("C", original)
+    for draft in [original, further] { _ = edit_list(draft, list => list.wires[2].length_mm = 310) }
+    expect drafts_listed() == "A@1 C@2" and refusal(impact_of(original)) == "409 edit_conflict"
+    expect release(further).status() == 200 and lengths_in(list_of("")) == "W1=400 W2=500 W3=310"
+  })
+}
+
 // ## Releases, against a plain model
 
 // What a lookup showed. `refusal` is JSON, as an impact has it.
