@@ -1677,6 +1677,7 @@ test "line staff are sent the same bytes after a draft is made, saved, tried and
     draft = draft_with("A", list => list.wires.truncate(3))
     expect changes_in(draft, 1, 1).int_at("removed.size") > 0
     expect refusal(release(draft)) == "409 breaks_tables"
+    _ = add_copy("B", draft)
     expect paths.map(path => ann.get(path).body) == before
 
     kill()  // This empties the cache.
@@ -1862,6 +1863,128 @@ test "a copy of a draft that has all of the master list's edits starts from them
     for draft in [original, further] { _ = edit_list(draft, list => list.wires[2].length_mm = 310) }
     expect drafts_listed() == "A@1 C@2" and refusal(impact_of(original)) == "409 edit_conflict"
     expect release(further).status() == 200 and lengths_in(list_of("")) == "W1=400 W2=500 W3=310"
+  })
+}
+
+test "a copy that races with a change to its original is of one saved list, or isn't made" {
+  set_time_limit(120s)
+  rival = each("save", "discard", "release")
+  with_server(() => {
+    _ = set_up_example()
+    for round in 1..=8 {
+      original = draft_with("A{round}", list => list.wires[0].length_mm = round)
+      (seal, read) = (seal_of(original), admin().get("{original}/master"))
+      edited = read.body.replace(`"colour":"grey`, `"colour":"grey!`)
+      replies = tasks.map_index(2, i => {
+        if i == 0 {
+          _ = tasks.sleep(1ms * (round - 1) * (round - 1))
+          return post_copy("B{round}", original)
+        }
+
+        match rival {
+          "save" => admin().put("{original}/master", edited)
+          "discard" => admin().delete(original)
+          else => release_with(original, seal)
+        }
+      })
+
+      expect replies[1].status() < 300
+      if replies[0].status() == 201 {
+        copied = list_of("/drafts/{replies[0].int_at("id")}")
+        expect copied == json.decode<MasterList>(read.body)
+          or (rival == "save" and copied == json.decode<MasterList>(edited))
+      } else {
+        expect rival != "save" and refusal(replies[0]) == "400 unknown_draft"
+        expect not drafts_listed().contains("B{round}")
+      }
+    }
+  })
+}
+
+test "copies that race with a save of the master list don't undo it, and only one gets a name" {
+  with_server(() => {
+    _ = set_up_example()
+    original = draft_with("A", list => list.wires[2].length_mm = 300)
+    replies = tasks.map_index(9, i => {
+      if i == 8 { return edit_list("", list => list.wires[0].length_mm = 410) }
+      _ = tasks.sleep(5ms * (i / 2) * (i / 2))
+      post_copy("B{i / 2}", original)
+    })
+
+    expect replies[8].status() == 200
+    for pair in replies[..8].chunks(2) {
+      winner = pair.find_where(reply => reply.status() == 201) else panic("neither was made")
+      expect refusal(pair[1 - winner]) == "409 name_taken"
+      expect impact_items("/drafts/{pair[winner].int_at("id")}") == with_mirror_changed
+    }
+  })
+}
+
+// What the model knows of a draft. `body` is the last that it sent of its list.
+data Modelled { path: Text, base: MasterList, body: Text }
+
+fn modelled(path: Str, base: MasterList) -> Modelled {
+  Modelled { path, base, body: admin().get("{path}/master").body }
+}
+
+fn check_copy(name: Str, original: Modelled) -> Modelled {
+  (before, current) = (impact_of(original.path), admin().get("/master").body)
+  made = add_copy(name, original.path)
+  list = list_of(original.path)
+  expect list_of(made) == list and revision_of(made) == 1
+  expect drafts_listed().ends_with("{name}@{revision_of("")}")
+  expect impact_of(original.path).body == before.body and admin().get("/master").body == current
+  modelled(made, release_model.base_of_copy(original.base, list, list_of("")))
+}
+
+// With no variants, only a conflict can stop a release. Returns whether it was made.
+fn check_released_list(draft: Modelled) -> Bool {
+  expected = release_model.released(draft.base, list_of(draft.path), list_of("")) else {
+    expect refusal(impact_of(draft.path)) == "409 edit_conflict"
+    return false
+  }
+
+  expect release(draft.path).status() == 200 and list_of("") == expected
+  true
+}
+
+fn edit_at_random(edit rng: Rng, owner: Str) {
+  saved = edit_list(owner, list => {
+    // Two drafts may have removed every wire between them.
+    if list.wires.is_empty() { list.wires.push(wire("Only", "X1", "X1")) }
+    release_model.draw_edits(edit rng, edit list)
+  })
+
+  expect saved.status() == 200
+}
+
+test "drafts and their copies are edited, discarded and released apart, as in a plain model" (
+  seed: u64,
+) {
+  set_time_limit(5m)
+  with_server(() => {
+    var rng = random.new(seed)
+    _ = add_line("North", add_plant("Ghent"))
+    _ = save_master(0, drawn.draw_list(edit rng, [1]))
+    var known = List<Modelled>()
+    for step in 0..20 {
+      if known.is_empty() { known.push(modelled(add_draft("New {step}"), list_of(""))) }
+      at = rng.below(known.size)
+      match rng.below(9) {
+        0..=2 => known.push(check_copy("Copy {step}", known[at]))
+        3..=4 => {
+          edit_at_random(edit rng, known[at].path)
+          known[at] = modelled(known[at].path, known[at].base)
+        }
+        5 => edit_at_random(edit rng, "")
+        6 => expect admin().delete(known.remove(at).path).status() == 204
+        else => if check_released_list(known[at]) { _ = known.remove(at) }
+      }
+
+      for draft in known { expect admin().get("{draft.path}/master").body == draft.body }
+    }
+
+    for draft in known { _ = check_released_list(draft) }
   })
 }
 

@@ -14,6 +14,13 @@ pub fn released(base: MasterList, draft: MasterList, current: MasterList) -> Mas
   MasterList { options, connectors, splices, wires }
 }
 
+// A copy is a new draft of the current list, unless its original is missing some of that list's
+// edits.
+pub fn base_of_copy(base: MasterList, original: MasterList, current: MasterList) -> MasterList {
+  with_others_edits = released(base, current, original)
+  if with_others_edits == some(original) { current } else { base }
+}
+
 // Goes by whole items: a list has lost some and gained others, and an altered item is one of each.
 fn with_changes<T: Equal + Copy + Owned>(
   base: [T],
