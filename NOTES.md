@@ -43,6 +43,7 @@
 - After the database is restored from a backup, the numbers of the revisions that were lost are used again, with new stamps. A sheet only has the number, so withdraw those of the lost revisions.
 - A server works on three of an account's impacts, changes or releases at a time, apart from its pages and sheets. The others wait, and get 429 after 20 s.
 - Any engineer may edit, release or discard any draft. Its name is free again once it's gone.
+- A `from` that doesn't fit in 64 bits gets a plain 400, and not `unknown_draft`.
 - An item that was changed in the master list and then changed back isn't a conflict. So if two drafts make the same change, one is released and a save takes it back, the other makes it again. Its impact shows that.
 - The order of a condition's entries is part of its wire, so changing it is a change, and can conflict.
 - A seal is good again if the variants' options go back to what they were. Any save ends it, even one that changes nothing.

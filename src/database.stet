@@ -131,8 +131,8 @@ pub Migrations is db.Schema {
           for each row execute function stamp_revision()
         """,
     ).ignorable(),
-    // `base` is the master list as it was copied, and `list` is as it has been edited. Both are
-    // JSON, since they're only read whole.
+    // `base` is the master list that its changes are counted from, and `list` is as it has been
+    // edited. Both are JSON, since they're only read whole.
     db.step(
       "create_draft",
       """
