@@ -12,6 +12,7 @@ import server/marks
 import server/slots
 import server/tables
 import server/verbs
+import ./database
 import ./harness { Name, Point, Wire }
 
 // ## Callers
@@ -27,13 +28,18 @@ pub type Caller { id: Text, token_hash: [u8; 32]? }
 data Seat is Row { plant_id: Int? }
 
 // Returns the plant that the caller's account names. Sign-in comes before a request's body, which
-// its client can hold back, so this also fails if their token has ended since.
+// its client can hold back, so this also fails if their token has ended since. Every request's
+// transaction begins here, so this is also where one is refused during a restore.
 fn confirm_account(by: SignedIn<Caller>, edit tx: Tx) -> Int? {
-  hash = try by.id.token_hash
+  // Even the first admin reads this table, whose lock then keeps a restore from creating any anew.
+  hash = by.id.token_hash
   seat = tx.one<Seat>(
     "select plant_id from {Accounts.rows_naming(by.owner())} where token_hash = {hash}"
-  ) else fail error.new(401, code: "token_ended")
-  seat.plant_id
+  )
+  database.check_whole(edit tx)
+
+  if hash is none { return none }
+  (seat else fail error.new(401, code: "token_ended")).plant_id
 }
 
 // An engineer or an admin, who both work across plants. The library's word for them is "staff",
@@ -305,3 +311,10 @@ Drafts is tables.Unowned { name = "draft" }
 pub fn editable_drafts(engineer: Engineer) -> sql.Writable<Drafts, sql.Everyone> {
   Drafts.whole().for_staff(engineer.staff)
 }
+
+// ## Postgres's catalogs
+// Any statement may name these. They say what tables there are, and have none of their rows.
+
+pub const catalogs = tables.views_and_functions(["pg_class", "pg_index", "pg_trigger"])
+
+pub fn allow_catalogs() { tables.any_views_and_functions() }

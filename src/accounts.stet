@@ -12,7 +12,7 @@ import ./api { Added, Paging, Title }
 import ./plants
 
 pub fn add_routes(edit router: http.Router<Caller>) {
-  router.read("GET /accounts", list_accounts)
+  router.query("GET /accounts", list_accounts)
   router.change("POST /accounts", add_account)
   router.change("DELETE /accounts/:id", remove_account)
 
@@ -22,8 +22,8 @@ pub fn add_routes(edit router: http.Router<Caller>) {
 
 data Account is Json, Row { id: Int, name: Text, role: Role, plant_id: Int? }
 
-fn list_accounts(admin: Admin, paging: Paging) -> Page<Account> {
-  db.page<Account>(access.editable_accounts(admin).read_only(), "id", paging.page())
+fn list_accounts(admin: Admin, edit tx: Tx, paging: Paging) -> Page<Account> {
+  tx.page<Account>(access.editable_accounts(admin).read_only(), "id", paging.page())
 }
 
 data NewAccount is Json { name: Title, role: Role, plant_id: Int? }

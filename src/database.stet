@@ -1,14 +1,17 @@
 // The tables. Every statement in the program is checked against them when it's tested.
+import error
 import server/cached
-import server/db
+import server/db { Tx }
 import server/db_rules
 import server/idempotency_sql
+import ./access
 
 pub type Migrations {}
 
 // At startup the server runs any of these that it hasn't run before. To change a table, add a step
 // at the end, and never edit one that has run.
 pub Migrations is db.Schema {
+  plain = access.catalogs
   steps = [
     // Another app has another id, so neither starts on the other's database.
     db.app_id("23f219400510a3dd"),
@@ -149,4 +152,38 @@ pub Migrations is db.Schema {
         """,
     ).ignorable(),
   ]
+}
+
+// ## Tables that may have rows missing
+
+// Each of these has an index.
+const table_names: List<Text> = [
+  "account",
+  "draft",
+  "line",
+  "master",
+  "master_option",
+  "master_point",
+  "master_wire",
+  "plant",
+  "variant",
+]
+
+const stamped_tables: List<Text> = ["draft", "master"]
+
+// Fails with 503 if `tx` could find rows missing from a table. A restore creates every table empty,
+// and fills each in a transaction of its own. Only then does it give that table its indexes, and
+// the trigger without which a save would get no new stamp.
+pub fn check_whole(edit tx: Tx) {
+  whole = tx.one<Int>("""
+    select count(*) from unnest({table_names}::text[]) as wanted (name)
+    join pg_class on pg_class.oid = to_regclass(wanted.name)
+    where exists (select from pg_index where indrelid = pg_class.oid)
+      and (wanted.name <> all({stamped_tables}::text[]) or exists (
+        select from pg_trigger where tgrelid = pg_class.oid and tgname = 'stamp_revision'))
+    """)
+
+  if whole != table_names.size {
+    fail error.unavailable("a table is being restored", code: "being_loaded")
+  }
 }

@@ -453,6 +453,32 @@ test "after a backup is restored, no table comes from a list that was lost" {
   })
 }
 
+test "nothing is read or saved until a restore has given a table its index and its stamps" {
+  (undo, redo): (sql.Statement, sql.Statement) = each(
+    ("drop index master_has_one_row", "create unique index on master ((true))"),
+    (
+      "drop trigger stamp_revision on draft",
+      "create trigger stamp_revision before update on draft for each row execute function stamp_revision()",
+    ),
+    (
+      "drop trigger stamp_revision on master",
+      "create trigger stamp_revision before update on master for each row execute function stamp_revision()",
+    ),
+  )
+
+  with_server(() => {
+    ann = set_up_door()
+    (table, body) = (ann.get(full_table).body, revised(1, door()))
+    by_hand([undo])
+    for reply in [ann.get(full_table), ann.get("/lines"), admin().put("/master", body)] {
+      expect refusal(reply) == "503 being_loaded"
+    }
+
+    by_hand([redo])
+    expect ann.get(full_table).body == table and admin().put("/master", body).status() == 200
+  })
+}
+
 // Saves `read`, a reply to `GET /master`, with another length for the first wire.
 fn save_edited(read: Reply, length_mm: Int) -> Reply {
   was = `"length_mm":` + read.json_at("wires.0.length_mm")
@@ -1580,7 +1606,7 @@ test "of a release and a save at the same time, one is told, and the other's edi
       body = read.body.replace(`"colour":"grey`, `"colour":"grey!`)
       replies = tasks.map_index(2, i => {
         if i == 0 { return release_with(draft, seal) }
-        _ = tasks.sleep(1ms * (round - 1) * (round - 1))
+        _ = tasks.sleep(2ms * (round - 1) * (round - 1))
         admin().put("{owner}/master", body)
       })
 
