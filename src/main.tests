@@ -2115,6 +2115,86 @@ test "variants with too many options to hold are refused, before any is read" {
   })
 }
 
+// ## Edits by hand
+
+// Raises the revision and runs the two halves of an edit, in one transaction. Each of `callers` is
+// started in the second between them.
+fn during_edit(
+  first_half: [sql.Statement],
+  second_half: [sql.Statement],
+  callers: Size,
+  call: concurrent fn(Int) -> Reply,
+) -> List<Reply> {
+  replies = tasks.map_index(callers + 1, i => {
+    if i < callers {
+      _ = tasks.sleep(500ms)
+      return some(call(i))
+    }
+
+    with db.Pool = db.new_pool(), db.Db = test_db.of_scene() {
+      db.transaction_no_retry(tx => {
+        tx.execute("update master set revision = revision + 1")
+        for statement in first_half { tx.execute(statement) }
+        _ = tasks.sleep(1s)
+        for statement in second_half { tx.execute(statement) }
+      })
+    }
+
+    none
+  })
+
+  replies.filter_map(reply => copy reply)
+}
+
+fn is_refused(reply: Reply) -> Bool { reply.status() == 503 }
+
+// The master list has to have three rows for Comfort and one for Base, and no table in the cache.
+fn reload_the_wires_by_hand() {
+  (before, revision) = (list_of(""), revision_of(""))
+  var after = copy before
+  after.wires[0].length_mm = 440
+  list_at = Map.of_pairs([(revision, before), (revision + 1, after)])
+
+  replies = during_edit(
+    [
+      "create temp table w on commit drop as select * from master_wire",
+      "update w set length_mm = 440 where name = 'W1'",
+      "truncate master_wire",
+    ],
+    ["insert into master_wire select * from w"],
+    4,
+    i => match i {
+      0 => admin().get("/variants/2/lines/1/splices")
+      1 => admin().get("/variants/1/lines/1/splices.csv")
+      2 => admin().get("/master")
+      else => admin().post("/drafts", named("Meanwhile"))
+    },
+  )
+
+  [comfort, sheet, master, draft] = replies else panic("there are four")
+  if not is_refused(comfort) {
+    expect comfort.int_at("count") == 3
+    expect comfort.int_at("items.0.length_mm")
+      == list_at[comfort.int_at("revision")].wires[0].length_mm
+  }
+
+  expect is_refused(sheet) or sheet.contains("W1")
+  expect is_refused(master)
+    or json.decode<MasterList>(master.body) == list_at[master.int_at("revision")]
+  expect is_refused(draft) or [before, after].has(list_of("/drafts/{draft.int_at("id")}"))
+
+  later = admin().get("/variants/2/lines/1/splices")
+  expect later.int_at("revision") == revision + 1 and later.int_at("count") == 3
+  expect later.int_at("items.0.length_mm") == 440
+}
+
+test "nobody is sent the empty half of an edit that truncates the wires and puts them back" {
+  with_server(() => {
+    _ = set_up_example()
+    reload_the_wires_by_hand()
+  })
+}
+
 // ## Faults, and keeping plants apart
 
 test "a save is whole or not made at all, whatever fails" {
