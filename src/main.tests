@@ -2195,6 +2195,69 @@ test "nobody is sent the empty half of an edit that truncates the wires and puts
   })
 }
 
+// Each way to read the master list, or to write something that depends on it.
+type ListReader = page | sheet | whole_list | new_draft | impact | changes | new_variant
+
+fn ListReader.call(self, name: Str) -> Reply {
+  match self {
+    :page => admin().get("/variants/2/lines/1/splices")
+    :sheet => admin().get("/variants/3/lines/2/splices.csv")
+    :whole_list => admin().get("/master")
+    :new_draft => admin().post("/drafts", named(name))
+    :impact => impact_of("/drafts/1")
+    :changes => changes_in("/drafts/1", 2, 1)
+    :new_variant => post_variant(name, 3, ["mirror"])
+  }
+}
+
+// What `reply` says, apart from revisions, stamps and ids.
+fn ListReader.gist(self, reply: Reply) -> Text {
+  match self {
+    :page | :impact => reply.json_at("items")
+    :sheet => reply.body.lines()[5..].join("\n")
+    :whole_list => json.encode(json.decode<MasterList>(reply.body))
+    :new_draft => json.encode(list_of("/drafts/{reply.int_at("id")}"))
+    :changes => reply.body
+    :new_variant => "{reply.status()}"
+  }
+}
+
+// Each of these edits puts back what was there, so there's only one right answer.
+test "whatever reads the master list during an edit by hand gets all of it, or is refused" {
+  set_time_limit(120s)
+  (options, points, wires): (sql.Statement, sql.Statement, sql.Statement) = (
+    "insert into master_option table kept_option",
+    "insert into master_point table kept_point",
+    "insert into master_wire table kept_wire",
+  )
+
+  (first_half, second_half): (List<sql.Statement>, List<sql.Statement>) = each(
+    (["truncate master_option"], [options]),
+    (["truncate master_point cascade"], [points, wires]),
+    (["truncate master_wire"], [wires]),
+    (["truncate master_option"], ["truncate master_wire", options, wires]),
+    (["delete from master_wire", "delete from master_point"], [points, wires]),
+    (["alter table master_point alter x_mm type bigint using x_mm + 0"], []),
+    (
+      ["drop table master_wire", "create table master_wire (like kept_wire, primary key (name))"],
+      [wires],
+    ),
+  )
+
+  with_server(() => {
+    _ = (set_up_example(), add_plant("Without lines"))
+    _ = draft_with("A", list => list.wires[2].length_mm = 300)
+    back_up()
+    readers = ListReader.all
+    replies = during_edit(first_half, second_half, readers.size, i => readers[i].call("During"))
+    for i, reader in readers {
+      later = reader.call("After")
+      expect later.status() < 300
+      expect is_refused(replies[i]) or reader.gist(replies[i]) == reader.gist(later)
+    }
+  })
+}
+
 // ## Faults, and keeping plants apart
 
 test "a save is whole or not made at all, whatever fails" {
