@@ -19,7 +19,7 @@
 13. Until it's released, a draft changes nothing that line staff see.
 14. Copying a draft changes nothing else: not the original, not its seal, and no table.
 15. Saving or discarding a draft never changes its copy or its original.
-16. I'm never sent part of a table or of a list as if it were whole, even during a restore.
+16. I'm never sent part of a table or of a list as if it were whole, even during a restore or an edit by hand.
 
 ## Other rules that a user would notice
 - A variant has no table on a line if its options leave a splice with one wire in all, or leave wires that would merge into a ring or into a loop from a splice back to itself. It gets 409 there, with the code `loose_end` or `closed_loop` and the first splice at fault.
@@ -41,6 +41,7 @@
 - Rows that a sort leaves tied are ordered by `from` and then by wire, in the direction of the sort's last field.
 - A sheet is CSV. It begins with its variant, options, line, revision, filter and how many of the table's rows it has. A cell that a spreadsheet could take for a formula gets a `'` in front.
 - To change the master list by hand in SQL, begin the transaction with `update master set revision = revision + 1`. If that leaves the wiring invalid, every table gets 500 until an engineer saves a valid list, and so does the impact of a draft that would mend it.
+- If an edit by hand truncates or rewrites one of the list's tables, a request that has to read the list waits for it to end, and then gets 503 `being_loaded`. So it does during a `vacuum full`. Sent again, it gets its answer.
 - During a restore, a request gets 503 `being_loaded`, or 401 or 500 while the accounts or a table are missing. That goes on until each table has an index, and `master` and `draft` have their trigger `stamp_revision`, so a restore that leaves those out has to be finished.
 - After the database is restored from a backup, the numbers of the revisions that were lost are used again, with new stamps. A sheet only has the number, so withdraw those of the lost revisions.
 - A server works on three of an account's impacts, changes or releases at a time, apart from its pages and sheets. The others wait, and get 429 after 20 s.

@@ -262,6 +262,20 @@ pub fn raise_revision(engineer: Engineer, edit tx: Tx, edited: RevisionRow) -> N
   NewRevision { engineer, number: raised.revision, stamp: raised.stamp }
 }
 
+// Shows that a transaction sees all of the master list's rows, and will until it ends. They can't
+// be read without one.
+pub check WholeList {}
+
+// Waits for any edit that has locked the list's tables, and fails with 503 if that emptied one.
+pub fn hold_master_list(edit tx: Tx) -> WholeList {
+  // This locks them. A restore locks the wires before the points too, so it isn't deadlocked.
+  _ = tx.one<Int>(
+    "select 1 from {Options.readable()}, {Wires.readable()}, {Points.readable()} where false"
+  )
+  database.check_whole(edit tx)
+  WholeList {}
+}
+
 pub type Options {}
 
 Options is tables.Unowned {
@@ -269,7 +283,7 @@ Options is tables.Unowned {
   Public = OptionRow
 }
 
-pub fn master_options() -> sql.Rows<OptionRow> { Options.readable() }
+pub fn master_options(_: WholeList) -> sql.Rows<OptionRow> { Options.readable() }
 
 pub fn editable_options(raised: NewRevision) -> sql.Writable<Options, sql.Everyone> {
   Options.whole().for_staff(raised.engineer.staff)
@@ -282,7 +296,7 @@ Points is tables.Unowned {
   Public = PointRow
 }
 
-pub fn master_points() -> sql.Rows<PointRow> { Points.readable() }
+pub fn master_points(_: WholeList) -> sql.Rows<PointRow> { Points.readable() }
 
 pub fn editable_points(raised: NewRevision) -> sql.Writable<Points, sql.Everyone> {
   Points.whole().for_staff(raised.engineer.staff)
@@ -295,7 +309,7 @@ Wires is tables.Unowned {
   Public = WireRow
 }
 
-pub fn master_wires() -> sql.Rows<WireRow> { Wires.readable() }
+pub fn master_wires(_: WholeList) -> sql.Rows<WireRow> { Wires.readable() }
 
 pub fn editable_wires(raised: NewRevision) -> sql.Writable<Wires, sql.Everyone> {
   Wires.whole().for_staff(raised.engineer.staff)
@@ -315,6 +329,7 @@ pub fn editable_drafts(engineer: Engineer) -> sql.Writable<Drafts, sql.Everyone>
 // ## Postgres's catalogs
 // Any statement may name these. They say what tables there are, and have none of their rows.
 
-pub const catalogs = tables.views_and_functions(["pg_class", "pg_index", "pg_trigger"])
+pub const catalogs =
+  tables.views_and_functions(["pg_class", "pg_index", "pg_trigger", "pg_relation_filenode"])
 
 pub fn allow_catalogs() { tables.any_views_and_functions() }

@@ -171,19 +171,24 @@ const table_names: List<Text> = [
 
 const stamped_tables: List<Text> = ["draft", "master"]
 
-// Fails with 503 if `tx` could find rows missing from a table. A restore creates every table empty,
-// and fills each in a transaction of its own. Only then does it give that table its indexes, and
-// the trigger without which a save would get no new stamp.
+// Fails with 503 if `tx` could find rows missing from a table. That only stays true of the tables
+// that it has locked, as any read does. There are two ways for them to be missing:
+// - The table was truncated, rewritten or replaced after the snapshot was taken, which then sees
+//   none of its rows. pg_class is read as of the snapshot, but the two functions see it as it is
+//   now.
+// - A restore creates every table empty, and fills each in a transaction of its own. Only then does
+//   it give that table its indexes, and the trigger without which a save would get no new stamp.
 pub fn check_whole(edit tx: Tx) {
   whole = tx.one<Int>("""
     select count(*) from unnest({table_names}::text[]) as wanted (name)
     join pg_class on pg_class.oid = to_regclass(wanted.name)
-    where exists (select from pg_index where indrelid = pg_class.oid)
+    where relname = wanted.name and relfilenode = pg_relation_filenode(pg_class.oid)
+      and exists (select from pg_index where indrelid = pg_class.oid)
       and (wanted.name <> all({stamped_tables}::text[]) or exists (
         select from pg_trigger where tgrelid = pg_class.oid and tgname = 'stamp_revision'))
     """)
 
   if whole != table_names.size {
-    fail error.unavailable("a table is being restored", code: "being_loaded")
+    fail error.unavailable("a table is being restored or reloaded", code: "being_loaded")
   }
 }

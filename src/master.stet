@@ -8,7 +8,7 @@ import server/http
 import server/row
 import server/row_ids
 import server/verbs { Verbs }
-import ./access { Caller, Engineer, NewRevision }
+import ./access { Caller, Engineer, NewRevision, WholeList }
 import ./harness { MasterList, Mistake, Name, Point, Wire }
 
 // Twice this much, in short option names, would need more than a request's memory.
@@ -33,11 +33,12 @@ pub fn revision(edit tx: Tx) -> Revision {
 }
 
 pub fn load(edit tx: Tx) -> MasterList {
+  whole = access.hold_master_list(edit tx)
   MasterList {
-    options: tx.all<Name>("select name from {access.master_options()} order by sequence"),
-    connectors: load_points(edit tx, are_splices: false),
-    splices: load_points(edit tx, are_splices: true),
-    wires: tx.all<Wire>("select * from {access.master_wires()} order by sequence"),
+    options: tx.all<Name>("select name from {access.master_options(whole)} order by sequence"),
+    connectors: load_points(whole, edit tx, are_splices: false),
+    splices: load_points(whole, edit tx, are_splices: true),
+    wires: tx.all<Wire>("select * from {access.master_wires(whole)} order by sequence"),
   }
 }
 
@@ -46,9 +47,9 @@ pub fn check_stored(list: MasterList) {
   list.check_wiring() catch _ { fail error.other("the stored master list has a mistake") }
 }
 
-fn load_points(edit tx: Tx, are_splices: Bool) -> List<Point> {
+fn load_points(whole: WholeList, edit tx: Tx, are_splices: Bool) -> List<Point> {
   tx.all<Point>(
-    "select * from {access.master_points()} where is_splice = {are_splices} order by sequence"
+    "select * from {access.master_points(whole)} where is_splice = {are_splices} order by sequence"
   )
 }
 

@@ -60,7 +60,8 @@ fn remove_variant(engineer: Engineer, edit tx: Tx, id: Int) {
 // Returns them sorted, and without repeats. A misspelled option would silently leave its wires out,
 // so each has to be in the master list.
 fn checked_options(edit tx: Tx, options: [Name]) -> List<Name> {
-  known = Set.of(tx.all<Name>("select name from {access.master_options()}"))
+  whole = access.hold_master_list(edit tx)
+  known = Set.of(tx.all<Name>("select name from {access.master_options(whole)}"))
   if options.first_where(option => not known.has(option)) is some(unknown) {
     fail error.with_sentence(
       error.bad_request(code: "unknown_option"),
