@@ -2014,6 +2014,36 @@ test "drafts and their copies are edited, discarded and released apart, as in a 
   })
 }
 
+// ## Renamed wires
+
+// The sentence of an `edit_conflict`.
+fn conflict_in(reply: Reply) -> Text {
+  expect refusal(reply) == "409 edit_conflict"
+  reply.text_at("error").trim_prefix("The draft and the master list have both changed the ")
+}
+
+test "a wire that two drafts rename differently isn't built twice" {
+  with_server(() => {
+    _ = set_up_example()
+    first = draft_with("A", list => list.wires[2].name = "W3A")
+    second = draft_with("B", list => list.wires[2].name = "W3B")
+    expect release(first).status() == 200
+    expect conflict_in(impact_of(second)) == "wire W3."
+  })
+}
+
+test "a rename doesn't bring back a wire that a save has removed, even in a copy of its draft" {
+  with_server(() => {
+    _ = set_up_example()
+    original = draft_with("A", list => list.wires[2].name = "W3A")
+    _ = edit_list("", list => list.wires.truncate(2))
+    copied = add_copy("B", original)
+    for draft in [original, copied, add_copy("C", copied)] {
+      expect conflict_in(impact_of(draft)) == "wire W3."
+    }
+  })
+}
+
 // ## Releases, against a plain model
 
 // What a lookup showed. `refusal` is JSON, as an impact has it.
