@@ -20,6 +20,24 @@ pub spec fn item_in(list: MasterList, kind: Kind, name: Name) -> Item {
   }
 }
 
+spec fn has_wire(list: MasterList, name: Name) -> Bool {
+  any wire in list.wires { wire.name == name }
+}
+
+spec fn join_same_points(one: Wire, other: Wire) -> Bool {
+  (one.from == other.from and one.to == other.to) or (one.from == other.to and one.to == other.from)
+}
+
+// Whether both have removed this wire of `base`, but the draft has added one in its place, under a
+// name that the master list doesn't have.
+spec fn is_contested(wire: Wire, base: MasterList, draft: MasterList, current: MasterList) -> Bool {
+  not has_wire(draft, wire.name) and not has_wire(current, wire.name) and any added in draft.wires {
+    not has_wire(base, added.name)
+      and not has_wire(current, added.name)
+      and join_same_points(added, wire)
+  }
+}
+
 // A draft's changes are the differences between `base`, which it copied, and `draft`.
 pub fn apply(take base: MasterList, take draft: MasterList, current: MasterList) -> MasterList {
   // Each item that the draft has changed is as the draft has it, and any other is left alone.
@@ -43,7 +61,12 @@ pub fn apply(take base: MasterList, take draft: MasterList, current: MasterList)
     }
   }
 
-  // An item that's named in a conflict really has three different versions.
+  // A wire that others have removed or renamed doesn't come back under a name of the draft's.
+  claim if succeeds {
+    every wire in (old base).wires { not is_contested(wire, old base, old draft, current) }
+  }
+
+  // An item that's named in a conflict really has three different versions, or is such a wire.
   claim if fails obstacle {
     if obstacle is :conflict(kind, name) {
       all_differ(
@@ -51,6 +74,9 @@ pub fn apply(take base: MasterList, take draft: MasterList, current: MasterList)
         item_in(old draft, kind, name),
         item_in(current, kind, name),
       )
+        or (kind is :wire and any wire in (old base).wires {
+          wire.name == name and is_contested(wire, old base, old draft, current)
+        })
     }
   }
 
@@ -169,16 +195,21 @@ fn combine_named<T: Equal + Copy + Owned>(
   current
 }
 
-// Whether `draft` already has each edit that the master list has had since `base`.
+// Whether `draft` already has each edit that the master list has had since `base`. It lacks a
+// wire's removal if it may only have renamed that wire.
 pub fn is_up_to_date(
   take base: MasterList,
   take draft: MasterList,
   take current: MasterList,
 ) -> Bool {
-  claim result == every kind: Kind, name: Name {
-    now = item_in(old current, kind, name)
-    now == item_in(old base, kind, name) or now == item_in(old draft, kind, name)
-  }
+  claim result
+    == ((every kind: Kind, name: Name {
+      now = item_in(old current, kind, name)
+      now == item_in(old base, kind, name) or now == item_in(old draft, kind, name)
+    })
+      and every wire in (old base).wires {
+        not is_contested(wire, old base, old draft, old current)
+      })
 
   has_each_edit(take base.options, take draft.options, take current.options, name => copy name)
     and has_each_edit(

@@ -106,7 +106,7 @@ test "two lists' additions may together be too many" {
 }
 
 test "drawn edits give the list that a plain model does, in its order, and some conflict" {
-  var rng = random.new(1), conflicts = 0
+  var rng = random.new(1), conflicts = 0, renames = 0
   for _ in 0..1000 {
     base = drawn.draw_list(edit rng, [1])
     var draft = copy base, current = copy base
@@ -119,9 +119,11 @@ test "drawn edits give the list that a plain model does, in its order, and some 
       expect apply(base, draft, current) == expected
     } else {
       expect apply(base, draft, current) fails :conflict(_, _)
+      expect not is_up_to_date(base, draft, current)
       conflicts += 1
+      if release_model.has_rename_conflict(base, draft, current) { renames += 1 }
     }
   }
 
-  expect 100 < conflicts < 500
+  expect 100 < conflicts < 500 and 50 < renames < conflicts - 100
 }

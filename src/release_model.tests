@@ -11,12 +11,22 @@ pub fn released(base: MasterList, draft: MasterList, current: MasterList) -> Mas
     try with_changes(base.connectors, draft.connectors, current.connectors, each => each.name)
   splices = try with_changes(base.splices, draft.splices, current.splices, each => each.name)
   wires = try with_changes(base.wires, draft.wires, current.wires, each => each.name)
+  if has_rename_conflict(base, draft, current) { return none }
   MasterList { options, connectors, splices, wires }
 }
 
+fn names_of(list: MasterList) -> List<Name> { list.wires.map(each => each.name) }
+
+pub fn has_rename_conflict(base: MasterList, draft: MasterList, current: MasterList) -> Bool {
+  removed = base.wires.filter(each => not (names_of(draft) + names_of(current)).has(each.name))
+  added = draft.wires.filter(each => not (names_of(base) + names_of(current)).has(each.name))
+  removed.any(gone => added.any(new => [gone.from, gone.to].sorted() == [new.from, new.to].sorted()))
+}
+
 // A copy is a new draft of the current list, unless its original is missing some of that list's
-// edits.
+// edits, or has a conflict.
 pub fn base_of_copy(base: MasterList, original: MasterList, current: MasterList) -> MasterList {
+  if released(base, original, current) is none { return base }
   with_others_edits = released(base, current, original)
   if with_others_edits == some(original) { current } else { base }
 }
@@ -48,12 +58,16 @@ fn with_changes<T: Equal + Copy + Owned>(
   items
 }
 
+fn last_by_name(list: MasterList) -> Size {
+  list.wires.find_max_by(each => each.name[..]) else panic("it has a wire")
+}
+
 // Edits a drawn list in a few places, and leaves it valid. Two engineers often pick the same item.
 pub fn draw_edits(edit rng: Rng, edit list: MasterList) {
   for _ in 0..=rng.below(3) {
     at = rng.below(list.wires.size)
     added: Name = "New{rng.below(3)}"
-    match rng.below(9) {
+    match rng.below(11) {
       0 => list.wires[at].length_mm = pick(edit rng, [5, 6])
       1 => list.wires[at].colour = pick(edit rng, ["red", "RED"])
       2 => list.wires[at].when = Condition { all_of: drawn.some_of(edit rng, drawn.options, 3) }
@@ -70,6 +84,13 @@ pub fn draw_edits(edit rng: Rng, edit list: MasterList) {
       } else {
         list.options.insert(0, added)
       }
+      // These both go for the wire whose name sorts last, so that they often meet.
+      8 => if not names_of(list).has(added) {
+        edit renamed = list.wires[last_by_name(list)]
+        renamed.name = added
+        if rng.below(2) == 0 { swap(edit renamed.from, edit renamed.to) }
+      }
+      9 => if list.wires.size > 1 { _ = list.wires.remove(last_by_name(list)) }
       else => rng.shuffle(edit list.wires)
     }
   }
