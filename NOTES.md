@@ -15,7 +15,7 @@
 9. A filter by colour treats two wires alike if their colours differ only in case, in white space at either end, or in whether an accent is a character of its own.
 10. Any master list that I can save, I can read and save again unchanged.
 11. A release changes exactly the tables that its impact listed, just as it said, and never takes a working table from a line.
-12. A release never undoes another's edit, whether that was saved or released.
+12. A release never undoes another's edit, whether that was saved or released. Renaming a wire doesn't get round that, within the limit that README.md gives.
 13. Until it's released, a draft changes nothing that line staff see.
 14. Copying a draft changes nothing else: not the original, not its seal, and no table.
 15. Saving or discarding a draft never changes its copy or its original.

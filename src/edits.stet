@@ -5,7 +5,7 @@ pub type Kind = option | connector | splice | wire
 
 // Why the changes give no list.
 pub type Obstacle =
-  | conflict(Kind, Name)  // Both have changed this item, with different results.
+  | conflict(Kind, Name)  // Both have changed this item, with different results, or may have.
   | too_many(Kind)
 
 pub type Item = option(Name?) | point(Point?) | wire(Wire?)
@@ -80,6 +80,7 @@ pub fn apply(take base: MasterList, take draft: MasterList, current: MasterList)
     }
   }
 
+  contested = first_contested(base, draft, current)
   options =
     combine(:option, take base.options, take draft.options, current.options, name => copy name)
   connectors = combine(
@@ -92,6 +93,7 @@ pub fn apply(take base: MasterList, take draft: MasterList, current: MasterList)
   splices =
     combine(:splice, take base.splices, take draft.splices, current.splices, point => point.name)
   wires = combine(:wire, take base.wires, take draft.wires, current.wires, wire => wire.name)
+  if contested is some(name) { fail Obstacle.conflict(:wire, name) }
 
   MasterList {
     options: Items<Name>.of(options) else fail Obstacle.too_many(:option),
@@ -99,6 +101,53 @@ pub fn apply(take base: MasterList, take draft: MasterList, current: MasterList)
     splices: Items<Point>.of(splices) else fail Obstacle.too_many(:splice),
     wires: Items<Wire>.of(wires) else fail Obstacle.too_many(:wire),
   }
+}
+
+// Nothing marks a rename, so this finds a wire that the draft may have renamed, and that the master
+// list no longer has.
+fn first_contested(base: MasterList, draft: MasterList, current: MasterList) -> Name? {
+  claim if result is some(name) {
+    any wire in base.wires {
+      wire.name == name and is_contested(wire, base, draft, current)
+    }
+  } else {
+    every wire in base.wires { not is_contested(wire, base, draft, current) }
+  }
+
+  (copied, drafted, now) = (wire_names(base), wire_names(draft), wire_names(current))
+  var newly_joined = Set<(Name, Name)>()
+  for at, wire in draft.wires {
+    invariant every added in draft.wires[..at] {
+      copied.has(added.name) or now.has(added.name) or newly_joined.has((added.from, added.to))
+    }
+
+    invariant every ends: (Name, Name) {
+      not newly_joined.has(ends) or any added in draft.wires {
+        not copied.has(added.name) and not now.has(added.name) and ends == (added.from, added.to)
+      }
+    }
+
+    if not copied.has(wire.name) and not now.has(wire.name) {
+      newly_joined.add((wire.from, wire.to))
+    }
+  }
+
+  for at, wire in base.wires {
+    invariant every earlier in base.wires[..at] { not is_contested(earlier, base, draft, current) }
+
+    if drafted.has(wire.name) or now.has(wire.name) { continue }
+    if newly_joined.has((wire.from, wire.to)) or newly_joined.has((wire.to, wire.from)) {
+      return wire.name
+    }
+  }
+
+  none
+}
+
+fn wire_names(list: MasterList) -> Set<Name> {
+  claim every name: Name { result.has(name) == has_wire(list, name) }
+
+  Set.of(list.wires.map(wire => wire.name))
 }
 
 spec fn all_differ<T: Exact>(a: T, b: T, c: T) -> Bool { a != b and b != c and a != c }
@@ -211,7 +260,13 @@ pub fn is_up_to_date(
         not is_contested(wire, old base, old draft, old current)
       })
 
-  has_each_edit(take base.options, take draft.options, take current.options, name => copy name)
+  first_contested(base, draft, current) is none
+    and has_each_edit(
+      take base.options,
+      take draft.options,
+      take current.options,
+      name => copy name,
+    )
     and has_each_edit(
       take base.connectors,
       take draft.connectors,

@@ -95,6 +95,27 @@ test "items of different kinds don't conflict, even under one name" {
   expect apply(door(), draft, current) == MasterList { ..current, connectors: draft.connectors }
 }
 
+test "a wire that both have removed conflicts just if the draft has a new one in its place" {
+  without_w4 = door_with(list => list.wires.retain(each => each.name != "W4"))
+  ends: (Name, Name) = each(("S2", "X3"), ("X3", "S2"), ("S2", "X4"), ("X3", "X3"))
+  (is_kept, is_in_master) = (each(true, false), each(true, false))
+
+  var draft = if is_kept { door() } else { copy without_w4 }, current = copy without_w4
+  draft.wires.push(wire("New", ends.0, ends.1))
+  if is_in_master { current.wires.push(wire("New", ends.0, ends.1)) }
+
+  if (ends == ("S2", "X3") or ends == ("X3", "S2")) and not is_kept and not is_in_master {
+    expect apply(door(), draft, current) fails :conflict(:wire, "W4")
+    expect not is_up_to_date(door(), draft, current)
+  } else {
+    expect apply(door(), draft, current).wires == without_w4.wires + [wire("New", ends.0, ends.1)]
+    expect is_up_to_date(door(), draft, current) == not is_kept
+  }
+
+  // The draft may rename a wire that the master list still has.
+  expect apply(door(), draft, door()) == draft
+}
+
 fn door_with_options(prefix: Str, count: Size) -> MasterList {
   door_with(list => list.options.append(List.filled_by(count, i => "{prefix}{i}")))
 }

@@ -20,7 +20,9 @@ fn names_of(list: MasterList) -> List<Name> { list.wires.map(each => each.name) 
 pub fn has_rename_conflict(base: MasterList, draft: MasterList, current: MasterList) -> Bool {
   removed = base.wires.filter(each => not (names_of(draft) + names_of(current)).has(each.name))
   added = draft.wires.filter(each => not (names_of(base) + names_of(current)).has(each.name))
-  removed.any(gone => added.any(new => [gone.from, gone.to].sorted() == [new.from, new.to].sorted()))
+  removed.any(
+    gone => added.any(new => [gone.from, gone.to].sorted() == [new.from, new.to].sorted())
+  )
 }
 
 // A copy is a new draft of the current list, unless its original is missing some of that list's
