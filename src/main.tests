@@ -281,6 +281,16 @@ test "a variant belongs to one plant, whose staff alone see it" {
   })
 }
 
+fn options_of(variant: Int) -> List<Text> {
+  listed = json.decode<List<variants.Variant>>(admin().get("/variants").json_at("items"))
+  found = listed.first_where(each => each.id == variant) else panic("there's no such variant")
+  found.options.map(option => Text(option))
+}
+
+fn put_options(variant: Int, options: [Text]) -> Reply {
+  admin().put("/variants/{variant}/options", json.object().put("options", copy options).finish())
+}
+
 fn door_with_unused_option() -> MasterList {
   var list = door()
   list.options.push("heater")
@@ -293,10 +303,10 @@ test "a variant only has options that the master list has" {
     plant = add_plant("Ghent")
     expect post_variant("Base", plant, ["miror"]).text_at("code") == "unknown_option"
 
-    options = "/variants/{add_variant("Base", plant, ["heater"])}/options"
-    expect admin().put(options, `{"options":["miror"]}`).status() == 400
+    base = add_variant("Base", plant, ["heater"])
+    expect refusal(put_options(base, ["miror"])) == "400 unknown_option"
     expect save_master(1, door()).text_at("error") == "A variant still has the option heater."
-    expect admin().put(options, `{"options":["mirror"]}`).status() == 204
+    expect put_options(base, ["mirror"]).status() == 204
     expect save_master(1, door()).status() == 200
   })
 }
@@ -363,7 +373,7 @@ test "a table follows the line, and each change to the master list or the option
     expect rows_in(ann.get(on_south)) == "S2:W1+W3 S2:W4 S2:W5"
     expect ann.get(full_table).int_at("count") == 6
 
-    _ = admin().put("/variants/1/options", `{"options":["central_lock"]}`)
+    _ = put_options(1, ["central_lock"])
     expect rows_in(ann.get(full_table)) == "S1:W1 S1:W2 S1:W3+W4"
   })
 }
@@ -801,12 +811,12 @@ test "pages follow each other in any order, with each row once" {
 test "a page doesn't follow one from before the variant's options changed" {
   with_server(() => {
     ann = set_up_door()
-    _ = admin().put("/variants/1/options", `{"options":["mirror"]}`)
+    _ = put_options(1, ["mirror"])
     first = ann.get("{full_table}?limit=2")
     expect rows_in(first) == "S2:W1+W3 S2:W4"
 
     // This table has the same revision and count, and W1 and W3 are in other rows.
-    _ = admin().put("/variants/1/options", `{"options":["central_lock"]}`)
+    _ = put_options(1, ["central_lock"])
     second = ann.get("{full_table}?limit=2&after={first.text_at("next")}")
     expect second.status() == 409 and second.text_at("code") == "table_changed"
     expect rows_in(ann.get(full_table)) == "S1:W1 S1:W2 S1:W3+W4"
@@ -1093,8 +1103,7 @@ test "counts, pages and sheets agree with a plain model, as the harness and opti
         :new_options => {
           edit changed = models[rng.below(models.size)]
           changed.options = drawn.some_of(edit rng, drawn.options, 2)
-          body = json.object().put("options", changed.options).finish()
-          expect admin().put("/variants/{changed.id}/options", body).status() == 204
+          expect put_options(changed.id, changed.options).status() == 204
         }
       }
 
@@ -1282,10 +1291,7 @@ fn impact_items(draft: Str) -> List<Text> {
 
 const loose_s1: Str = `{"code":"loose_end","splice":"S1"}`
 
-fn give_base(options: [Text]) {
-  body = json.object().put("options", copy options).finish()
-  expect admin().put("/variants/1/options", body).status() == 204
-}
+fn give_base(options: [Text]) { expect put_options(1, options).status() == 204 }
 
 test "an impact lists the tables whose rows or refusal would differ" {
   with_server(() => {
@@ -1589,7 +1595,7 @@ test "a release doesn't break a table whose options change while it's being save
     _ = set_up_example()
     give_base(["mirror"])
     draft = draft_with("A", list => list.wires[1].when = needing("mirror"))
-    reply = release_around(draft, () => admin().put("/variants/1/options", `{"options":[]}`))
+    reply = release_around(draft, () => put_options(1, []))
     expect base_table().status() == 200 and refusal(reply) == "409 stale_impact"
   })
 }
@@ -2142,6 +2148,25 @@ test "variants with too many options to hold are refused, before any is read" {
     draft = add_draft("A")
     by_hand(["update variant set options = array_fill('mirror'::text, array[666667])"])
     expect refusal(impact_of(draft)) == "422 too_much_to_check"
+  })
+}
+
+// ## Changes of options
+
+// README.md's example, with two more options.
+fn set_up_options() {
+  _ = set_up_example()
+  expect edit_list("", list => list.options.append(["heater", "tow"])).status() == 200
+}
+
+const comfort_options: Str = "/variants/2/options"
+
+test "a change of options doesn't undo one that its engineer hasn't seen" {
+  with_server(() => {
+    set_up_options()
+    expect put_options(2, ["mirror", "heater"]).status() == 204
+    expect add_engineer("eve").put(comfort_options, `{"options":["mirror","tow"]}`).status() == 400
+    expect options_of(2) == ["heater", "mirror"]
   })
 }
 
