@@ -287,6 +287,10 @@ fn options_of(variant: Int) -> List<Text> {
   found.options.map(option => Text(option))
 }
 
+fn change_from(was: [Text], options: [Text]) -> Text {
+  json.object().put("was", copy was).put("options", copy options).finish()
+}
+
 fn put_options(variant: Int, options: [Text]) -> Reply {
   admin().put("/variants/{variant}/options", json.object().put("options", copy options).finish())
 }
@@ -2167,6 +2171,54 @@ test "a change of options doesn't undo one that its engineer hasn't seen" {
     expect put_options(2, ["mirror", "heater"]).status() == 204
     expect add_engineer("eve").put(comfort_options, `{"options":["mirror","tow"]}`).status() == 400
     expect options_of(2) == ["heater", "mirror"]
+  })
+}
+
+// `seen` has what each engineer last read or saved.
+test "a change of options is accepted just if it was made from those that it replaces" (seed: u64) {
+  set_time_limit(120s)
+  with_server(() => {
+    var rng = random.new(seed)
+    set_up_options()
+    var current: List<Text> = ["mirror"]
+    var seen = List.filled(3, current)
+    for _ in 0..20 {
+      who = rng.below(seen.size)
+      if rng.below(3) == 0 { seen[who] = current }
+      wanted = drawn.some_of<Text>(edit rng, ["heater", "mirror", "tow"], 2)
+      var was = seen[who] + drawn.some_of(edit rng, seen[who], 3)
+      rng.shuffle(edit was)
+
+      reply = admin().put(comfort_options, change_from(was, wanted))
+      if seen[who] == current {
+        expect reply.status() == 204
+        (seen[who], current) = (wanted, wanted)
+      } else {
+        expect refusal(reply) == "409 stale_options"
+      }
+
+      expect options_of(2) == current
+    }
+  })
+}
+
+test "engineers who each add an option at the same time, and try again if told, lose none" {
+  with_server(() => {
+    _ = set_up_example()
+    added = List.filled_by(6, i => "extra{i}")
+    _ = edit_list("", list => for option in added { list.options.push(option) })
+    tries = tasks.map_index(added.size, i => {
+      for count in 1..=added.size {
+        was = options_of(2)
+        reply = admin().put(comfort_options, change_from(was, was + [added[i]]))
+        if reply.status() == 204 { return count }
+        expect refusal(reply) == "409 stale_options"
+      }
+
+      panic("it was refused more often than the others saved")
+    })
+
+    expect options_of(2) == added + ["mirror"] and tries.sum() > added.size
   })
 }
 
