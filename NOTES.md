@@ -20,6 +20,7 @@
 14. Copying a draft changes nothing else: not the original, not its seal, and no table.
 15. Saving or discarding a draft never changes its copy or its original.
 16. I'm never sent part of a table or of a list as if it were whole, even during a restore or an edit by hand.
+17. My change of options never silently undoes another's.
 
 ## Other rules that a user would notice
 - A variant has no table on a line if its options leave a splice with one wire in all, or leave wires that would merge into a ring or into a loop from a splice back to itself. It gets 409 there, with the code `loose_end` or `closed_loop` and the first splice at fault.
@@ -33,7 +34,7 @@
 - The name of an option, connector, splice or wire is 1 to 40 ASCII letters, digits or `-_./`, and its case matters. A splice can't have a connector's name.
 - A wire may have both ends in one connector, but not in one splice.
 - A variant or a condition can only name options that the master list has, and the master list can't drop one that a variant has.
-- A master list has at most 10,000 each of options, connectors, splices and wires, in 8 MiB. It also gets 413 if it would read back as more than that, with a revision of 19 digits. A draft's list has the same limits. Any other request has at most 64 KiB.
+- A master list has at most 10,000 each of options, connectors, splices and wires, in 8 MiB. It also gets 413 if it would read back as more than that, with a revision of 19 digits. A draft's list has the same limits. Any other request has at most 64 KiB, except that a change of options has as much again for its `was`.
 - A save with more than 10,000 entries in one list of a `when` gets 400, with the code `long_condition`. A stored list that's over that limit or the one above still opens, but has to be shortened to be saved again.
 - A length is 1 to 1,000,000 whole millimetres, a coordinate is within 1,000,000 mm of zero, and a gauge is 0.01 to 1,000 mm², with at most two decimals.
 - A page has at most 500 rows of a table, or 100 of another list. If a table's rows have changed since the last page, the next gets 409 with the code `table_changed`, so start again.

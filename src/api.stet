@@ -5,6 +5,9 @@ import sql { Row }
 import server/http
 import server/owned
 
+// Of a request, unless its route says otherwise.
+pub const max_body = 65_536
+
 // What people call a plant, a line, a variant, an account or a draft.
 pub type Title = Text
   where 1 <= it.char_count() <= 100 and not it.is_blank(), "must have 1 to 100 characters"

@@ -14,6 +14,7 @@ import ./api
 import ./database
 import ./drafts
 import ./master
+import ./options
 import ./plants
 import ./releases
 import ./station
@@ -26,6 +27,7 @@ fn add_routes(edit router: http.Router<Caller>) {
   drafts.add_routes(edit router)
   releases.add_routes(edit router)
   variants.add_routes(edit router)
+  options.add_routes(edit router)
   station.add_routes(edit router)
   router.health("/healthz", () => true)
 }
@@ -40,7 +42,7 @@ fn main() {
     fail config.invalid("ADMIN_TOKEN", "it's under 16 bytes, so it could be guessed")
   }
 
-  http_config = http.Config { max_body: 65_536, staff_role: Int(Role.engineer) }
+  http_config = http.Config { max_body: api.max_body, staff_role: Int(Role.engineer) }
 
   // Check the settings first, since a migration can't be undone.
   http_config.validate(host)

@@ -274,7 +274,7 @@ test "a variant belongs to one plant, whose staff alone see it" {
     ann = add_line_staff("ann", turin)
     expect ann.get("/variants").json_at("items")
       == `[{"id":2,"plant_id":2,"name":"Base","options":["central_lock","mirror"]}]`
-    expect ann.put("/variants/2/options", `{"options":[]}`).status() == 403
+    expect ann.put("/variants/2/options", change_from(options_of(2), [])).status() == 403
     expect ann.delete("/variants/2").status() == 403
     expect admin().delete("/variants/2").status() == 204
     expect ann.get("/variants").int_at("items.size") == 0
@@ -291,8 +291,9 @@ fn change_from(was: [Text], options: [Text]) -> Text {
   json.object().put("was", copy was).put("options", copy options).finish()
 }
 
+// This sends the right `was`.
 fn put_options(variant: Int, options: [Text]) -> Reply {
-  admin().put("/variants/{variant}/options", json.object().put("options", copy options).finish())
+  admin().put("/variants/{variant}/options", change_from(options_of(variant), options))
 }
 
 fn door_with_unused_option() -> MasterList {
@@ -2169,8 +2170,36 @@ test "a change of options doesn't undo one that its engineer hasn't seen" {
   with_server(() => {
     set_up_options()
     expect put_options(2, ["mirror", "heater"]).status() == 204
-    expect add_engineer("eve").put(comfort_options, `{"options":["mirror","tow"]}`).status() == 400
+    eve = add_engineer("eve")
+    for body in [`{"options":["mirror","tow"]}`, `{"was":null,"options":["mirror","tow"]}`] {
+      expect eve.put(comfort_options, body).status() == 400
+    }
+
+    stale = change_from(["mirror"], ["mirror", "tow"])
+    expect refusal(eve.put(comfort_options, stale)) == "409 stale_options"
+    expect eve.put("/variants/9/options", stale).status() == 404
     expect options_of(2) == ["heater", "mirror"]
+  })
+}
+
+test "a repeated change of options gets its first reply" {
+  with_server(() => {
+    set_up_options()
+    client = admin().with_header("idempotency-key", "the-first-change")
+    for _ in 0..2 {
+      expect client.put(comfort_options, change_from(["mirror"], ["tow"])).status() == 204
+    }
+  })
+}
+
+test "a variant with the most options that can be sent can be given as many others" {
+  with_server(() => {
+    _ = set_up_example()
+    names = List.filled_by(1525, i => i.zero_pad(40))
+    _ = edit_list("", list => for name in names { list.options.push(name) })
+    expect put_options(1, names[..1523]).status() == 204
+    expect put_options(1, names[2..]).status() == 204
+    expect put_options(1, names[1..]).status() == 413 and options_of(1) == names[2..]
   })
 }
 

@@ -13,7 +13,6 @@ import ./plants
 pub fn add_routes(edit router: http.Router<Caller>) {
   router.query("GET /variants", list_variants)
   router.change("POST /variants", add_variant)
-  router.change("PUT /variants/:id/options", replace_options)
   router.change("DELETE /variants/:id", remove_variant)
 }
 
@@ -44,22 +43,13 @@ fn add_variant(engineer: Engineer, edit tx: Tx, new: NewVariant) -> Created<Adde
   )
 }
 
-data NewOptions is Json { options: List<Name> }
-
-fn replace_options(engineer: Engineer, edit tx: Tx, id: Int, new: NewOptions) {
-  options = checked_options(edit tx, new.options)
-  tx.must_change(
-    "update {access.editable_variants(engineer)} set options = {options}::text[] where id = {id}"
-  )
-}
-
 fn remove_variant(engineer: Engineer, edit tx: Tx, id: Int) {
   tx.must_change("delete from {access.editable_variants(engineer)} where id = {id}")
 }
 
 // Returns them sorted, and without repeats. A misspelled option would silently leave its wires out,
 // so each has to be in the master list.
-fn checked_options(edit tx: Tx, options: [Name]) -> List<Name> {
+pub fn checked_options(edit tx: Tx, options: [Name]) -> List<Name> {
   whole = access.hold_master_list(edit tx)
   known = Set.of(tx.all<Name>("select name from {access.master_options(whole)}"))
   if options.first_where(option => not known.has(option)) is some(unknown) {
