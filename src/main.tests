@@ -2251,6 +2251,19 @@ test "engineers who each add an option at the same time, and try again if told, 
   })
 }
 
+test "a variant keeps an option without which its table would be refused" {
+  with_server(() => {
+    set_up_options()
+    give_base(["mirror"])
+    expect release(draft_with("A", list => list.wires[1].when = needing("mirror"))).status() == 200
+
+    refused = put_options(1, [])
+    expect refused.status() == 409 and refused.text_at("code") == "breaks_tables"
+    expect refused.text_at("error") == "Variant 1 would be left with no table on line 1."
+    expect options_of(1) == ["mirror"] and rows_in(base_table()) == "S1:W1 S1:W2 S1:W3"
+  })
+}
+
 // ## Edits by hand
 
 // Raises the revision and runs the two halves of an edit, in one transaction. Each of `callers` is
