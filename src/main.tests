@@ -1552,19 +1552,21 @@ fn release_two_at_once() {
   expect lengths_in(list_of("")) == "W1=420 W2=510 W3=330 W4=250"
 }
 
-// Holds the release up at its first write to the wires, by when it has checked its seal for the
-// last time, and calls `meanwhile`.
-fn release_around(draft: Str, meanwhile: concurrent fn() -> Reply) -> Reply {
-  seal = seal_of(draft)
+// Starts `call`, and calls `meanwhile` while that's waiting for `lock`.
+fn held_up(
+  lock: sql.Statement,
+  call: concurrent fn() -> Reply,
+  meanwhile: concurrent fn() -> Reply,
+) -> Reply {
   replies = tasks.map_index(2, i => {
     if i == 0 {
       _ = tasks.sleep(500ms)
-      return release_with(draft, seal)
+      return call()
     }
 
     with db.Pool = db.new_pool(), db.Db = test_db.of_scene() {
       db.transaction_no_retry(tx => {
-        _ = tx.execute_and_count("lock table master_wire in share mode")
+        _ = tx.execute_and_count(lock)
         _ = tasks.sleep(1s)
         meanwhile()
       })
@@ -1573,6 +1575,13 @@ fn release_around(draft: Str, meanwhile: concurrent fn() -> Reply) -> Reply {
 
   expect replies[1].status() < 300
   replies[0]
+}
+
+// Holds the release up at its first write to the wires, by when it has checked its seal for the
+// last time, and calls `meanwhile`.
+fn release_around(draft: Str, meanwhile: concurrent fn() -> Reply) -> Reply {
+  seal = seal_of(draft)
+  held_up("lock table master_wire in share mode", () => release_with(draft, seal), meanwhile)
 }
 
 // With no options at all, a variant's write and the release have no row of the list in common.
@@ -2261,6 +2270,88 @@ test "a variant keeps an option without which its table would be refused" {
     expect refused.status() == 409 and refused.text_at("code") == "breaks_tables"
     expect refused.text_at("error") == "Variant 1 would be left with no table on line 1."
     expect options_of(1) == ["mirror"] and rows_in(base_table()) == "S1:W1 S1:W2 S1:W3"
+  })
+}
+
+// For each of plant 1's lines, whether the variant's lookup gets a table.
+fn has_tables(variant: Int) -> List<Bool> {
+  [1, 2].map(line => admin().get("/variants/{variant}/lines/{line}/splices").status() == 200)
+}
+
+// A new variant with the same options shows what the change would do.
+test "a change of options is refused just if it would take a working table from a line" (
+  seed: u64,
+) {
+  set_time_limit(5m)
+  with_server(() => {
+    var rng = random.new(seed)
+    _ = (add_plant("Ghent"), add_plant("Turin"))
+    for line in line_ids { _ = add_line("Line {line}", plant_of_line(line)) }
+
+    // A splice whose wires have conditions of their own often has a loose end on some line.
+    var list = drawn.draw_list(edit rng, line_ids)
+    list.splices.push(Point { name: "Frail", x_mm: 0, y_mm: 0 })
+    for name in ["F1", "F2"] {
+      list.wires.push(wire(name, "Frail", "X1", when: Condition {
+        any_of: [drawn.pick(edit rng, drawn.options)],
+        except_lines: drawn.some_of(edit rng, line_ids, 4),
+      }))
+    }
+
+    _ = (save_master(0, list), add_variant("Changing", 1, []))
+    for step in 0..8 {
+      wanted = drawn.some_of(edit rng, drawn.options, 2)
+      (was, before) = (options_of(1), has_tables(1))
+      after = has_tables(add_variant("Twin {step}", 1, wanted))
+      reply = put_options(1, wanted)
+      if (before[0] and not after[0]) or (before[1] and not after[1]) {
+        expect reply.status() == 409 and reply.text_at("code") == "breaks_tables"
+        expect options_of(1) == was and has_tables(1) == before
+      } else {
+        expect reply.status() == 204 and options_of(1) == wanted and has_tables(1) == after
+      }
+    }
+  })
+}
+
+type Rival = harmless_save | save | release | new_line
+
+// Each rival but the first gives Base a table that needs `heater`. It comes when the change has
+// been tried, and is waiting to be written.
+test "a change of options doesn't take a table that comes to need them while it's being saved" {
+  rival = each(Rival.all)
+  with_server(() => {
+    set_up_options()
+    give_base(["heater"])
+    _ = edit_list("", list => {
+      list.splices.push(Point { name: "S2", x_mm: 0, y_mm: 0 })
+      list.wires.push(wire("W4", "S2", "X1", when: Condition { except_lines: [1] }))
+      list.wires.push(wire("W5", "S2", "X2", when: Condition {
+        except_lines: [1],
+        all_of: ["heater"],
+      }))
+    })
+
+    draft = draft_with("A", list => list.wires[1].when = needing("heater"))
+    reply = held_up(
+      "lock table variant in share mode",
+      () => put_options(1, []),
+      () => match rival {
+        :harmless_save => edit_list("", list => list.wires[1].length_mm = 510)
+        :save => edit_list("", list => list.wires[1].when = needing("heater"))
+        :release => release(draft)
+        :new_line => post_line("East", 1)
+      },
+    )
+
+    if rival is :harmless_save {
+      expect reply.status() == 204 and options_of(1) == []
+    } else {
+      expect reply.status() == 409 and reply.text_at("code") == "breaks_tables"
+      expect options_of(1) == ["heater"]
+    }
+
+    expect base_table().status() == 200
   })
 }
 
