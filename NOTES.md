@@ -21,6 +21,7 @@
 15. Saving or discarding a draft never changes its copy or its original.
 16. I'm never sent part of a table or of a list as if it were whole, even during a restore or an edit by hand.
 17. My change of options never silently undoes another's.
+18. A change of options never takes a working table from a line.
 
 ## Other rules that a user would notice
 - A variant has no table on a line if its options leave a splice with one wire in all, or leave wires that would merge into a ring or into a loop from a splice back to itself. It gets 409 there, with the code `loose_end` or `closed_loop` and the first splice at fault.
@@ -45,7 +46,9 @@
 - If an edit by hand truncates or rewrites one of the list's tables, a request that has to read the list waits for it to end, and then gets 503 `being_loaded`. So it does during a `vacuum full`. Sent again, it gets its answer.
 - During a restore, a request gets 503 `being_loaded`, or 401 or 500 while the accounts or a table are missing. That goes on until each table has an index, and `master` and `draft` have their trigger `stamp_revision`, so a restore that leaves those out has to be finished.
 - After the database is restored from a backup, the numbers of the revisions that were lost are used again, with new stamps. A sheet only has the number, so withdraw those of the lost revisions.
-- A server works on three of an account's impacts, changes or releases at a time, apart from its pages and sheets. The others wait, and get 429 after 20 s.
+- A server works on three of an account's impacts, changes, releases or changes of options at a time, apart from its pages and sheets. The others wait, and get 429 after 20 s.
+- If a save or a new line overtakes a change of options while its tables are being tried, they're tried again, for up to two minutes. If that comes in its last moment, and they take over 3 s to try, it gets a 5xx and changes nothing.
+- A stored list that's badly wired doesn't stop a change of options, since it gives no tables. One that even `GET /master` can't read makes it fail with 500.
 - Any engineer may edit, release or discard any draft. Its name is free again once it's gone.
 - A `from` that doesn't fit in 64 bits gets a plain 400, and not `unknown_draft`.
 - An item that was changed in the master list and then changed back isn't a conflict. So if two drafts make the same change, one is released and a save takes it back, the other makes it again. Its impact shows that.

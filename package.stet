@@ -10,5 +10,5 @@ limits src/main.stet
 
   // The master list names every plant's lines, so line staff only get what lookup derives from it.
   only src/master may use src/access.master_wires
-  only src/master, src/lookup, src/drafts may use src/master.load
+  only src/master, src/lookup, src/drafts, src/options may use src/master.load
   nobody may use db.unchecked

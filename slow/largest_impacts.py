@@ -3,8 +3,12 @@
 
 To run it, copy it into test/ and run `stet test --scripts --only largest_impacts`.
 """
+from concurrent.futures import ThreadPoolExecutor
+
 from client import MOST, call, name, running_server
-from impacts import LINES, add_variants, draft_of, jumpers, mesh, remove_variants, save, set_up, timed
+from impacts import (
+    LINES, add_variants, beside_lookups, draft_of, jumpers, mesh, remove_variants, save, set_up, timed,
+)
 
 
 def check_at_limit(before, after, variants):
@@ -38,6 +42,23 @@ def check_most_options():
     call("GET", draft_of(mesh(6, 3)) + "/impact", expected=422)
 
 
+def check_options_at_limit():
+    """One variant has all 190 tables of the largest list that can be tried."""
+    options = call("GET", "/master")["options"]
+    save("", {**mesh(MOST, 1), "options": options})
+    plant = call("POST", "/plants", {"name": "Turin"}, 201)["id"]
+    lines = [call("POST", "/lines", {"plant_id": plant, "name": f"L{i}"}, 201)["id"] for i in range(190)]
+    variant = call("POST", "/variants", {"plant_id": plant, "name": "V", "options": []}, 201)["id"]
+
+    path = f"/variants/{variant}/options"
+    with ThreadPoolExecutor() as pool:
+        pending = pool.submit(call, "PUT", path, {"was": [], "options": options}, 204)
+        beside_lookups([pending], f"/variants/{variant}/lines/{lines[0]}/splices")
+
+    call("POST", "/lines", {"plant_id": plant, "name": "More"}, 201)
+    call("PUT", path, {"was": options, "options": []}, 422)
+
+
 with running_server():
     set_up()
     check_at_limit(mesh(MOST, 1), mesh(MOST, 2), variants=9)
@@ -45,3 +66,4 @@ with running_server():
     names = [f"W{i}" for i in range(209)]
     check_at_limit(jumpers(names, 1), jumpers(names, 2), variants=4)
     check_most_options()
+    check_options_at_limit()

@@ -161,9 +161,12 @@ fn cost_of_table(list: MasterList) -> Int {
     + entries
 }
 
+pub fn can_try(list: MasterList, tables: Int) -> Bool {
+  tables <= max_tables and tables * cost_of_table(list) <= 100 * max_wires_tried
+}
+
 pub fn Proposal.can_try(self, tables: Int) -> Bool {
-  tables <= max_tables
-    and tables * max(cost_of_table(@current), cost_of_table(@next)) <= 100 * max_wires_tried
+  can_try(@current, tables) and can_try(@next, tables)
 }
 
 // Tries every variant on every line of its plant, in the order that they're given.

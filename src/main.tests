@@ -1018,6 +1018,22 @@ fn plant_of_line(line: Int) -> Int {
   if line == 3 { 2 } else { 1 }
 }
 
+fn has_table(list: MasterList, options: [Name], line_id: Int) -> Bool {
+  _ = splice_table.derive(list, Build { options: Set.of(options), line_id }) catch _ {
+    return false
+  }
+
+  true
+}
+
+fn ModelVariant.would_lose_a_table(self, list: MasterList, wanted: [Name]) -> Bool {
+  line_ids.any(line => {
+    plant_of_line(line) == @plant
+      and has_table(list, @options, line)
+      and not has_table(list, wanted, line)
+  })
+}
+
 // Returns the rows of all the pages, each of which has to be full until the last.
 fn read_pages(client: TestClient, path: Str, limit: Size, revision: Int, count: Int) -> List<Row> {
   var rows = List<Row>(), after = ""
@@ -1107,8 +1123,14 @@ test "counts, pages and sheets agree with a plain model, as the harness and opti
         }
         :new_options => {
           edit changed = models[rng.below(models.size)]
-          changed.options = drawn.some_of(edit rng, drawn.options, 2)
-          expect put_options(changed.id, changed.options).status() == 204
+          wanted = drawn.some_of(edit rng, drawn.options, 2)
+          reply = put_options(changed.id, wanted)
+          if changed.would_lose_a_table(list, wanted) {
+            expect refusal(reply) == "409 breaks_tables"
+          } else {
+            expect reply.status() == 204
+            changed.options = wanted
+          }
         }
       }
 
@@ -2314,6 +2336,33 @@ test "a change of options is refused just if it would take a working table from 
   })
 }
 
+fn spoil_by_hand(statement: sql.Statement) {
+  by_hand(["update master set revision = revision + 1", statement])
+  expect base_table().status() == 500
+}
+
+test "a badly wired list doesn't stop a change of options, but one that can't be read does" {
+  with_server(() => {
+    set_up_options()
+    spoil_by_hand("update master_wire set to_point = 'S1' where name = 'W2'")
+    give_base(["tow"])
+    spoil_by_hand("update master_wire set length_mm = 2000000")
+    expect put_options(1, []).status() == 500 and options_of(1) == ["tow"]
+  })
+}
+
+test "an impact's limits apply to the variant's own tables, after the other refusals" {
+  set_time_limit(120s)
+  with_server(() => {
+    set_up_options()
+    by_hand(["insert into line (plant_id, name) select 2, n from generate_series(1, 20000) as n"])
+    expect refusal(put_options(3, ["tow"])) == "422 too_much_to_check"
+      and options_of(3) == ["mirror"]
+    expect refusal(admin().put("/variants/3/options", change_from([], []))) == "409 stale_options"
+    give_base(["tow"])
+  })
+}
+
 type Rival = harmless_save | save | release | new_line
 
 // Each rival but the first gives Base a table that needs `heater`. It comes when the change has
@@ -2436,7 +2485,15 @@ test "nobody is sent the empty half of an edit that truncates the wires and puts
 }
 
 // Each way to read the master list, or to write something that depends on it.
-type ListReader = page | sheet | whole_list | new_draft | impact | changes | new_variant
+type ListReader =
+  | page
+  | sheet
+  | whole_list
+  | new_draft
+  | impact
+  | changes
+  | new_variant
+  | new_options
 
 fn ListReader.call(self, name: Str) -> Reply {
   match self {
@@ -2447,6 +2504,7 @@ fn ListReader.call(self, name: Str) -> Reply {
     :impact => impact_of("/drafts/1")
     :changes => changes_in("/drafts/1", 2, 1)
     :new_variant => post_variant(name, 3, ["mirror"])
+    :new_options => put_options(2, ["mirror"])
   }
 }
 
@@ -2458,7 +2516,7 @@ fn ListReader.gist(self, reply: Reply) -> Text {
     :whole_list => json.encode(json.decode<MasterList>(reply.body))
     :new_draft => json.encode(list_of("/drafts/{reply.int_at("id")}"))
     :changes => reply.body
-    :new_variant => "{reply.status()}"
+    :new_variant | :new_options => "{reply.status()}"
   }
 }
 

@@ -1,4 +1,4 @@
-// Changes a variant's options, which goes live at once.
+// Changes a variant's options. That goes live at once, so its tables are tried first.
 import error
 import json { Json }
 import server/db { Tx }
@@ -6,35 +6,124 @@ import server/http
 import server/verbs { Verbs }
 import ./access { Caller, Engineer }
 import ./api
-import ./harness { Name }
+import ./harness { MasterList, Name }
+import ./impact
+import ./master { Revision }
+import ./plants { Line }
+import ./releases
 import ./variants { Variant }
 
 pub fn add_routes(edit router: http.Router<Caller>) {
   // The body has two lists of options, each of which could fill another request.
-  router.with(http.Options { max_body: 2 * api.max_body }, group => {
-    group.change("PUT /variants/:id/options", replace)
-  })
+  router.with(
+    http.Options { max_body: 2 * api.max_body, cpu: 5s, memory: 512 << 20, time_limit: 2m },
+    group => group.change_after("PUT /variants/:id/options", try_change, change),
+  )
 }
 
 // `was` has the variant's options as they were read.
 data NewOptions is Json { was: List<Name>, options: List<Name> }
-
-fn replace(engineer: Engineer, edit tx: Tx, id: Int, new: NewOptions) {
-  check_fits_a_request(new.options)
-  options = variants.checked_options(edit tx, new.options)
-  variant = error.found(tx.find<Variant>(access.editable_variants(engineer).read_only(), id))
-  if Set.of(variant.options) != Set.of(new.was) {
-    fail error.conflict("The variant's options have changed since.", code: "stale_options")
-  }
-
-  tx.must_change(
-    "update {access.editable_variants(engineer)} set options = {options}::text[] where id = {id}"
-  )
-}
 
 // So that there's always room to send them back as `was`, beside any others.
 fn check_fits_a_request(options: List<Name>) {
   if json.object().put("options", options).finish().size > api.max_body {
     fail error.new(413, "The options are too large.", code: "too_large")
   }
+}
+
+// All that a trial depends on: the variant as it is and as it would be, and its plant's lines.
+data Basis { master: Revision, before: Variant, after: Variant, lines: List<Line> }
+
+fn read_basis(engineer: Engineer, edit tx: Tx, id: Int, new: NewOptions) -> Basis {
+  options = variants.checked_options(edit tx, new.options)
+  before = error.found(tx.find<Variant>(access.editable_variants(engineer).read_only(), id))
+  if Set.of(before.options) != Set.of(new.was) {
+    fail error.conflict("The variant's options have changed since.", code: "stale_options")
+  }
+
+  Basis {
+    master: master.revision(edit tx),
+    before,
+    after: Variant { ..before, options },
+    lines: tx.all<Line>(
+      "select * from {access.editable_lines(engineer)} where plant_id = {before.plant_id} order by id"
+    ),
+  }
+}
+
+fn check_harmless(basis: Basis, list: MasterList) {
+  // No line loses a table that works.
+  claim if succeeds and list.is_well_wired() {
+    every line in basis.lines {
+      if impact.outcome(list, basis.before, line).refusal is none {
+        impact.outcome(list, basis.after, line).refusal is none
+      }
+    }
+  }
+
+  // Nothing else stops a change that's within the limits.
+  claim if fails and impact.can_try(list, basis.lines.size) {
+    list.is_well_wired() and any line in basis.lines {
+      impact.outcome(list, basis.before, line).refusal is none
+        and impact.outcome(list, basis.after, line).refusal is not none
+    }
+  }
+
+  if not impact.can_try(list, basis.lines.size) { fail releases.too_much_to_check() }
+
+  // After a bad edit by hand, every table is refused already.
+  list.check_wiring() catch _ { return }
+
+  for line in basis.lines {
+    if impact.outcome(list, basis.after, line).refusal is not none
+        and impact.outcome(list, basis.before, line).refusal is none {
+      fail releases.breaks_tables(basis.before.id, line.id)
+    }
+  }
+}
+
+// A change that breaks no table, for as long as it has this basis.
+data Tried { id: Int, new: NewOptions, basis: Basis }
+
+// Trying the tables can take longer than a transaction may be idle, so it comes first.
+fn try_change(
+  engineer: Engineer,
+  take _key: http.CallKey,
+  request: http.Request,
+  id: Int,
+  new: NewOptions,
+) -> Tried {
+  check_fits_a_request(new.options)
+  loop {
+    basis = engineer.work_in_turn(
+      tx => (read_basis(engineer, edit tx, id, new), master.load(edit tx)),
+      ((basis, list)) => request.compute(() => {
+        check_harmless(basis, list)
+        basis
+      }),
+    )
+
+    // The caller has no seal to renew, so a trial that's been overtaken is made again.
+    if db.snapshot(tx => read_basis(engineer, edit tx, id, new)) == basis {
+      return Tried { id, new, basis }
+    }
+  }
+}
+
+fn change(engineer: Engineer, edit tx: Tx, tried: Tried) {
+  // The options are only saved on a basis that has passed, here or in `try_change`.
+  claim if succeeds {
+    any read_basis(_, _, _, _) returned saved {
+      saved == tried.basis or any check_harmless(checked, _) returned _ { checked == saved }
+    }
+  }
+
+  // If it was overtaken in the last moment, the only place left to try it again is here.
+  basis = read_basis(engineer, edit tx, tried.id, tried.new)
+  if basis != tried.basis { check_harmless(basis, master.load(edit tx)) }
+
+  tx.must_change("""
+    update {access.editable_variants(engineer)} set options = {basis.after.options}::text[]
+    where id = {tried.id}
+    """)
 }

@@ -76,11 +76,19 @@ fn refusal(obstacle: Obstacle) -> error.Error {
   }
 }
 
-fn too_much_to_check() -> error.Error {
+pub fn too_much_to_check() -> error.Error {
   error.new(
     422,
     "There are too many tables, or they're too large, to check.",
     code: "too_much_to_check",
+  )
+}
+
+pub fn breaks_tables(variant_id: Int, line_id: Int) -> error.Error {
+  error.with_sentence(
+    error.conflict(code: "breaks_tables"),
+    `Variant {variant} would be left with no table on line {line}.`,
+    [("variant", "{variant_id}"), ("line", "{line_id}")],
   )
 }
 
@@ -176,11 +184,7 @@ fn harmless_list(basis: Basis, lists: drafts.Lists) -> MasterList {
   proposal = propose(basis, lists)
   items = impact_of(basis, proposal).items
   if items.first_where(item => item.before is none and item.after is not none) is some(broken) {
-    fail error.with_sentence(
-      error.conflict(code: "breaks_tables"),
-      `Variant {variant} would be left with no table on line {line}.`,
-      [("variant", "{broken.variant_id}"), ("line", "{broken.line_id}")],
-    )
+    fail breaks_tables(broken.variant_id, broken.line_id)
   }
 
   proposal.next
