@@ -13,7 +13,7 @@ import server/scenarios {
 import server/test_db
 import server/two_worlds
 import ./drawn
-import ./harness { Build, Colour, Condition, Length, MasterList, Name, Point }
+import ./harness { Build, Colour, Condition, Length, MasterList, Name, Point, Wire }
 import ./release_model
 import ./samples { door, wire }
 import ./search_model
@@ -1424,6 +1424,12 @@ test "drafts are prepared side by side, tried and released" {
     release_past_a_refused_table()
     release_two_at_once()
     try_a_second_way(ann)
+    rename_in_three_drafts()
+    rename_what_a_save_removes()
+    change_options_from_stale_reads()
+    keep_an_option_that_a_table_needs()
+    expect edit_list("", _ => {}).int_at("revision") == 17
+    reload_the_wires_by_hand()
   })
 }
 
@@ -1793,9 +1799,7 @@ const w1_and_w3_changed: List<Text> = ["1 1 1 1", "2 1 2 2", "3 2 2 2"]
 // This goes on from `release_two_at_once`.
 fn try_a_second_way(ann: TestClient) {
   expect drafts_listed() == "G@6 H@7"
-  for _ in 0..2 {
-    expect admin().delete("/drafts/{admin().get("/drafts").int_at("items.0.id")}").status() == 204
-  }
+  discard_all_drafts()
 
   (n, p) = copy_a_draft(ann)
   edit_the_copy(n, p)
@@ -2084,6 +2088,45 @@ test "a rename doesn't bring back a wire that a save has removed, even in a copy
       expect conflict_in(impact_of(draft)) == "wire W3."
     }
   })
+}
+
+fn discard_all_drafts() {
+  while drafts_listed() != "" {
+    expect admin().delete("/drafts/{admin().get("/drafts").int_at("items.0.id")}").status() == 204
+  }
+}
+
+fn rows_of(variant: Int) -> Text { rows_in(admin().get("/variants/{variant}/lines/1/splices")) }
+
+// This goes on from `try_a_second_way`.
+fn rename_in_three_drafts() {
+  discard_all_drafts()
+  w3 = list_of("").wires[2]
+  t = draft_with("T", list => list.wires[2].name = "W3A")
+  u = draft_with("U", list => list.wires[2] = Wire { ..w3, name: "W3B", from: "X3", to: "S1" })
+  v = draft_with("V", list => list.wires[2].name = "W3A")
+  expect release(t).int_at("revision") == 14
+
+  for refused in [impact_of(u), changes_in(u, 2, 1), impact_of(add_copy("Copy", u))] {
+    expect conflict_in(refused) == "wire W3."
+  }
+
+  expect impact_items(v) == [] and rows_of(2) == "S1:W1 S1:W2 S1:W3A"
+  _ = edit_list(u, list => list.wires.push(w3))
+  expect impact_items(u) == ["2 1 0 1", "3 2 0 1"]
+  discard_all_drafts()
+}
+
+// A release has put W3A last.
+fn rename_what_a_save_removes() {
+  y = draft_with("Y", list => list.wires[3].name = "W3")
+  z = draft_with("Z", list => list.wires[3] = wire("W5", "X1", "X2"))
+  expect edit_list("", list => list.wires.truncate(3)).int_at("revision") == 15
+  expect conflict_in(impact_of(y)) == "wire W3A."
+
+  _ = edit_list(y, list => list.wires.truncate(3))
+  expect impact_items(y) == [] and impact_items(z) == ["1 1 0 1", "2 1 0 1", "3 2 0 1"]
+  discard_all_drafts()
 }
 
 // ## Releases, against a plain model
@@ -2404,6 +2447,42 @@ test "a change of options doesn't take a table that comes to need them while it'
   })
 }
 
+const with_heater: Str = "S1:W1 S1:W2 S1:W4"
+
+// This goes on from `rename_what_a_save_removes`.
+fn change_options_from_stale_reads() {
+  both: List<Text> = ["heater", "mirror"]
+  expect admin().put(comfort_options, change_from(["mirror"], both.reversed())).status() == 204
+  expect rows_of(2) == with_heater
+  expect refusal(admin().put(comfort_options, change_from(["mirror"], []))) == "409 stale_options"
+  expect admin().put(comfort_options, `{"options":[]}`).status() == 400
+  expect refusal(admin().put(comfort_options, change_from([], ["sunroof"]))) == "400 unknown_option"
+  expect options_of(2) == both
+  expect admin().put(comfort_options, change_from(["mirror"] + both, ["heater"])).status() == 204
+
+  wanted: List<List<Text>> = [["heater"], both]
+  replies =
+    tasks.map_index(2, i => admin().put("/variants/3/options", change_from(["mirror"], wanted[i])))
+  winner = replies.find_where(reply => reply.status() == 204) else panic("neither was saved")
+  expect refusal(replies[1 - winner]) == "409 stale_options" and options_of(3) == wanted[winner]
+}
+
+fn keep_an_option_that_a_table_needs() {
+  give_base(["heater"])
+  draft = draft_with("Heated", list => list.wires[1].when = needing("heater"))
+  expect release(draft).int_at("revision") == 16
+  expect refusal(put_options(1, [])) == "409 breaks_tables"
+  expect refusal(admin().put("/variants/1/options", change_from([], []))) == "409 stale_options"
+  expect options_of(1) == ["heater"] and rows_of(1) == with_heater
+
+  bare = add_variant("Bare", 1, [])
+  table = "/variants/{bare}/lines/1/splices"
+  expect refusal(admin().get(table)) == "409 loose_end"
+  expect put_options(bare, ["mirror"]).status() == 204
+  expect refusal(admin().get(table)) == "409 loose_end"
+  expect put_options(bare, ["mirror", "heater"]).status() == 204 and rows_of(bare) == with_heater
+}
+
 // ## Edits by hand
 
 // Raises the revision and runs the two halves of an edit, in one transaction. Each of `callers` is
@@ -2437,7 +2516,7 @@ fn during_edit(
 
 fn is_refused(reply: Reply) -> Bool { reply.status() == 503 }
 
-// The master list has to have three rows for Comfort and one for Base, and no table in the cache.
+// Comfort has to have three rows, and the cache no table of this revision.
 fn reload_the_wires_by_hand() {
   (before, revision) = (list_of(""), revision_of(""))
   var after = copy before
@@ -2467,10 +2546,13 @@ fn reload_the_wires_by_hand() {
       == list_at[comfort.int_at("revision")].wires[0].length_mm
   }
 
-  expect is_refused(sheet) or sheet.contains("W1")
   expect is_refused(master)
     or json.decode<MasterList>(master.body) == list_at[master.int_at("revision")]
   expect is_refused(draft) or [before, after].has(list_of("/drafts/{draft.int_at("id")}"))
+
+  // This line of a sheet counts its rows.
+  later_sheet = admin().get("/variants/1/lines/1/splices.csv")
+  expect is_refused(sheet) or sheet.body.lines()[5] == later_sheet.body.lines()[5]
 
   later = admin().get("/variants/2/lines/1/splices")
   expect later.int_at("revision") == revision + 1 and later.int_at("count") == 3
