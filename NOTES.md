@@ -1,7 +1,7 @@
 # Notes
 
 ## Open questions about the spec
-- What should a copy of a draft be, if the master list has had an edit that the original lacks? The ticket makes it a new draft of the current master list, but then its release would take that edit back, against rule 12. So for now just such a copy counts its changes from the same list as its original, and has the same conflicts. Its list and its `base_revision` are as the ticket says, so that number doesn't show that it's behind. Should it show the original's number, or should the copy's list be brought up to date?
+- Does rule 16 have to cover a restore of the rows alone, by `pg_restore --data-only` into tables that were emptied for it? Nothing tells such a table from one that's meant to be empty, unless each revision records its size, which older backups don't. So for now README.md says to stop the servers for one.
 
 ## Rules that must always hold
 1. No splice in my table joins fewer than three wires.
@@ -50,6 +50,7 @@
 - If a save or a new line overtakes a change of options while its tables are being tried, they're tried again, for up to two minutes. If that comes in its last moment, and they take over 3 s to try, it gets a 5xx and changes nothing.
 - A stored list that's badly wired doesn't stop a change of options, since it gives no tables. One that even `GET /master` can't read makes it fail with 500.
 - Any engineer may edit, release or discard any draft. Its name is free again once it's gone.
+- A copy's `base_revision` is the master list's revision when the copy was made, even if it lacks some of that list's edits.
 - A `from` that doesn't fit in 64 bits gets a plain 400, and not `unknown_draft`.
 - An item that was changed in the master list and then changed back isn't a conflict. So if two drafts make the same change, one is released and a save takes it back, the other makes it again. Its impact shows that.
 - The order of a condition's entries is part of its wire, so changing it is a change, and can conflict.
