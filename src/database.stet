@@ -174,18 +174,18 @@ const stamped_tables: List<Text> = ["draft", "master"]
 // Fails with 503 if `tx` could find rows missing from a table. That only stays true of the tables
 // that it has locked, as any read does. There are two ways for them to be missing:
 // - The table was truncated, rewritten or replaced after the snapshot was taken, which then sees
-//   none of its rows. pg_class is read as of the snapshot, but the two functions see it as it is
-//   now.
+//   none of its rows. pg_class has its file as of the snapshot, and the functions as of now.
 // - A restore creates every table empty, and fills each in a transaction of its own. Only then does
 //   it give that table its indexes, and the trigger without which a save would get no new stamp.
 pub fn check_whole(edit tx: Tx) {
   whole = tx.one<Int>("""
-    select count(*) from unnest({table_names}::text[]) as wanted (name)
-    join pg_class on pg_class.oid = to_regclass(wanted.name)
-    where relname = wanted.name and relfilenode = pg_relation_filenode(pg_class.oid)
-      and exists (select from pg_index where indrelid = pg_class.oid)
+    select count(*)
+    from unnest({table_names}::text[]) as wanted (name), to_regclass(wanted.name) as named (id)
+    where pg_relation_filenode(named.id)
+        = (select relfilenode from pg_class where oid = named.id and relname = wanted.name)
+      and exists (select from pg_index where indrelid = named.id)
       and (wanted.name <> all({stamped_tables}::text[]) or exists (
-        select from pg_trigger where tgrelid = pg_class.oid and tgname = 'stamp_revision'))
+        select from pg_trigger where tgrelid = named.id and tgname = 'stamp_revision'))
     """)
 
   if whole != table_names.size {
