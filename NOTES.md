@@ -19,7 +19,7 @@
 13. Until it's released, a draft changes nothing that line staff see.
 14. Copying a draft changes nothing else: not the original, not its seal, and no table.
 15. Saving or discarding a draft never changes its copy or its original.
-16. I'm never sent part of a table or of a list as if it were whole, even during a restore or an edit by hand.
+16. I'm never sent part of a table or of the master list as if it were whole, even during a restore or an edit by hand. Nor does a restore leave anything out of another list that I'm sent.
 17. My change of options never silently undoes another's.
 18. A change of options never takes a working table from a line.
 
