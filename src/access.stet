@@ -31,11 +31,15 @@ data Seat is Row { plant_id: Int? }
 // its client can hold back, so this also fails if their token has ended since. Every request's
 // transaction begins here, so this is also where one is refused during a restore.
 fn confirm_account(by: SignedIn<Caller>, edit tx: Tx) -> Int? {
-  // Even the first admin reads this table, whose lock then keeps a restore from creating any anew.
+  // The variants are only named to lock their table, which keeps a restore from creating any anew.
+  // It's the first that a restore locks, so the two can't deadlock.
   hash = by.id.token_hash
-  seat = tx.one<Seat>(
-    "select plant_id from {Accounts.rows_naming(by.owner())} where token_hash = {hash}"
-  )
+  to_lock = Variants.readable_in(Accounts.tenants_of(by.owner()))
+  seat = tx.one<Seat>("""
+    select plant_id
+    from (select count(*) from {to_lock} where false) as locked, {Accounts.rows_naming(by.owner())}
+    where token_hash = {hash}
+    """)
   database.check_whole(edit tx)
 
   if hash is none { return none }
