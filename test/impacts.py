@@ -120,9 +120,14 @@ def test_fullest_lists():
     call("POST", draft + "/release", {"seal": call("GET", draft + "/impact")["seal"]})
     assert call("GET", "/master")["wires"] == jumpers(names, 2)["wires"]
 
-    # Each of these two lists fits, and together they don't.
+    # The first draft renames wires that the master list has lost, and the second only adds its own.
+    renaming = draft_of(jumpers([f"A{i}" for i in range(209)], 1))
+    save("", jumpers([], 1))
     draft = draft_of(jumpers([f"A{i}" for i in range(209)], 1))
     save("", jumpers([f"B{i}" for i in range(209)], 1))
+    assert call("GET", renaming + "/impact", expected=409)["code"] == "edit_conflict"
+
+    # Each of these two lists fits, and together they don't.
     assert call("GET", draft + "/impact", expected=413)["code"] == "too_large"
     remove_variants([variant])
 
