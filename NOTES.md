@@ -1,7 +1,6 @@
 # Notes
 
-## Open questions about the spec
-- Does rule 16 have to cover a restore of the rows alone, by `pg_restore --data-only` into tables that were emptied for it? Nothing tells such a table from one that's meant to be empty, unless each revision records its size, which older backups don't. So for now README.md says to stop the servers for one.
+There are no open questions about the spec.
 
 ## Rules that must always hold
 1. No splice in my table joins fewer than three wires.
@@ -9,23 +8,17 @@
 3. I never see a wire that my variant's options or my line exclude, alone or in a merged wire. Every other wire is built exactly once.
 4. Both ends of every wire are in exactly one splice or connector, and merging never changes what's connected to what.
 5. I never see another plant's variants or lines, not even in a count, a page or a sheet.
-6. My table always comes from the master list and the options as they are now, and never from half of an edit. Its pages are all of one table.
-7. An engineer's save never silently undoes another's edit to the master list or to a draft, even after a backup is restored.
-8. Once an account is removed or its token is replaced, that token starts no more work, even in a request that was already being sent.
+6. What I'm sent is current and whole. My table comes from the master list and the options as they are now, and its pages are all of one table. No table or master list comes from half of an edit, even one by hand, and no list lacks rows because of a restore. A restore of the rows alone isn't covered.
+7. No save of the master list or of a draft, no release and no change of options silently undoes another's edit, even after a backup is restored. Renaming a wire doesn't get round that, within the limit that README.md gives.
+8. Once an account is removed or its token is replaced, that token starts no more work, even in a request that was already being sent. Only a restore can bring it back.
 9. A filter by colour treats two wires alike if their colours differ only in case, in white space at either end, or in whether an accent is a character of its own.
 10. Any master list that I can save, I can read and save again unchanged.
-11. A release changes exactly the tables that its impact listed, just as it said, and never takes a working table from a line.
-12. A release never undoes another's edit, whether that was saved or released. Renaming a wire doesn't get round that, within the limit that README.md gives.
-13. Until it's released, a draft changes nothing that line staff see.
-14. Copying a draft changes nothing else: not the original, not its seal, and no table.
-15. Saving or discarding a draft never changes its copy or its original.
-16. I'm never sent part of a table or of the master list as if it were whole, even during a restore or an edit by hand. Nor does a restore leave anything out of another list that I'm sent.
-17. My change of options never silently undoes another's.
-18. A change of options never takes a working table from a line.
+11. Neither a release nor a change of options takes a working table from a line.
+12. A release changes exactly the tables that its impact listed, just as it said.
+13. Until a draft is released, making, copying, saving or discarding it changes nothing that line staff see, and no other draft or its seal.
 
 ## Other rules that a user would notice
 - A variant has no table on a line if its options leave a splice with one wire in all, or leave wires that would merge into a ring or into a loop from a splice back to itself. It gets 409 there, with the code `loose_end` or `closed_loop` and the first splice at fault.
-- A save isn't refused for leaving a variant with no table, as a release is. So `PUT /master` is for the first list and for emergencies.
 - A splice's sides aren't recorded, so any two wires that are left in it merge.
 - A merged wire has its thickest part's colour. Among equally thick parts, that's the one whose name sorts first.
 - A gauge is a cross-section in mm², so the larger gauge is the thicker wire.
@@ -42,13 +35,8 @@
 - A server works on three of an account's pages or sheets at a time. The others wait, and get 429 after 20 s.
 - Rows that a sort leaves tied are ordered by `from` and then by wire, in the direction of the sort's last field.
 - A sheet is CSV. It begins with its variant, options, line, revision, filter and how many of the table's rows it has. A cell that a spreadsheet could take for a formula gets a `'` in front.
-- To change the master list by hand in SQL, begin the transaction with `update master set revision = revision + 1`. If that leaves the wiring invalid, every table gets 500 until an engineer saves a valid list, and so does the impact of a draft that would mend it.
-- If an edit by hand truncates or rewrites one of the list's tables, a request that has to read the list waits for it to end, and then gets 503 `being_loaded`. So it does during a `vacuum full`. Sent again, it gets its answer.
-- During a restore, a request gets 503 `being_loaded`, or 401 or 500 while the accounts or a table are missing. That goes on until each table has an index, and `master` and `draft` have their trigger `stamp_revision`, so a restore that leaves those out has to be finished.
-- After the database is restored from a backup, the numbers of the revisions that were lost are used again, with new stamps. A sheet only has the number, so withdraw those of the lost revisions.
 - A server works on three of an account's impacts, changes, releases or changes of options at a time, apart from its pages and sheets. The others wait, and get 429 after 20 s.
 - If a save or a new line overtakes a change of options while its tables are being tried, they're tried again, for up to two minutes. If that comes in its last moment, and they take over 3 s to try, it gets a 5xx and changes nothing.
-- A stored list that's badly wired doesn't stop a change of options, since it gives no tables. One that even `GET /master` can't read makes it fail with 500.
 - Any engineer may edit, release or discard any draft. Its name is free again once it's gone.
 - A copy's `base_revision` is the master list's revision when the copy was made, even if it lacks some of that list's edits.
 - A `from` that doesn't fit in 64 bits gets a plain 400, and not `unknown_draft`.
