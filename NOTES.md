@@ -19,7 +19,8 @@ There are no open questions about the spec.
 
 ## Other rules that a user would notice
 - A variant has no table on a line if its options leave a splice with one wire in all, or leave wires that would merge into a ring or into a loop from a splice back to itself. It gets 409 there, with the code `loose_end` or `closed_loop` and the first splice at fault.
-- A splice's sides aren't recorded, so any two wires that are left in it merge.
+- A splice's sides aren't recorded, so any two wires that are left in it merge, even if they're on the same side.
+- A merged wire's name, and the direction of a row with no splice, follow the order of the master list. So saving the wires in reverse can turn W1+W2 at X1 into W2+W1 at X2.
 - A merged wire has its thickest part's colour. Among equally thick parts, that's the one whose name sorts first.
 - A gauge is a cross-section in mm², so the larger gauge is the thicker wire.
 - A variant belongs to one plant, and any of that plant's lines can build it. Two plants may each have a variant of the same name.
@@ -33,6 +34,8 @@ There are no open questions about the spec.
 - A length is 1 to 1,000,000 whole millimetres, a coordinate is within 1,000,000 mm of zero, and a gauge is 0.01 to 1,000 mm², with at most two decimals.
 - A page has at most 500 rows of a table, or 100 of another list. If a table's rows have changed since the last page, the next gets 409 with the code `table_changed`, so start again.
 - A server works on three of an account's pages or sheets at a time. The others wait, and get 429 after 20 s.
+- Turns are counted for each account, so several accounts' slow filters can hold up other plants. Other engineers' writes can delay a large save or release, or make it fail with 503.
+- An unknown query parameter is ignored, so `?colour=red` gets every row.
 - Rows that a sort leaves tied are ordered by `from` and then by wire, in the direction of the sort's last field.
 - A sheet is CSV. It begins with its variant, options, line, revision, filter and how many of the table's rows it has. A cell that a spreadsheet could take for a formula gets a `'` in front.
 - A server works on three of an account's impacts, changes, releases or changes of options at a time, apart from its pages and sheets. The others wait, and get 429 after 20 s.
@@ -41,6 +44,7 @@ There are no open questions about the spec.
 - A copy's `base_revision` is the master list's revision when the copy was made, even if it lacks some of that list's edits.
 - A `from` that doesn't fit in 64 bits gets a plain 400, and not `unknown_draft`.
 - An item that was changed in the master list and then changed back isn't a conflict. So if two drafts make the same change, one is released and a save takes it back, the other makes it again. Its impact shows that.
+- So getting past a conflict with the master list's version can bring back a value that a later save took out. The draft still counts that value as its own change.
 - The order of a condition's entries is part of its wire, so changing it is a change, and can conflict.
 - A seal is good again if the variants' options go back to what they were. Any save ends it, even one that changes nothing.
 - Releasing a draft that changes nothing still makes a new revision.
