@@ -8,56 +8,37 @@ import tasks
 import server/access_test { Customer }
 import server/db { Schema }
 import server/scenarios {
-  Reply, TestClient, anonymous, as_user, becomes_true, fill_in_path, kill, served_routes, start,
+  Reply, TestClient, anonymous, becomes_true, fill_in_path, kill, served_routes, start,
 }
 import server/test_db
 import server/two_worlds
 import ./drawn
 import ./harness { Build, Colour, Condition, Length, MasterList, Name, Point, Wire }
 import ./release_model
-import ./samples { door, wire }
+import ./samples { door, door_with_lengths, example_list, needing, wire }
 import ./search_model
 import ./splice_table { Row }
+import ./scenes/helpers/by_hand { back_up, by_hand, during_edit, held_up, restore }
+import ./scenes/helpers/calls {
+  add_account, add_copy, add_draft, add_engineer, add_line, add_line_staff, add_plant, add_variant,
+  admin, admin_token, change_from, changes_in, draft_with, drafts_listed, edit_list, id_of,
+  impact_items, impact_of, items_in, lengths_in, list_of, named, named_from, options_of, post_copy,
+  post_line, post_variant, put_options, read_pages, refusal, release, release_with, revised,
+  revision_of, rows_in, rows_of, save_edited, save_master, seal_of, stamped, with_filter,
+  with_token,
+}
+import ./scenes/helpers/sites {
+  all_changed, base_table, comfort_w3, full_table, give_base, line_ids, loose_s1, plant_of_line,
+  set_up_door, set_up_example, with_mirror_changed,
+}
 
 with scenarios
-
-const admin_token: Str = "the admin's token for tests"
 
 // The test database accepts any client, so its password is empty.
 with Keys, KeyChecks =
   FakeKeys.with_keys([("DATABASE_URL", "".bytes), ("ADMIN_TOKEN", admin_token.bytes)])
 
 fn with_server(scene: fn()) { test_db.run(main, database.Migrations.steps, scene) }
-
-fn with_token(name: Str, token: Str) -> TestClient {
-  as_user(name).with_header("authorization", "Bearer {token}")
-}
-
-fn admin() -> TestClient { with_token("admin", admin_token) }
-
-fn named(name: Str) -> Text { json.object().put("name", name).finish() }
-
-fn add_plant(name: Str) -> Int { admin().post("/plants", named(name)).int_at("id") }
-
-fn add_account(name: Str, body: Str) -> TestClient {
-  id = admin().post("/accounts", body).int_at("id")
-  with_token(name, admin().post("/accounts/{id}/token", "").text_at("token"))
-}
-
-fn add_engineer(name: Str) -> TestClient {
-  add_account(name, json.object().put("name", name).put("role", "engineer").finish())
-}
-
-fn add_line_staff(name: Str, plant: Int) -> TestClient {
-  body = json.object().put("name", name).put("role", "line_staff").put("plant_id", plant)
-  add_account(name, body.finish())
-}
-
-fn post_line(name: Str, plant: Int) -> Reply {
-  admin().post("/lines", json.object().put("name", name).put("plant_id", plant).finish())
-}
-
-fn add_line(name: Str, plant: Int) -> Int { post_line(name, plant).int_at("id") }
 
 // ## Plants, accounts and lines
 
@@ -159,21 +140,6 @@ test "a line belongs to one plant, whose staff alone see it" {
 
 // ## The master list
 
-fn stamped(revision: Int, stamp: Str?, list: MasterList) -> Text {
-  member = if stamp is some(text) { `"stamp":` + "{json.quote(text)}," } else { "" }
-  `{"revision":` + "{revision}," + member + json.encode(list)[1..].replace(`,"when":{}`, "")
-}
-
-// This has the current stamp, unless it's a first save.
-fn revised(revision: Int, list: MasterList) -> Text {
-  if revision == 0 { return stamped(0, none, list) }
-  stamped(revision, admin().get("/master").text_at("stamp"), list)
-}
-
-fn save_master(revision: Int, list: MasterList) -> Reply {
-  admin().put("/master", revised(revision, list))
-}
-
 test "the master list reads back as it was saved, for engineers only" {
   with_server(() => {
     plant = add_plant("Ghent")
@@ -253,15 +219,6 @@ test "when two engineers save the same revision at once, one of them is told" {
 
 // ## Variants
 
-fn post_variant(name: Str, plant: Int, options: [Text]) -> Reply {
-  body = json.object().put("name", name).put("plant_id", plant).put("options", copy options)
-  admin().post("/variants", body.finish())
-}
-
-fn add_variant(name: Str, plant: Int, options: [Text]) -> Int {
-  post_variant(name, plant, options).int_at("id")
-}
-
 test "a variant belongs to one plant, whose staff alone see it" {
   with_server(() => {
     _ = save_master(0, door())
@@ -279,21 +236,6 @@ test "a variant belongs to one plant, whose staff alone see it" {
     expect admin().delete("/variants/2").status() == 204
     expect ann.get("/variants").int_at("items.size") == 0
   })
-}
-
-fn options_of(variant: Int) -> List<Text> {
-  listed = json.decode<List<variants.Variant>>(admin().get("/variants").json_at("items"))
-  found = listed.first_where(each => each.id == variant) else panic("there's no such variant")
-  found.options.map(option => Text(option))
-}
-
-fn change_from(was: [Text], options: [Text]) -> Text {
-  json.object().put("was", copy was).put("options", copy options).finish()
-}
-
-// This sends the right `was`.
-fn put_options(variant: Int, options: [Text]) -> Reply {
-  admin().put("/variants/{variant}/options", change_from(options_of(variant), options))
 }
 
 fn door_with_unused_option() -> MasterList {
@@ -332,28 +274,6 @@ test "an option can't be dropped and given to a variant at the same time" {
 
 // ## Splice tables
 
-// Saves the door's harness, and adds plant 1 with line 1. Its variant 1 has every option, and its
-// variant 2 has none. Returns one of its line staff.
-fn set_up_door() -> TestClient {
-  _ = save_master(0, door())
-  plant = add_plant("Ghent")
-  _ = add_line("North", plant)
-  _ = add_variant("Full", plant, ["central_lock", "mirror"])
-  _ = add_variant("Base", plant, [])
-  add_line_staff("ann", plant)
-}
-
-const full_table: Str = "/variants/1/lines/1/splices"
-
-// Each row's `from` and `wire`.
-fn rows_in(page: Reply) -> Text {
-  List
-    .filled_by(page.int_at("items.size"), i => {
-      "{page.text_at("items.{i}.from")}:{page.text_at("items.{i}.wire")}"
-    })
-    .join(" ")
-}
-
 test "a table has the variant's wires, in order of position" {
   with_server(() => {
     ann = set_up_door()
@@ -381,13 +301,6 @@ test "a table follows the line, and each change to the master list or the option
     _ = put_options(1, ["central_lock"])
     expect rows_in(ann.get(full_table)) == "S1:W1 S1:W2 S1:W3+W4"
   })
-}
-
-// Runs a transaction on the server's database, as another program would.
-fn by_hand(statements: [sql.Statement]) {
-  with db.Pool = db.new_pool(), db.Db = test_db.of_scene() {
-    db.transaction(tx => for statement in statements { tx.execute(statement) })
-  }
 }
 
 test "the database refuses a change to the master list, unless its revision is raised" {
@@ -421,38 +334,6 @@ test "the database never gives a revision's number to a second list" {
     expect by_hand(["delete from master"]) fails _
     expect admin().get("/master").body == revised(1, door())
   })
-}
-
-// Copies the master list's tables, as a backup does.
-fn back_up() {
-  by_hand([
-    "drop table if exists kept_master, kept_option, kept_point, kept_wire",
-    "create table kept_master as table master",
-    "create table kept_option as table master_option",
-    "create table kept_point as table master_point",
-    "create table kept_wire as table master_wire",
-  ])
-}
-
-// Puts the last backup's rows back, under a server that's still running. A restore runs no
-// triggers.
-fn restore() {
-  by_hand([
-    "alter table master disable trigger user",
-    "select set_config('splices.has_new_revision', 'yes', true)",
-    "truncate master, master_option, master_point, master_wire",
-    "insert into master table kept_master",
-    "insert into master_option table kept_option",
-    "insert into master_point table kept_point",
-    "insert into master_wire table kept_wire",
-    "alter table master enable trigger user",
-  ])
-}
-
-fn door_with_lengths(length_mm: Length) -> MasterList {
-  var list = door()
-  for edit each in list.wires { each.length_mm = length_mm }
-  list
 }
 
 test "after a backup is restored, no table comes from a list that was lost" {
@@ -494,13 +375,6 @@ test "nothing is read or saved until a restore has given a table its index and i
   })
 }
 
-// Saves `read`, a reply to `GET /master`, with another length for the first wire.
-fn save_edited(read: Reply, length_mm: Int) -> Reply {
-  was = `"length_mm":` + read.json_at("wires.0.length_mm")
-  (before, some(after)) = read.body.cut_text(was) else panic("the reply has no spaces")
-  admin().put("/master", before + `"length_mm":` + "{length_mm}" + after)
-}
-
 test "a copy of a list that a restore lost can't be saved over another edit" {
   with_server(() => {
     _ = save_master(0, door())
@@ -513,24 +387,6 @@ test "a copy of a list that a restore lost can't be saved over another edit" {
     expect save_edited(lost, 410).status() == 409
     expect admin().get("/master").int_at("wires.0.length_mm") == 420
   })
-}
-
-// The list of README.md's example, with this length for W1.
-fn example_list(length_mm: Length) -> MasterList {
-  MasterList {
-    options: ["mirror"],
-    connectors: [
-      Point { name: "X1", x_mm: 0, y_mm: 0 },
-      Point { name: "X2", x_mm: 900, y_mm: 0 },
-      Point { name: "X3", x_mm: 400, y_mm: 250 },
-    ],
-    splices: [Point { name: "S1", x_mm: 400, y_mm: 0 }],
-    wires: [
-      wire("W1", "X1", "S1", length_mm, 1.5, "red"),
-      wire("W2", "S1", "X2", 500, 0.75, "blue"),
-      wire("W3", "S1", "X3", 250, 0.35, "grey", Condition { all_of: ["mirror"] }),
-    ],
-  }
 }
 
 fn save_example(revision: Int, stamp: Str?, length_mm: Length) -> Reply {
@@ -737,8 +593,6 @@ test "another plant's variant or line looks as if it didn't exist, even once its
 }
 
 // ## Filters, sorting and pages
-
-fn with_filter(path: Str, filter: Str) -> Text { "{path}?filter={filter.percent_encode()}" }
 
 test "rows are filtered by connector, colour or gauge, and counted" {
   with_server(() => {
@@ -965,8 +819,6 @@ test "a sort by colour keeps its spellings together, from page to page" {
   })
 }
 
-fn items_in(page: Reply) -> List<Row> { json.decode<List<Row>>(page.json_at("items")) }
-
 test "each test and sort of a colour agrees with a plain model, for every spelling of both sides" {
   set_time_limit(120s)
   with_server(() => {
@@ -1011,13 +863,6 @@ test "comparing the colour with another field never tells two of its spellings a
 data ModelVariant { id: Int, plant: Int, options: List<Name> }
 type Change = nothing | new_list | new_list_after_restore | new_options
 
-// Lines 1 and 2 are plant 1's, and line 3 is plant 2's.
-const line_ids: List<Int> = [1, 2, 3]
-
-fn plant_of_line(line: Int) -> Int {
-  if line == 3 { 2 } else { 1 }
-}
-
 fn has_table(list: MasterList, options: [Name], line_id: Int) -> Bool {
   _ = splice_table.derive(list, Build { options: Set.of(options), line_id }) catch _ {
     return false
@@ -1032,20 +877,6 @@ fn ModelVariant.would_lose_a_table(self, list: MasterList, wanted: [Name]) -> Bo
       and has_table(list, @options, line)
       and not has_table(list, wanted, line)
   })
-}
-
-// Returns the rows of all the pages, each of which has to be full until the last.
-fn read_pages(client: TestClient, path: Str, limit: Size, revision: Int, count: Int) -> List<Row> {
-  var rows = List<Row>(), after = ""
-  loop {
-    page = client.get("{path}&limit={limit}&after={after}")
-    expect page.int_at("revision") == revision and page.int_at("count") == count
-    expect page.int_at("items.size") == min(limit, count - rows.size)
-    rows.append(items_in(page))
-    expect page.contains(`"next"`) == (rows.size < count)
-    if rows.size == count { return rows }
-    after = page.text_at("next")
-  }
 }
 
 fn Row.cells(self) -> List<Text> {
@@ -1172,23 +1003,6 @@ test "counts, pages and sheets agree with a plain model, as the harness and opti
 
 // ## Drafts
 
-// README.md's example, and then the plant Graz with line 2 and variant 3. Returns Ann, of Ghent.
-fn set_up_example() -> TestClient {
-  ghent = add_plant("Ghent")
-  _ = (add_line("North", ghent), save_master(0, example_list(400)))
-  _ = (add_variant("Base", ghent, []), add_variant("Comfort", ghent, ["mirror"]))
-  graz = add_plant("Graz")
-  _ = (add_line("South", graz), add_variant("Export", graz, ["mirror"]))
-  add_line_staff("ann", ghent)
-}
-
-// Returns its path.
-fn add_draft(name: Str) -> Text {
-  "/drafts/{admin().post("/drafts", named(name)).int_at("id")}"
-}
-
-fn refusal(reply: Reply) -> Text { "{reply.status()} {reply.text_at("code")}" }
-
 test "drafts have names of their own, and are listed in pages until they're discarded" {
   with_server(() => {
     _ = set_up_example()
@@ -1209,17 +1023,6 @@ test "drafts have names of their own, and are listed in pages until they're disc
     expect eve.get("/drafts").int_at("items.size") == 1
     expect eve.post("/drafts", named("A")).status() == 201
   })
-}
-
-// The list that `owner` has, which is a draft's path, or "" for the master list.
-fn list_of(owner: Str) -> MasterList { json.decode<MasterList>(admin().get("{owner}/master").body) }
-
-// Reads that list, changes it and saves it.
-fn edit_list(owner: Str, change: fn(edit MasterList)) -> Reply {
-  read = admin().get("{owner}/master")
-  var list = json.decode<MasterList>(read.body)
-  change(edit list)
-  admin().put("{owner}/master", stamped(read.int_at("revision"), read.text_at("stamp"), list))
 }
 
 test "a draft starts as the master list, and has revisions and stamps of its own" {
@@ -1292,34 +1095,6 @@ test "when two engineers save the same revision of a draft at once, one of them 
 
 // ## Impact
 
-fn draft_with(name: Str, change: fn(edit MasterList)) -> Text {
-  draft = add_draft(name)
-  expect edit_list(draft, change).status() == 200
-  draft
-}
-
-fn impact_of(draft: Str) -> Reply { admin().get("{draft}/impact") }
-
-// Each item's variant, line, and rows removed and added, and then its refusals if it has any.
-fn impact_items(draft: Str) -> List<Text> {
-  read = impact_of(draft)
-  List.filled_by(read.int_at("items.size"), i => {
-    numbers =
-      ["variant_id", "line_id", "removed", "added"].map(field => read.json_at("items.{i}.{field}"))
-    var item = numbers.join(" ")
-    for side in ["before", "after"] {
-      refused = read.json_at("items.{i}.{side}")
-      if refused != "null" { item.add(" {side} {refused}") }
-    }
-
-    item
-  })
-}
-
-const loose_s1: Str = `{"code":"loose_end","splice":"S1"}`
-
-fn give_base(options: [Text]) { expect put_options(1, options).status() == 204 }
-
 test "an impact lists the tables whose rows or refusal would differ" {
   with_server(() => {
     _ = set_up_example()
@@ -1365,10 +1140,6 @@ test "an impact is refused as a save of its list would be" {
   })
 }
 
-fn changes_in(draft: Str, variant: Int, line: Int) -> Reply {
-  admin().get("{draft}/variants/{variant}/lines/{line}/changes")
-}
-
 test "a table's changes are its rows as they're shown, in order of position" {
   with_server(() => {
     ann = set_up_door()
@@ -1391,25 +1162,6 @@ test "a table's changes are its rows as they're shown, in order of position" {
 }
 
 // ## Release
-
-fn seal_of(draft: Str) -> Text { impact_of(draft).text_at("seal") }
-
-fn release_with(draft: Str, seal: Str) -> Reply {
-  admin().post("{draft}/release", json.object().put("seal", seal).finish())
-}
-
-fn release(draft: Str) -> Reply { release_with(draft, seal_of(draft)) }
-
-fn base_table() -> Reply { admin().get("/variants/1/lines/1/splices") }
-
-fn lengths_in(list: MasterList) -> Text {
-  list.wires.map(each => "{each.name}={each.length_mm}").join(" ")
-}
-
-fn needing(option: Name) -> Condition { Condition { all_of: [option] } }
-
-const with_mirror_changed: List<Text> = ["2 1 1 1", "3 2 1 1"]
-const all_changed: List<Text> = ["1 1 1 1", "2 1 1 1", "3 2 1 1"]
 
 test "drafts are prepared side by side, tried and released" {
   set_time_limit(120s)
@@ -1580,31 +1332,6 @@ fn release_two_at_once() {
   expect lengths_in(list_of("")) == "W1=420 W2=510 W3=330 W4=250"
 }
 
-// Starts `call`, and calls `meanwhile` while that's waiting for `lock`.
-fn held_up(
-  lock: sql.Statement,
-  call: concurrent fn() -> Reply,
-  meanwhile: concurrent fn() -> Reply,
-) -> Reply {
-  replies = tasks.map_index(2, i => {
-    if i == 0 {
-      _ = tasks.sleep(500ms)
-      return call()
-    }
-
-    with db.Pool = db.new_pool(), db.Db = test_db.of_scene() {
-      db.transaction_no_retry(tx => {
-        _ = tx.execute_and_count(lock)
-        _ = tasks.sleep(1s)
-        meanwhile()
-      })
-    }
-  })
-
-  expect replies[1].status() < 300
-  replies[0]
-}
-
 // Holds the release up at its first write to the wires, by when it has checked its seal for the
 // last time, and calls `meanwhile`.
 fn release_around(draft: Str, meanwhile: concurrent fn() -> Reply) -> Reply {
@@ -1761,38 +1488,6 @@ test "line staff are sent the same bytes after a draft is made, saved, tried and
 }
 
 // ## Copies of drafts
-
-fn id_of(draft: Str) -> Str { draft.trim_prefix("/drafts/") }
-
-// `from` is JSON.
-fn named_from(name: Str, from: Str) -> Text { "\{\"name\":{json.quote(name)},\"from\":{from}}" }
-
-fn post_copy(name: Str, original: Str) -> Reply {
-  admin().post("/drafts", named_from(name, id_of(original)))
-}
-
-// Returns its path.
-fn add_copy(name: Str, original: Str) -> Text {
-  made = post_copy(name, original)
-  expect made.status() == 201
-  "/drafts/{made.int_at("id")}"
-}
-
-// Each draft's name and base revision, as in "A@1 B@2".
-fn drafts_listed() -> Text {
-  page = admin().get("/drafts")
-  List
-    .filled_by(page.int_at("items.size"), i => {
-      "{page.text_at("items.{i}.name")}@{page.int_at("items.{i}.base_revision")}"
-    })
-    .join(" ")
-}
-
-fn revision_of(owner: Str) -> Int { admin().get("{owner}/master").int_at("revision") }
-
-fn comfort_w3(ann: TestClient) -> Reply {
-  ann.get(with_filter("/variants/2/lines/1/splices", `wire = "W3"`))
-}
 
 const w1_and_w3_changed: List<Text> = ["1 1 1 1", "2 1 2 2", "3 2 2 2"]
 
@@ -2095,8 +1790,6 @@ fn discard_all_drafts() {
     expect admin().delete("/drafts/{admin().get("/drafts").int_at("items.0.id")}").status() == 204
   }
 }
-
-fn rows_of(variant: Int) -> Text { rows_in(admin().get("/variants/{variant}/lines/1/splices")) }
 
 // This goes on from `try_a_second_way`.
 fn rename_in_three_drafts() {
@@ -2484,35 +2177,6 @@ fn keep_an_option_that_a_table_needs() {
 }
 
 // ## Edits by hand
-
-// Raises the revision and runs the two halves of an edit, in one transaction. Each of `callers` is
-// started in the second between them.
-fn during_edit(
-  first_half: [sql.Statement],
-  second_half: [sql.Statement],
-  callers: Size,
-  call: concurrent fn(Int) -> Reply,
-) -> List<Reply> {
-  replies = tasks.map_index(callers + 1, i => {
-    if i < callers {
-      _ = tasks.sleep(500ms)
-      return some(call(i))
-    }
-
-    with db.Pool = db.new_pool(), db.Db = test_db.of_scene() {
-      db.transaction_no_retry(tx => {
-        tx.execute("update master set revision = revision + 1")
-        for statement in first_half { tx.execute(statement) }
-        _ = tasks.sleep(1s)
-        for statement in second_half { tx.execute(statement) }
-      })
-    }
-
-    none
-  })
-
-  replies.filter_map(reply => copy reply)
-}
 
 fn is_refused(reply: Reply) -> Bool { reply.status() == 503 }
 

@@ -44,3 +44,29 @@ pub fn door() -> MasterList {
     ],
   }
 }
+
+pub fn door_with_lengths(length_mm: Length) -> MasterList {
+  var list = door()
+  for edit each in list.wires { each.length_mm = length_mm }
+  list
+}
+
+// The list of README.md's example, with this length for W1.
+pub fn example_list(length_mm: Length) -> MasterList {
+  MasterList {
+    options: ["mirror"],
+    connectors: [
+      Point { name: "X1", x_mm: 0, y_mm: 0 },
+      Point { name: "X2", x_mm: 900, y_mm: 0 },
+      Point { name: "X3", x_mm: 400, y_mm: 250 },
+    ],
+    splices: [Point { name: "S1", x_mm: 400, y_mm: 0 }],
+    wires: [
+      wire("W1", "X1", "S1", length_mm, 1.5, "red"),
+      wire("W2", "S1", "X2", 500, 0.75, "blue"),
+      wire("W3", "S1", "X3", 250, 0.35, "grey", Condition { all_of: ["mirror"] }),
+    ],
+  }
+}
+
+pub fn needing(option: Name) -> Condition { Condition { all_of: [option] } }

@@ -1,0 +1,93 @@
+// Works on the server's database directly, as another program would.
+import sql
+import tasks
+import server/db
+import server/scenarios { Reply }
+import server/test_db
+
+// Runs them in one transaction.
+pub fn by_hand(statements: [sql.Statement]) {
+  with db.Pool = db.new_pool(), db.Db = test_db.of_scene() {
+    db.transaction(tx => for statement in statements { tx.execute(statement) })
+  }
+}
+
+// Copies the master list's tables, as a backup does.
+pub fn back_up() {
+  by_hand([
+    "drop table if exists kept_master, kept_option, kept_point, kept_wire",
+    "create table kept_master as table master",
+    "create table kept_option as table master_option",
+    "create table kept_point as table master_point",
+    "create table kept_wire as table master_wire",
+  ])
+}
+
+// Puts the last backup's rows back, under a server that's still running. A restore runs no
+// triggers.
+pub fn restore() {
+  by_hand([
+    "alter table master disable trigger user",
+    "select set_config('splices.has_new_revision', 'yes', true)",
+    "truncate master, master_option, master_point, master_wire",
+    "insert into master table kept_master",
+    "insert into master_option table kept_option",
+    "insert into master_point table kept_point",
+    "insert into master_wire table kept_wire",
+    "alter table master enable trigger user",
+  ])
+}
+
+// Starts `call`, and calls `meanwhile` while that's waiting for `lock`.
+pub fn held_up(
+  lock: sql.Statement,
+  call: concurrent fn() -> Reply,
+  meanwhile: concurrent fn() -> Reply,
+) -> Reply {
+  replies = tasks.map_index(2, i => {
+    if i == 0 {
+      _ = tasks.sleep(500ms)
+      return call()
+    }
+
+    with db.Pool = db.new_pool(), db.Db = test_db.of_scene() {
+      db.transaction_no_retry(tx => {
+        _ = tx.execute_and_count(lock)
+        _ = tasks.sleep(1s)
+        meanwhile()
+      })
+    }
+  })
+
+  expect replies[1].status() < 300
+  replies[0]
+}
+
+// Raises the revision and runs the two halves of an edit, in one transaction. Each of `callers` is
+// started in the second between them.
+pub fn during_edit(
+  first_half: [sql.Statement],
+  second_half: [sql.Statement],
+  callers: Size,
+  call: concurrent fn(Int) -> Reply,
+) -> List<Reply> {
+  replies = tasks.map_index(callers + 1, i => {
+    if i < callers {
+      _ = tasks.sleep(500ms)
+      return some(call(i))
+    }
+
+    with db.Pool = db.new_pool(), db.Db = test_db.of_scene() {
+      db.transaction_no_retry(tx => {
+        tx.execute("update master set revision = revision + 1")
+        for statement in first_half { tx.execute(statement) }
+        _ = tasks.sleep(1s)
+        for statement in second_half { tx.execute(statement) }
+      })
+    }
+
+    none
+  })
+
+  replies.filter_map(reply => copy reply)
+}

@@ -1,0 +1,56 @@
+// The plants, lines and variants that scenes start from, and short ways to refer to them.
+import server/scenarios { Reply, TestClient }
+import ../../samples { door, example_list }
+import ./calls {
+  add_line, add_line_staff, add_plant, add_variant, admin, put_options, save_master, with_filter,
+}
+
+// ## The door's harness
+
+// Saves the door's harness, and adds plant 1 with line 1. Its variant 1 has every option, and its
+// variant 2 has none. Returns one of its line staff.
+pub fn set_up_door() -> TestClient {
+  _ = save_master(0, door())
+  plant = add_plant("Ghent")
+  _ = add_line("North", plant)
+  _ = add_variant("Full", plant, ["central_lock", "mirror"])
+  _ = add_variant("Base", plant, [])
+  add_line_staff("ann", plant)
+}
+
+pub const full_table: Str = "/variants/1/lines/1/splices"
+
+// ## README.md's example
+
+// README.md's example, and then the plant Graz with line 2 and variant 3. Returns Ann, of Ghent.
+pub fn set_up_example() -> TestClient {
+  ghent = add_plant("Ghent")
+  _ = (add_line("North", ghent), save_master(0, example_list(400)))
+  _ = (add_variant("Base", ghent, []), add_variant("Comfort", ghent, ["mirror"]))
+  graz = add_plant("Graz")
+  _ = (add_line("South", graz), add_variant("Export", graz, ["mirror"]))
+  add_line_staff("ann", ghent)
+}
+
+pub fn base_table() -> Reply { admin().get("/variants/1/lines/1/splices") }
+
+pub fn comfort_w3(ann: TestClient) -> Reply {
+  ann.get(with_filter("/variants/2/lines/1/splices", `wire = "W3"`))
+}
+
+pub fn give_base(options: [Text]) { expect put_options(1, options).status() == 204 }
+
+// The items of an impact that alters W3, and of one that alters W1 or W2.
+pub const with_mirror_changed: List<Text> = ["2 1 1 1", "3 2 1 1"]
+pub const all_changed: List<Text> = ["1 1 1 1", "2 1 1 1", "3 2 1 1"]
+
+pub const loose_s1: Str = `{"code":"loose_end","splice":"S1"}`
+
+// ## Two plants, for a drawn list
+
+// Lines 1 and 2 are plant 1's, and line 3 is plant 2's.
+pub const line_ids: List<Int> = [1, 2, 3]
+
+pub fn plant_of_line(line: Int) -> Int {
+  if line == 3 { 2 } else { 1 }
+}
