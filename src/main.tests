@@ -18,14 +18,13 @@ import ./release_model
 import ./samples { door, door_with_lengths, example_list, needing, wire }
 import ./search_model
 import ./splice_table { Row }
-import ./scenes/helpers/by_hand { back_up, by_hand, during_edit, held_up, restore }
+import ./scenes/helpers/by_hand { back_up, by_hand, during_transaction, raise_revision, restore }
 import ./scenes/helpers/calls {
   add_account, add_copy, add_draft, add_engineer, add_line, add_line_staff, add_plant, add_variant,
   admin, admin_token, change_from, changes_in, draft_with, drafts_listed, edit_list, id_of,
   impact_items, impact_of, items_in, lengths_in, list_of, named, named_from, options_of, post_copy,
   post_line, post_variant, put_options, read_pages, refusal, release, release_with, revised,
-  revision_of, rows_in, rows_of, save_edited, save_master, seal_of, stamped, with_filter,
-  with_token,
+  revision_of, rows_in, rows_of, save_master, seal_of, stamped, with_filter, with_token,
 }
 import ./scenes/helpers/sites {
   all_changed, base_table, comfort_w3, full_table, give_base, line_ids, loose_s1, plant_of_line,
@@ -177,10 +176,10 @@ test "empty conditions may be written out in a save, and are left out when it's 
 
 test "a master list with a mistake is refused, and changes nothing" {
   with_server(() => {
-    stamp = save_master(0, door()).text_at("stamp")
+    stamp = save_master(door()).text_at("stamp")
     var list = door()
     list.wires.push(wire("W6", "S1", "X9"))
-    refused = save_master(1, list)
+    refused = save_master(list)
     expect refused.status() == 400 and refused.text_at("code") == "unknown_point"
     expect refused.text_at("error") == "Wire W6 ends in X9, which isn't a connector or a splice."
 
@@ -205,7 +204,7 @@ test "a master list with a mistake is refused, and changes nothing" {
 
 test "when two engineers save the same revision at once, one of them is told" {
   with_server(() => {
-    _ = save_master(0, door())
+    _ = save_master(door())
     var lists = [door(), door()]
     lists[0].wires.push(wire("W6", "X1", "X2"))
     lists[1].wires.push(wire("W7", "X3", "X4"))
@@ -221,7 +220,7 @@ test "when two engineers save the same revision at once, one of them is told" {
 
 test "a variant belongs to one plant, whose staff alone see it" {
   with_server(() => {
-    _ = save_master(0, door())
+    _ = save_master(door())
     (ghent, turin) = (add_plant("Ghent"), add_plant("Turin"))
     _ = add_variant("Base", ghent, [])
     _ = add_variant("Base", turin, ["mirror", "central_lock", "mirror"])
@@ -246,21 +245,21 @@ fn door_with_unused_option() -> MasterList {
 
 test "a variant only has options that the master list has" {
   with_server(() => {
-    _ = save_master(0, door_with_unused_option())
+    _ = save_master(door_with_unused_option())
     plant = add_plant("Ghent")
     expect post_variant("Base", plant, ["miror"]).text_at("code") == "unknown_option"
 
     base = add_variant("Base", plant, ["heater"])
     expect refusal(put_options(base, ["miror"])) == "400 unknown_option"
-    expect save_master(1, door()).text_at("error") == "A variant still has the option heater."
+    expect save_master(door()).text_at("error") == "A variant still has the option heater."
     expect put_options(base, ["mirror"]).status() == 204
-    expect save_master(1, door()).status() == 200
+    expect save_master(door()).int_at("revision") == 2
   })
 }
 
 test "an option can't be dropped and given to a variant at the same time" {
   with_server(() => {
-    _ = save_master(0, door_with_unused_option())
+    _ = save_master(door_with_unused_option())
     plant = add_plant("Ghent")
     without_heater = revised(1, door())
     statuses = tasks.map_index(2, i => {
@@ -294,7 +293,7 @@ test "a table follows the line, and each change to the master list or the option
 
     var list = door()
     list.wires[1].when.except_lines = [south]
-    _ = save_master(1, list)
+    _ = save_master(list)
     expect rows_in(ann.get(on_south)) == "S2:W1+W3 S2:W4 S2:W5"
     expect ann.get(full_table).int_at("count") == 6
 
@@ -318,7 +317,7 @@ test "the database refuses a change to the master list, unless its revision is r
       before = ann.get(full_table).body
       expect by_hand([change]) fails _
       expect ann.get(full_table).body == before
-      by_hand(["update master set revision = revision + 1", change])
+      by_hand([raise_revision(), change])
       expect ann.get(full_table).body != before
     }
 
@@ -328,7 +327,7 @@ test "the database refuses a change to the master list, unless its revision is r
 
 test "the database never gives a revision's number to a second list" {
   with_server(() => {
-    _ = save_master(0, door())
+    _ = save_master(door())
     expect by_hand(["update master set revision = revision", "delete from master_wire"]) fails _
     expect by_hand(["update master set revision = 0"]) fails _
     expect by_hand(["delete from master"]) fails _
@@ -340,11 +339,11 @@ test "after a backup is restored, no table comes from a list that was lost" {
   with_server(() => {
     ann = set_up_door()
     back_up()
-    _ = save_master(1, door_with_lengths(200))
+    _ = save_master(door_with_lengths(200))
     expect ann.get(full_table).int_at("items.0.length_mm") == 200
 
     restore()
-    expect save_master(1, door_with_lengths(300)).int_at("revision") == 2
+    expect save_master(door_with_lengths(300)).int_at("revision") == 2
     expect ann.get(full_table).int_at("items.0.length_mm") == 300
   })
 }
@@ -377,53 +376,54 @@ test "nothing is read or saved until a restore has given a table its index and i
 
 test "a copy of a list that a restore lost can't be saved over another edit" {
   with_server(() => {
-    _ = save_master(0, door())
+    _ = save_master(door())
     back_up()
-    _ = save_edited(admin().get("/master"), 410)
-    lost = admin().get("/master")
+    _ = edit_list("", list => list.wires[0].length_mm = 410)
+    lost = admin().get("/master").body
 
     restore()
-    expect save_edited(admin().get("/master"), 420).int_at("revision") == 2
-    expect save_edited(lost, 410).status() == 409
+    expect edit_list("", list => list.wires[0].length_mm = 420).int_at("revision") == 2
+    expect admin().put("/master", lost).status() == 409
     expect admin().get("/master").int_at("wires.0.length_mm") == 420
   })
-}
-
-fn save_example(revision: Int, stamp: Str?, length_mm: Length) -> Reply {
-  admin().put("/master", stamped(revision, stamp, example_list(length_mm)))
 }
 
 test "a save has to send both the current revision and its stamp" {
   with_server(() => {
     plant = add_plant("Ghent")
     _ = add_line("North", plant)
-    expect save_example(0, "another", 400).status() == 409
-    expect save_example(0, none, 400).status() == 200
+    expect admin().put("/master", stamped(0, "another", example_list(400))).status() == 409
+    expect admin().put("/master", stamped(0, none, example_list(400))).status() == 200
     _ = add_variant("Base", plant, [])
     first = admin().get("/master").text_at("stamp")
     back_up()
 
-    saved = save_example(1, first, 410)
+    saved = admin().put("/master", stamped(1, first, example_list(410)))
     lost = saved.text_at("stamp")
     expect saved.int_at("revision") == 2 and lost != first
-    for refused in [
-      save_example(2, first, 1),
-      save_example(1, lost, 1),
-      save_example(0, none, 1),
-      save_example(2, "", 1),
-      save_example(2, "not a stamp", 1),
+    other = example_list(1)
+    for stale in [
+      stamped(2, first, other),
+      stamped(1, lost, other),
+      stamped(0, none, other),
+      stamped(2, "", other),
+      stamped(2, "not a stamp", other),
     ] {
-      expect refused.status() == 409 and refused.text_at("code") == "stale_revision"
+      expect refusal(admin().put("/master", stale)) == "409 stale_revision"
     }
 
-    expect save_example(2, none, 1).status() == 400 and save_example(1, none, 1).status() == 400
+    for revision in [1, 2] {
+      expect admin().put("/master", stamped(revision, none, other)).status() == 400
+    }
+
     expect admin().get("/master").body == stamped(2, lost, example_list(410))
 
     restore()
-    again = save_example(1, first, 420)
+    again = admin().put("/master", stamped(1, first, example_list(420)))
     expect again.int_at("revision") == 2
     expect again.text_at("stamp") != first and again.text_at("stamp") != lost
-    expect save_example(2, lost, 410).text_at("code") == "stale_revision"
+    expect admin().put("/master", stamped(2, lost, example_list(410))).text_at("code")
+      == "stale_revision"
     table = admin().get("/variants/1/lines/1/splices")
     expect rows_in(table) == "X1:W1+W2" and table.int_at("items.0.length_mm") == 920
   })
@@ -446,7 +446,7 @@ test "a save is accepted just if it was made from the list that it replaces" (se
   set_time_limit(120s)
   with_server(() => {
     var rng = random.new(seed)
-    _ = save_master(0, door())
+    _ = save_master(door())
     back_up()
     var copies: List<Reply> = [admin().get("/master")]
     var current = 0, backed_up = 0
@@ -456,7 +456,7 @@ test "a save is accepted just if it was made from the list that it replaces" (se
     for _ in 0..20 {
       match drawn.pick(edit rng, steps) {
         :save => {
-          expect save_edited(copies[current], copies.size).status() == 200
+          expect edit_list("", list => list.wires[0].length_mm = copies.size).status() == 200
           current = copies.size
           copies.push(admin().get("/master"))
           expect copies[current].int_at("wires.0.length_mm") == current
@@ -473,8 +473,7 @@ test "a save is accepted just if it was made from the list that it replaces" (se
 
       for index, stale in copies {
         if index == current { continue }
-        refused = save_edited(stale, 999)
-        expect refused.status() == 409 and refused.text_at("code") == "stale_revision"
+        expect refusal(admin().put("/master", stale.body)) == "409 stale_revision"
       }
 
       expect admin().get("/master").body == copies[current].body
@@ -503,14 +502,11 @@ test "a table is worked out once, and then kept" {
 test "a stored list that's badly wired gives no table, and an engineer can still mend it" {
   with_server(() => {
     ann = set_up_door()
-    by_hand([
-      "update master set revision = revision + 1",
-      "update master_wire set to_point = 'S1' where name = 'W2'",
-    ])
+    by_hand([raise_revision(), "update master_wire set to_point = 'S1' where name = 'W2'"])
 
     expect ann.get(full_table).status() == 500
     expect admin().get("/master").text_at("wires.1.to") == "S1"
-    _ = save_master(2, door())
+    expect save_master(door()).int_at("revision") == 3
     expect ann.get(full_table).int_at("count") == 6
   })
 }
@@ -519,7 +515,7 @@ test "a stored list whose condition is too long to save still opens" {
   with_server(() => {
     ann = set_up_door()
     by_hand([
-      "update master set revision = revision + 1",
+      raise_revision(),
       "update master_wire set any_of = array_fill('mirror'::text, array[10001]) where name = 'W2'",
     ])
 
@@ -529,7 +525,7 @@ test "a stored list whose condition is too long to save still opens" {
     refused = admin().put("/master", read.body)
     expect refused.status() == 400 and refused.text_at("code") == "long_condition"
     expect refused.text_at("error").starts_with("Wire W2 ")
-    expect save_master(2, door()).status() == 200
+    expect save_master(door()).int_at("revision") == 3
   })
 }
 
@@ -559,14 +555,14 @@ test "a variant that can't be built gets no table, and is told which splice is a
     ann = set_up_door()
     var list = door()
     list.wires[3].when.all_of = ["mirror"]
-    _ = save_master(1, list)
+    _ = save_master(list)
     refused = ann.get("/variants/2/lines/1/splices")
     expect refused.status() == 409 and refused.text_at("code") == "loose_end"
     expect refused.text_at("error").starts_with("Splice S2 ")
     expect ann.get(full_table).status() == 200
 
     list.wires[3] = wire("W4", "S2", "S1")
-    _ = save_master(2, list)
+    _ = save_master(list)
     expect ann.get("/variants/2/lines/1/splices").text_at("code") == "closed_loop"
   })
 }
@@ -688,7 +684,7 @@ test "splices that are equally far along the board are ordered across it" {
     var list = door()
     list.splices[0].x_mm = 200
     list.splices[0].y_mm = 501
-    _ = save_master(1, list)
+    _ = save_master(list)
     expect rows_in(ann.get(full_table)) == "S2:W3 S2:W4 S2:W5 S1:W1 S1:W2 S1:W3"
   })
 }
@@ -726,7 +722,7 @@ test "a colour on a sheet can't run as a formula" {
     ann = set_up_door()
     var list = door()
     list.wires[0].colour = "=1+1"
-    _ = save_master(1, list)
+    _ = save_master(list)
     expect ann.get("{full_table}.csv").body.contains("'=1+1")
   })
 }
@@ -747,7 +743,7 @@ const spellings: List<Colour> = [
 
 // Variant 1's table then has the wires W1, W2 and so on, with these colours, from X1 to RED.
 fn set_up_colours(colours: [Colour]) -> TestClient {
-  _ = save_master(0, MasterList {
+  _ = save_master(MasterList {
     options: ["mirror"],
     connectors: [Point { name: "X1", x_mm: 0, y_mm: 0 }, Point { name: "RED", x_mm: 9, y_mm: 0 }],
     splices: [],
@@ -798,7 +794,7 @@ test "a colour only equals a connector that has its whole name" {
     var list = door()
     list.connectors.push(Point { name: "X100", x_mm: 0, y_mm: 0 })
     list.wires = [wire("W1", "X1", "X100", colour: "x10"), wire("W2", "X1", "X100", colour: "x100")]
-    _ = save_master(1, list)
+    _ = save_master(list)
     expect wires_in(ann.get(with_filter(full_table, "colour = connector"))) == "W2"
   })
 }
@@ -927,7 +923,7 @@ test "counts, pages and sheets agree with a plain model, as the harness and opti
 
     back_up()
     var list = drawn.draw_list(edit rng, line_ids)
-    var revision = save_master(0, list).int_at("revision")
+    var revision = save_master(list).int_at("revision")
     var models = List.filled_by(3, index => {
       (plant, options) = (1 + index / 2, drawn.some_of(edit rng, drawn.options, 2))
       ModelVariant { id: add_variant("Variant {index}", plant, options), plant, options }
@@ -950,7 +946,8 @@ test "counts, pages and sheets agree with a plain model, as the harness and opti
 
           back_up()
           list = drawn.draw_list(edit rng, line_ids)
-          revision = save_master(revision, list).int_at("revision")
+          revision += 1
+          expect save_master(list).int_at("revision") == revision
         }
         :new_options => {
           edit changed = models[rng.below(models.size)]
@@ -1009,7 +1006,7 @@ test "drafts have names of their own, and are listed in pages until they're disc
     eve = add_engineer("eve")
     made = eve.post("/drafts", named("A"))
     expect made.status() == 201 and made.body == `{"id":1}`
-    _ = save_master(1, example_list(410))
+    _ = save_master(example_list(410))
     _ = add_draft("B")
     expect refusal(eve.post("/drafts", named("A"))) == "409 name_taken"
     expect eve.post("/drafts", named(" ")).status() == 400
@@ -1146,12 +1143,12 @@ test "a table's changes are its rows as they're shown, in order of position" {
     draft = draft_with("A", list => for edit each in list.wires { each.length_mm = 7 })
     (changes, before) = (changes_in(draft, 1, 1), ann.get(full_table))
     expect changes.json_at("removed") == before.json_at("items")
-    _ = save_master(1, door_with_lengths(7))
+    _ = save_master(door_with_lengths(7))
     expect changes.json_at("added") == ann.get(full_table).json_at("items")
     expect changes_in(draft, 1, 1).body == `{"removed":[],"added":[]}`
 
     // A table that's missing gets 404 even if the draft conflicts.
-    _ = (save_master(2, door_with_lengths(8)), add_line("South", add_plant("Graz")))
+    _ = (save_master(door_with_lengths(8)), add_line("South", add_plant("Graz")))
     expect refusal(changes_in(draft, 1, 1)) == "409 edit_conflict"
     for (variant, line) in [(9, 1), (1, 9), (1, 2)] {
       expect changes_in(draft, variant, line).status() == 404
@@ -1336,7 +1333,13 @@ fn release_two_at_once() {
 // last time, and calls `meanwhile`.
 fn release_around(draft: Str, meanwhile: concurrent fn() -> Reply) -> Reply {
   seal = seal_of(draft)
-  held_up("lock table master_wire in share mode", () => release_with(draft, seal), meanwhile)
+  during_transaction(
+    ["lock table master_wire in share mode"],
+    [],
+    callers: 1,
+    _ => release_with(draft, seal),
+    meanwhile: () => { expect meanwhile().status() < 300 },
+  )[0]
 }
 
 // With no options at all, a variant's write and the release have no row of the list in common.
@@ -1348,7 +1351,7 @@ test "a release doesn't break a table that appears while it's being saved" {
     var list = example_list(400)
     list.options = []
     list.wires.truncate(2)
-    _ = save_master(0, list)
+    _ = save_master(list)
 
     draft = draft_with("A", drafted => drafted.wires.truncate(1))
     reply = release_around(draft, () => {
@@ -1732,7 +1735,7 @@ test "drafts and their copies are edited, discarded and released apart, as in a 
   with_server(() => {
     var rng = random.new(seed)
     _ = add_line("North", add_plant("Ghent"))
-    _ = save_master(0, drawn.draw_list(edit rng, [1]))
+    _ = save_master(drawn.draw_list(edit rng, [1]))
     var known = List<Modelled>()
     for step in 0..20 {
       if known.is_empty() { known.push(modelled(add_draft("New {step}"), list_of(""))) }
@@ -1893,7 +1896,7 @@ test "a release changes the list as a plain model does, and the tables as its im
     _ = (add_plant("Ghent"), add_plant("Turin"))
     for line in line_ids { _ = add_line("Line {line}", plant_of_line(line)) }
     base = drawn.draw_list(edit rng, line_ids)
-    _ = save_master(0, base)
+    _ = save_master(base)
     for index in 0..3 {
       _ = add_variant("Variant {index}", 1 + index / 2, drawn.some_of(edit rng, drawn.options, 2))
     }
@@ -2056,7 +2059,7 @@ test "a change of options is refused just if it would take a working table from 
       }))
     }
 
-    _ = (save_master(0, list), add_variant("Changing", 1, []))
+    _ = (save_master(list), add_variant("Changing", 1, []))
     for step in 0..8 {
       wanted = drawn.some_of(edit rng, drawn.options, 2)
       (was, before) = (options_of(1), has_tables(1))
@@ -2073,7 +2076,7 @@ test "a change of options is refused just if it would take a working table from 
 }
 
 fn spoil_by_hand(statement: sql.Statement) {
-  by_hand(["update master set revision = revision + 1", statement])
+  by_hand([raise_revision(), statement])
   expect base_table().status() == 500
 }
 
@@ -2101,6 +2104,15 @@ test "an impact's limits apply to the variant's own tables, after the other refu
 
 type Rival = harmless_save | save | release | new_line
 
+fn Rival.call(self, draft: Str) -> Reply {
+  match self {
+    :harmless_save => edit_list("", list => list.wires[1].length_mm = 510)
+    :save => edit_list("", list => list.wires[1].when = needing("heater"))
+    :release => release(draft)
+    :new_line => post_line("East", 1)
+  }
+}
+
 // Each rival but the first gives Base a table that needs `heater`. It comes when the change has
 // been tried, and is waiting to be written.
 test "a change of options doesn't take a table that comes to need them while it's being saved" {
@@ -2118,16 +2130,13 @@ test "a change of options doesn't take a table that comes to need them while it'
     })
 
     draft = draft_with("A", list => list.wires[1].when = needing("heater"))
-    reply = held_up(
-      "lock table variant in share mode",
-      () => put_options(1, []),
-      () => match rival {
-        :harmless_save => edit_list("", list => list.wires[1].length_mm = 510)
-        :save => edit_list("", list => list.wires[1].when = needing("heater"))
-        :release => release(draft)
-        :new_line => post_line("East", 1)
-      },
-    )
+    reply = during_transaction(
+      ["lock table variant in share mode"],
+      [],
+      callers: 1,
+      _ => put_options(1, []),
+      meanwhile: () => { expect rival.call(draft).status() < 300 },
+    )[0]
 
     if rival is :harmless_save {
       expect reply.status() == 204 and options_of(1) == []
@@ -2187,20 +2196,22 @@ fn reload_the_wires_by_hand() {
   after.wires[0].length_mm = 440
   list_at = Map.of_pairs([(revision, before), (revision + 1, after)])
 
-  replies = during_edit(
+  replies = during_transaction(
     [
+      raise_revision(),
       "create temp table w on commit drop as select * from master_wire",
       "update w set length_mm = 440 where name = 'W1'",
       "truncate master_wire",
     ],
     ["insert into master_wire select * from w"],
-    4,
+    callers: 4,
     i => match i {
       0 => admin().get("/variants/2/lines/1/splices")
       1 => admin().get("/variants/1/lines/1/splices.csv")
       2 => admin().get("/master")
       else => admin().post("/drafts", named("Meanwhile"))
     },
+    meanwhile: () => {},
   )
 
   [comfort, sheet, master, draft] = replies else panic("there are four")
@@ -2293,7 +2304,14 @@ test "whatever reads the master list during an edit by hand gets all of it, or i
     _ = draft_with("A", list => list.wires[2].length_mm = 300)
     back_up()
     readers = ListReader.all
-    replies = during_edit(first_half, second_half, readers.size, i => readers[i].call("During"))
+    replies = during_transaction(
+      [raise_revision()] + first_half,
+      second_half,
+      callers: readers.size,
+      i => readers[i].call("During"),
+      meanwhile: () => {},
+    )
+
     for i, reader in readers {
       later = reader.call("After")
       expect later.status() < 300
@@ -2331,7 +2349,7 @@ test "stations that share an account all get their turn" {
 
 fn with_master_list(scene: fn()) {
   with_server(() => {
-    _ = save_master(0, door())
+    _ = save_master(door())
     scene()
   })
 }
@@ -2427,8 +2445,8 @@ test "line staff can't tell what the master list says of another plant's line" {
     _ = worlds.secretly_either(
       owner: add_line_staff("bo", turin),
       outsiders: [ann, anonymous()],
-      () => save_master(1, with_extra),
-      () => save_master(1, with_loose_end),
+      () => save_master(with_extra),
+      () => save_master(with_loose_end),
     )
 
     worlds.also_get(tables_to_try())

@@ -5,6 +5,9 @@ import server/db
 import server/scenarios { Reply }
 import server/test_db
 
+// An edit of the master list has to begin with this.
+pub fn raise_revision() -> sql.Statement { "update master set revision = revision + 1" }
+
 // Runs them in one transaction.
 pub fn by_hand(statements: [sql.Statement]) {
   with db.Pool = db.new_pool(), db.Db = test_db.of_scene() {
@@ -38,38 +41,15 @@ pub fn restore() {
   ])
 }
 
-// Starts `call`, and calls `meanwhile` while that's waiting for `lock`.
-pub fn held_up(
-  lock: sql.Statement,
-  call: concurrent fn() -> Reply,
-  meanwhile: concurrent fn() -> Reply,
-) -> Reply {
-  replies = tasks.map_index(2, i => {
-    if i == 0 {
-      _ = tasks.sleep(500ms)
-      return call()
-    }
-
-    with db.Pool = db.new_pool(), db.Db = test_db.of_scene() {
-      db.transaction_no_retry(tx => {
-        _ = tx.execute_and_count(lock)
-        _ = tasks.sleep(1s)
-        meanwhile()
-      })
-    }
-  })
-
-  expect replies[1].status() < 300
-  replies[0]
-}
-
-// Raises the revision and runs the two halves of an edit, in one transaction. Each of `callers` is
-// started in the second between them.
-pub fn during_edit(
-  first_half: [sql.Statement],
-  second_half: [sql.Statement],
+// Runs `first` and `last` in one transaction, and holds it open between them. In that pause, each
+// of `callers` is started, and half a second later `meanwhile` is called. Returns the callers'
+// replies.
+pub fn during_transaction(
+  first: [sql.Statement],
+  last: [sql.Statement],
   callers: Size,
   call: concurrent fn(Int) -> Reply,
+  meanwhile: concurrent fn(),
 ) -> List<Reply> {
   replies = tasks.map_index(callers + 1, i => {
     if i < callers {
@@ -79,10 +59,10 @@ pub fn during_edit(
 
     with db.Pool = db.new_pool(), db.Db = test_db.of_scene() {
       db.transaction_no_retry(tx => {
-        tx.execute("update master set revision = revision + 1")
-        for statement in first_half { tx.execute(statement) }
+        for statement in first { _ = tx.execute_and_count(statement) }
         _ = tasks.sleep(1s)
-        for statement in second_half { tx.execute(statement) }
+        meanwhile()
+        for statement in last { tx.execute(statement) }
       })
     }
 

@@ -70,26 +70,16 @@ pub fn put_options(variant: Int, options: [Text]) -> Reply {
 
 // ## The master list, and a draft's list
 
+// The body of a save, which is also how that list should read back.
 pub fn stamped(revision: Int, stamp: Str?, list: MasterList) -> Text {
   member = if stamp is some(text) { `"stamp":` + "{json.quote(text)}," } else { "" }
   `{"revision":` + "{revision}," + member + json.encode(list)[1..].replace(`,"when":{}`, "")
 }
 
-// This has the current stamp, unless it's a first save.
+// The same with the master list's current stamp, or with none if it's a first save.
 pub fn revised(revision: Int, list: MasterList) -> Text {
   if revision == 0 { return stamped(0, none, list) }
   stamped(revision, admin().get("/master").text_at("stamp"), list)
-}
-
-pub fn save_master(revision: Int, list: MasterList) -> Reply {
-  admin().put("/master", revised(revision, list))
-}
-
-// Saves `read`, a reply to `GET /master`, with another length for the first wire.
-pub fn save_edited(read: Reply, length_mm: Int) -> Reply {
-  was = `"length_mm":` + read.json_at("wires.0.length_mm")
-  (before, some(after)) = read.body.cut_text(was) else panic("the reply has no spaces")
-  admin().put("/master", before + `"length_mm":` + "{length_mm}" + after)
 }
 
 // The list that `owner` has, which is a draft's path, or "" for the master list.
@@ -106,6 +96,9 @@ pub fn edit_list(owner: Str, change: fn(edit MasterList)) -> Reply {
   change(edit list)
   admin().put("{owner}/master", stamped(read.int_at("revision"), read.text_at("stamp"), list))
 }
+
+// Replaces the master list, whatever it has now.
+pub fn save_master(list: MasterList) -> Reply { edit_list("", saved => saved = list) }
 
 pub fn lengths_in(list: MasterList) -> Text {
   list.wires.map(each => "{each.name}={each.length_mm}").join(" ")

@@ -10,7 +10,7 @@ import ./calls {
 // Saves the door's harness, and adds plant 1 with line 1. Its variant 1 has every option, and its
 // variant 2 has none. Returns one of its line staff.
 pub fn set_up_door() -> TestClient {
-  _ = save_master(0, door())
+  _ = save_master(door())
   plant = add_plant("Ghent")
   _ = add_line("North", plant)
   _ = add_variant("Full", plant, ["central_lock", "mirror"])
@@ -25,7 +25,7 @@ pub const full_table: Str = "/variants/1/lines/1/splices"
 // README.md's example, and then the plant Graz with line 2 and variant 3. Returns Ann, of Ghent.
 pub fn set_up_example() -> TestClient {
   ghent = add_plant("Ghent")
-  _ = (add_line("North", ghent), save_master(0, example_list(400)))
+  _ = (add_line("North", ghent), save_master(example_list(400)))
   _ = (add_variant("Base", ghent, []), add_variant("Comfort", ghent, ["mirror"]))
   graz = add_plant("Graz")
   _ = (add_line("South", graz), add_variant("Export", graz, ["mirror"]))
