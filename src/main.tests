@@ -27,8 +27,8 @@ import ./scenes/helpers/calls {
   revision_of, rows_in, rows_of, save_master, seal_of, stamped, with_filter, with_token,
 }
 import ./scenes/helpers/sites {
-  all_changed, base_table, comfort_w3, full_table, give_base, line_ids, loose_s1, plant_of_line,
-  set_up_door, set_up_example, with_mirror_changed,
+  add_heater, all_changed, base_table, comfort_w3, full_table, give_base, line_ids, loose_s1,
+  plant_of_line, set_up_door, set_up_example, with_mirror_changed,
 }
 
 with scenarios
@@ -1160,173 +1160,188 @@ test "a table's changes are its rows as they're shown, in order of position" {
 
 // ## Release
 
-test "drafts are prepared side by side, tried and released" {
-  set_time_limit(120s)
+test "a saved draft outlasts a restart, and isn't yet in any table" {
   with_server(() => {
     ann = set_up_example()
-    a = draft_and_save(ann)
-    seal_of_a = see_the_impact(a)
-    b = refuse_to_break_a_table(seal_of_a)
-    release_two_in_turn(a, seal_of_a)
-    release_one_of_two_that_conflict(b)
-    refuse_what_a_save_would()
-    release_past_a_refused_table()
-    release_two_at_once()
-    try_a_second_way(ann)
-    rename_in_three_drafts()
-    rename_what_a_save_removes()
-    change_options_from_stale_reads()
-    keep_an_option_that_a_table_needs()
-    expect edit_list("", _ => {}).int_at("revision") == 17
-    reload_the_wires_by_hand()
+    a = add_draft("A")
+    expect admin().get("/drafts").json_at("items") == `[{"id":1,"name":"A","base_revision":1}]`
+    expect refusal(admin().post("/drafts", named("A"))) == "409 name_taken"
+    stamp = admin().get("{a}/master").text_at("stamp")
+    expect admin().get("{a}/master").body == stamped(1, stamp, list_of(""))
+    expect stamp != admin().get("/master").text_at("stamp")
+    expect impact_of(a).int_at("tables") == 3 and impact_items(a) == []
+
+    var list = example_list(400)
+    list.wires[2].length_mm = 300
+    body = stamped(1, stamp, list)
+    expect admin().put("{a}/master", body).int_at("revision") == 2
+    expect refusal(admin().put("{a}/master", body)) == "409 stale_revision"
+    expect refusal(admin().put("/master", admin().get("{a}/master").body)) == "409 stale_revision"
+
+    kill()
+    start([])
+    expect list_of(a) == list
+    comfort = comfort_w3(ann)
+    expect comfort.int_at("revision") == 1 and comfort.int_at("items.0.length_mm") == 250
   })
 }
 
-fn draft_and_save(ann: TestClient) -> Text {
-  a = add_draft("A")
-  expect admin().get("/drafts").json_at("items") == `[{"id":1,"name":"A","base_revision":1}]`
-  expect refusal(admin().post("/drafts", named("A"))) == "409 name_taken"
-  stamp = admin().get("{a}/master").text_at("stamp")
-  expect admin().get("{a}/master").body == stamped(1, stamp, list_of(""))
-  expect stamp != admin().get("/master").text_at("stamp")
-  expect impact_of(a).int_at("tables") == 3 and impact_items(a) == []
-
-  var list = example_list(400)
-  list.wires[2].length_mm = 300
-  body = stamped(1, stamp, list)
-  expect admin().put("{a}/master", body).int_at("revision") == 2
-  expect refusal(admin().put("{a}/master", body)) == "409 stale_revision"
-  expect refusal(admin().put("/master", admin().get("{a}/master").body)) == "409 stale_revision"
-
-  for refused in [
-    ann.post("/drafts", named("Mine")),
-    ann.get("/drafts"),
-    ann.delete(a),
-    ann.get("{a}/master"),
-    ann.put("{a}/master", admin().get("{a}/master").body),
-    ann.get("{a}/impact"),
-    ann.get("{a}/variants/2/lines/1/changes"),
-    ann.post("{a}/release", json.object().put("seal", seal_of(a)).finish()),
-  ] {
-    expect refused.status() == 403
-  }
-
-  kill()
-  start([])
-  expect list_of(a) == list
-  comfort = comfort_w3(ann)
-  expect comfort.int_at("revision") == 1 and comfort.int_at("items.0.length_mm") == 250
-  a
-}
-
-fn see_the_impact(a: Str) -> Text {
-  expect impact_of(a).int_at("tables") == 3 and impact_items(a) == with_mirror_changed
-  w3 = admin().get("/variants/2/lines/1/splices").json_at("items.2")
-  expect w3.contains(`"wire":"W3"`) and w3.contains(`"length_mm":250`)
-  expect changes_in(a, 2, 1).body
-    == `{"removed":[` + w3 + `],"added":[` + w3.replace("250", "300") + "]}"
-  expect changes_in(a, 1, 1).body == `{"removed":[],"added":[]}`
-  expect changes_in(a, 3, 1).status() == 404
-  seal_of(a)
-}
-
-fn refuse_to_break_a_table(seal_of_a: Str) -> Text {
-  b = draft_with("B", list => list.wires[1].when = needing("mirror"))
-  expect impact_items(b) == ["1 1 1 0 after {loose_s1}"]
-  expect refusal(release(b)) == "409 breaks_tables"
-
-  give_base(["mirror"])
-  expect impact_items(b) == []
-  last = seal_of(b)
-  give_base([])
-  expect refusal(release_with(b, last)) == "409 stale_impact"
-  expect refusal(release_with(b, seal_of_a)) == "409 stale_impact"
-  expect admin().get("/master").int_at("revision") == 1
-  expect admin().get("/drafts").text_at("items.1.name") == "B"
-  b
-}
-
-fn release_two_in_turn(a: Str, seal_of_a: Str) {
-  c = draft_with("C", list => {
-    list.wires[0].length_mm = 410
-    list.options.push("heater")
-    list.wires.push(wire("W4", "S1", "X3", 250, 0.5, "black", needing("heater")))
+test "line staff may use none of a draft's routes" {
+  with_server(() => {
+    ann = set_up_example()
+    a = draft_with("A", list => list.wires[2].length_mm = 300)
+    for refused in [
+      ann.post("/drafts", named("Mine")),
+      ann.get("/drafts"),
+      ann.delete(a),
+      ann.get("{a}/master"),
+      ann.put("{a}/master", admin().get("{a}/master").body),
+      ann.get("{a}/impact"),
+      ann.get("{a}/variants/2/lines/1/changes"),
+      ann.post("{a}/release", json.object().put("seal", seal_of(a)).finish()),
+    ] {
+      expect refused.status() == 403
+    }
   })
-
-  expect impact_items(c) == all_changed
-  expect release(c).body == `{"revision":2,"stamp":` + admin().get("/master").json_at("stamp") + "}"
-  expect admin().get("{c}/master").status() == 404 and release_with(c, "").status() == 404
-  expect base_table().int_at("items.0.length_mm") == 910
-  expect refusal(release_with(a, seal_of_a)) == "409 stale_impact"
-
-  give_base(["heater"])
-  expect list_of(a).options == ["mirror"]
-  expect admin().put("{a}/master", admin().get("{a}/master").body).status() == 200
-  expect impact_items(a) == with_mirror_changed and release(a).int_at("revision") == 3
-  expect list_of("").options == ["mirror", "heater"]
-  expect lengths_in(list_of("")) == "W1=410 W2=500 W3=300 W4=250"
 }
 
-fn release_one_of_two_that_conflict(b: Str) {
-  d = draft_with("D", list => list.wires[1].length_mm = 510)
-  e = draft_with("E", list => list.wires[1].colour = "BLUE")
-  f = draft_with("F", list => {
-    list.wires[1].length_mm = 510
-    list.wires.reverse()
+test "a longer wire is one row removed and one added, in each table that has it" {
+  with_server(() => {
+    _ = set_up_example()
+    a = draft_with("A", list => list.wires[2].length_mm = 300)
+    expect impact_of(a).int_at("tables") == 3 and impact_items(a) == with_mirror_changed
+    w3 = admin().get("/variants/2/lines/1/splices").json_at("items.2")
+    expect w3.contains(`"wire":"W3"`) and w3.contains(`"length_mm":250`)
+    expect changes_in(a, 2, 1).body
+      == `{"removed":[` + w3 + `],"added":[` + w3.replace("250", "300") + "]}"
+    expect changes_in(a, 1, 1).body == `{"removed":[],"added":[]}`
+    expect changes_in(a, 3, 1).status() == 404
   })
-
-  expect impact_items(e) == all_changed and release(d).int_at("revision") == 4
-  for refused in [impact_of(e), impact_of(b)] {
-    expect refusal(refused) == "409 edit_conflict"
-    expect refused.text_at("error")
-      == "The draft and the master list have both changed the wire W2."
-  }
-
-  expect impact_items(f) == [] and release(f).int_at("revision") == 5
-  expect lengths_in(list_of("")) == "W1=410 W2=510 W3=300 W4=250"
-  expect admin().delete(b).status() == 204 and admin().delete(e).status() == 204
-  expect admin().get("/drafts").int_at("items.size") == 0
 }
 
-fn refuse_what_a_save_would() {
-  _ = edit_list("", list => list.connectors.push(Point { name: "X4", x_mm: 0, y_mm: 0 }))
-  g = draft_with("G", list => list.wires.push(wire("W5", "X1", "X4")))
-  expect edit_list("", list => list.connectors.truncate(3)).int_at("revision") == 7
-  expect refusal(impact_of(g)) == "400 unknown_point"
+test "a draft that breaks a table isn't released, even with a seal from when it didn't" {
+  with_server(() => {
+    _ = set_up_example()
+    seal_of_a = seal_of(draft_with("A", list => list.wires[2].length_mm = 300))
+    b = draft_with("B", list => list.wires[1].when = needing("mirror"))
+    expect impact_items(b) == ["1 1 1 0 after {loose_s1}"]
+    expect refusal(release(b)) == "409 breaks_tables"
 
-  h = draft_with("H", list => {
-    list.options = ["mirror"]
-    list.wires.truncate(3)
+    give_base(["mirror"])
+    expect impact_items(b) == []
+    last = seal_of(b)
+    give_base([])
+    expect refusal(release_with(b, last)) == "409 stale_impact"
+    expect refusal(release_with(b, seal_of_a)) == "409 stale_impact"
+    expect admin().get("/master").int_at("revision") == 1
+    expect admin().get("/drafts").text_at("items.1.name") == "B"
   })
-
-  expect refusal(impact_of(h)) == "409 option_in_use"
 }
 
-fn release_past_a_refused_table() {
-  give_base([])
-  expect edit_list("", list => list.wires[1].when = needing("mirror")).int_at("revision") == 8
-  expect refusal(base_table()) == "409 loose_end"
-  j = draft_with("J", list => list.wires[2].length_mm = 320)
-  expect impact_items(j) == with_mirror_changed and release(j).int_at("revision") == 9
+test "two drafts are released in turn, and the second keeps the first's changes" {
+  with_server(() => {
+    _ = set_up_example()
+    a = draft_with("A", list => list.wires[2].length_mm = 300)
+    seal_of_a = seal_of(a)
+    c = draft_with("C", list => {
+      list.wires[0].length_mm = 410
+      list.options.push("heater")
+      list.wires.push(wire("W4", "S1", "X3", 250, 0.5, "black", needing("heater")))
+    })
 
-  k = draft_with("K", list => list.wires[1].when = Condition {})
-  expect impact_items(k) == ["1 1 0 1 before {loose_s1}"] and release(k).status() == 200
-  expect rows_in(base_table()) == "X1:W1+W2" and base_table().int_at("items.0.length_mm") == 920
+    expect impact_items(c) == all_changed
+    expect release(c).body
+      == `{"revision":2,"stamp":` + admin().get("/master").json_at("stamp") + "}"
+    expect admin().get("{c}/master").status() == 404 and release_with(c, "").status() == 404
+    expect base_table().int_at("items.0.length_mm") == 910
+    expect refusal(release_with(a, seal_of_a)) == "409 stale_impact"
+
+    give_base(["heater"])
+    expect list_of(a).options == ["mirror"]
+    expect admin().put("{a}/master", admin().get("{a}/master").body).status() == 200
+    expect impact_items(a) == with_mirror_changed and release(a).int_at("revision") == 3
+    expect list_of("").options == ["mirror", "heater"]
+    expect lengths_in(list_of("")) == "W1=410 W2=500 W3=300 W4=250"
+  })
 }
 
-fn release_two_at_once() {
-  both = [
-    draft_with("L", list => list.wires[0].length_mm = 420),
-    draft_with("M", list => list.wires[2].length_mm = 330),
-  ]
+test "a release leaves a conflict in each draft that changed its wire another way" {
+  with_server(() => {
+    _ = set_up_example()
+    b = draft_with("B", list => list.wires[1].when = needing("mirror"))
+    add_heater()
+    give_base(["heater"])
+    d = draft_with("D", list => list.wires[1].length_mm = 510)
+    e = draft_with("E", list => list.wires[1].colour = "BLUE")
+    f = draft_with("F", list => {
+      list.wires[1].length_mm = 510
+      list.wires.reverse()
+    })
 
-  seals = both.map(draft => seal_of(draft))
-  replies = tasks.map_index(2, i => release_with(both[i], seals[i]))
-  winner = replies.find_where(reply => reply.status() == 200) else panic("neither was released")
-  expect replies[winner].int_at("revision") == 11
-  expect refusal(replies[1 - winner]) == "409 stale_impact"
-  expect release(both[1 - winner]).int_at("revision") == 12
-  expect lengths_in(list_of("")) == "W1=420 W2=510 W3=330 W4=250"
+    expect impact_items(e) == all_changed and release(d).int_at("revision") == 3
+    for refused in [impact_of(e), impact_of(b)] {
+      expect refusal(refused) == "409 edit_conflict"
+      expect refused.text_at("error")
+        == "The draft and the master list have both changed the wire W2."
+    }
+
+    expect impact_items(f) == [] and release(f).int_at("revision") == 4
+    expect lengths_in(list_of("")) == "W1=400 W2=510 W3=250 W4=250"
+    expect admin().delete(b).status() == 204 and admin().delete(e).status() == 204
+    expect admin().get("/drafts").int_at("items.size") == 0
+  })
+}
+
+test "an impact is refused if its list lacks a wire's end, or an option that's in use" {
+  with_server(() => {
+    _ = set_up_example()
+    add_heater()
+    give_base(["heater"])
+    _ = edit_list("", list => list.connectors.push(Point { name: "X4", x_mm: 0, y_mm: 0 }))
+    g = draft_with("G", list => list.wires.push(wire("W5", "X1", "X4")))
+    expect edit_list("", list => list.connectors.truncate(3)).int_at("revision") == 4
+    expect refusal(impact_of(g)) == "400 unknown_point"
+
+    h = draft_with("H", list => {
+      list.options = ["mirror"]
+      list.wires.truncate(3)
+    })
+
+    expect refusal(impact_of(h)) == "409 option_in_use"
+    expect drafts_listed() == "G@3 H@4"
+  })
+}
+
+test "a table that's refused already doesn't stop a release, and one can mend it" {
+  with_server(() => {
+    _ = set_up_example()
+    expect edit_list("", list => list.wires[1].when = needing("mirror")).int_at("revision") == 2
+    expect refusal(base_table()) == "409 loose_end"
+    j = draft_with("J", list => list.wires[2].length_mm = 320)
+    expect impact_items(j) == with_mirror_changed and release(j).int_at("revision") == 3
+
+    k = draft_with("K", list => list.wires[1].when = Condition {})
+    expect impact_items(k) == ["1 1 0 1 before {loose_s1}"] and release(k).status() == 200
+    expect rows_in(base_table()) == "X1:W1+W2" and base_table().int_at("items.0.length_mm") == 900
+  })
+}
+
+test "of two releases at the same time, one is told, and can then be made" {
+  with_server(() => {
+    _ = set_up_example()
+    both = [
+      draft_with("L", list => list.wires[0].length_mm = 420),
+      draft_with("M", list => list.wires[2].length_mm = 330),
+    ]
+
+    seals = both.map(draft => seal_of(draft))
+    replies = tasks.map_index(2, i => release_with(both[i], seals[i]))
+    winner = replies.find_where(reply => reply.status() == 200) else panic("neither was released")
+    expect replies[winner].int_at("revision") == 2
+    expect refusal(replies[1 - winner]) == "409 stale_impact"
+    expect release(both[1 - winner]).int_at("revision") == 3
+    expect lengths_in(list_of("")) == "W1=420 W2=500 W3=330"
+  })
 }
 
 // Holds the release up at its first write to the wires, by when it has checked its seal for the
@@ -1494,93 +1509,111 @@ test "line staff are sent the same bytes after a draft is made, saved, tried and
 
 const w1_and_w3_changed: List<Text> = ["1 1 1 1", "2 1 2 2", "3 2 2 2"]
 
-// This goes on from `release_two_at_once`.
-fn try_a_second_way(ann: TestClient) {
-  expect drafts_listed() == "G@6 H@7"
-  discard_all_drafts()
-
-  (n, p) = copy_a_draft(ann)
-  edit_the_copy(n, p)
-  q = copy_the_copy(p)
-  refuse_bad_copies(ann, p, q)
-  copy_what_cannot_be_released()
-
-  expect release(q).int_at("revision") == 13
-  expect rows_in(base_table()) == "X1:W1+W2" and base_table().int_at("items.0.length_mm") == 940
-  expect comfort_w3(ann).int_at("items.0.length_mm") == 340
-  expect drafts_listed() == "N@12" and list_of(n).wires[0].length_mm == 420
-  expect impact_items(n) == []
-}
-
-fn copy_a_draft(ann: TestClient) -> (Text, Text) {
+// Takes the master list to revision 2, and adds a draft N in which W3 is longer. Returns its path.
+fn add_original() -> Text {
+  add_heater()
   n = draft_with("N", list => list.wires[2].length_mm = 335)
   expect edit_list(n, list => list.wires[2].length_mm = 340).int_at("revision") == 3
-  (original, seal) = (admin().get("{n}/master"), seal_of(n))
-
-  p = add_copy("P", n)
-  expect drafts_listed() == "N@12 P@12"
-  stamp = admin().get("{p}/master").text_at("stamp")
-  expect admin().get("{p}/master").body == stamped(1, stamp, list_of(n))
-  expect list_of(p).wires[2].length_mm == 340 and stamp != original.text_at("stamp")
-  expect impact_items(p) == with_mirror_changed
-
-  expect admin().get("{n}/master").body == original.body and seal_of(n) == seal
-  comfort = comfort_w3(ann)
-  expect comfort.int_at("revision") == 12 and comfort.int_at("items.0.length_mm") == 330
-  (n, p)
+  n
 }
 
-fn edit_the_copy(n: Str, p: Str) {
-  expect edit_list(p, list => list.wires[0].length_mm = 430).int_at("revision") == 2
-  expect list_of(n).wires[0].length_mm == 420
-  expect impact_items(p) == w1_and_w3_changed
-  expect refusal(admin().put("{p}/master", admin().get("{n}/master").body)) == "409 stale_revision"
-  expect refusal(release_with(p, seal_of(n))) == "409 stale_impact"
-}
+test "a copy starts with its original's list, and changes nothing else" {
+  with_server(() => {
+    ann = set_up_example()
+    n = add_original()
+    (original, seal) = (admin().get("{n}/master"), seal_of(n))
 
-fn copy_the_copy(p: Str) -> Text {
-  q = add_copy("Q", p)
-  expect admin().delete(p).status() == 204
-  kill()
-  start([])
-  expect revision_of(q) == 1 and lengths_in(list_of(q)) == "W1=430 W2=510 W3=340 W4=250"
-  expect impact_items(q) == w1_and_w3_changed
-  q
-}
+    p = add_copy("P", n)
+    expect drafts_listed() == "N@2 P@2"
+    stamp = admin().get("{p}/master").text_at("stamp")
+    expect admin().get("{p}/master").body == stamped(1, stamp, list_of(n))
+    expect list_of(p).wires[2].length_mm == 340 and stamp != original.text_at("stamp")
+    expect impact_items(p) == with_mirror_changed
 
-fn refuse_bad_copies(ann: TestClient, discarded: Str, q: Str) {
-  for name in ["R", "N"] {
-    expect refusal(post_copy(name, discarded)) == "400 unknown_draft"
-  }
-
-  expect refusal(post_copy("N", q)) == "409 name_taken"
-  for from in [`"Q"`, json.quote(id_of(q)), "{id_of(q)}.5", "true", "[]", "1e30"] {
-    expect admin().post("/drafts", named_from("R", from)).status() == 400
-  }
-
-  for from in ["0", "-1", "{Int.max_value()}"] {
-    expect refusal(admin().post("/drafts", named_from("R", from))) == "400 unknown_draft"
-  }
-
-  expect ann.post("/drafts", named_from("R", id_of(q))).status() == 403
-  expect drafts_listed() == "N@12 Q@12"
-}
-
-fn copy_what_cannot_be_released() {
-  made = admin().post("/drafts", named_from("R", "null"))
-  r = "/drafts/{made.int_at("id")}"
-  expect made.status() == 201 and list_of(r).wires[2].length_mm == 330
-  saved = edit_list(r, list => {
-    list.options = ["heater"]
-    _ = list.wires.remove(2)
-    list.wires.reverse()
+    expect admin().get("{n}/master").body == original.body and seal_of(n) == seal
+    comfort = comfort_w3(ann)
+    expect comfort.int_at("revision") == 2 and comfort.int_at("items.0.length_mm") == 250
   })
+}
 
-  expect saved.status() == 200
-  s = add_copy("S", r)
-  expect lengths_in(list_of(s)) == "W4=250 W2=510 W1=420"
-  expect refusal(impact_of(s)) == "409 option_in_use"
-  expect admin().delete(r).status() == 204 and admin().delete(s).status() == 204
+test "a copy has saves and seals of its own" {
+  with_server(() => {
+    _ = set_up_example()
+    n = add_original()
+    p = add_copy("P", n)
+    expect edit_list(p, list => list.wires[0].length_mm = 430).int_at("revision") == 2
+    expect list_of(n).wires[0].length_mm == 400
+    expect impact_items(p) == w1_and_w3_changed
+    expect refusal(admin().put("{p}/master", admin().get("{n}/master").body))
+      == "409 stale_revision"
+    expect refusal(release_with(p, seal_of(n))) == "409 stale_impact"
+  })
+}
+
+test "a copy of a copy outlasts its original, and its release leaves other drafts alone" {
+  with_server(() => {
+    ann = set_up_example()
+    n = add_original()
+    p = add_copy("P", n)
+    _ = edit_list(p, list => list.wires[0].length_mm = 430)
+    q = add_copy("Q", p)
+    expect admin().delete(p).status() == 204
+    kill()
+    start([])
+    expect revision_of(q) == 1 and lengths_in(list_of(q)) == "W1=430 W2=500 W3=340 W4=250"
+    expect impact_items(q) == w1_and_w3_changed
+
+    expect release(q).int_at("revision") == 3
+    expect rows_in(base_table()) == "X1:W1+W2" and base_table().int_at("items.0.length_mm") == 930
+    expect comfort_w3(ann).int_at("items.0.length_mm") == 340
+    expect drafts_listed() == "N@2" and list_of(n).wires[0].length_mm == 400
+    expect impact_items(n) == []
+  })
+}
+
+test "a copy needs a draft that exists, a name of its own and an engineer" {
+  with_server(() => {
+    ann = set_up_example()
+    discarded = add_copy("P", add_original())
+    q = add_copy("Q", discarded)
+    expect admin().delete(discarded).status() == 204
+    for name in ["R", "N"] {
+      expect refusal(post_copy(name, discarded)) == "400 unknown_draft"
+    }
+
+    expect refusal(post_copy("N", q)) == "409 name_taken"
+    for from in [`"Q"`, json.quote(id_of(q)), "{id_of(q)}.5", "true", "[]", "1e30"] {
+      expect admin().post("/drafts", named_from("R", from)).status() == 400
+    }
+
+    for from in ["0", "-1", "{Int.max_value()}"] {
+      expect refusal(admin().post("/drafts", named_from("R", from))) == "400 unknown_draft"
+    }
+
+    expect ann.post("/drafts", named_from("R", id_of(q))).status() == 403
+    expect drafts_listed() == "N@2 Q@2"
+  })
+}
+
+test "a null `from` copies the master list, and a draft that drops an option in use can be copied" {
+  with_server(() => {
+    _ = set_up_example()
+    _ = add_original()
+    made = admin().post("/drafts", named_from("R", "null"))
+    r = "/drafts/{made.int_at("id")}"
+    expect made.status() == 201 and list_of(r).wires[2].length_mm == 250
+    saved = edit_list(r, list => {
+      list.options = ["heater"]
+      _ = list.wires.remove(2)
+      list.wires.reverse()
+    })
+
+    expect saved.status() == 200
+    s = add_copy("S", r)
+    expect lengths_in(list_of(s)) == "W4=250 W2=500 W1=400"
+    expect refusal(impact_of(s)) == "409 option_in_use"
+    expect admin().delete(r).status() == 204 and admin().delete(s).status() == 204
+  })
 }
 
 test "a draft that would break a table can be copied, and neither can be released" {
@@ -1788,41 +1821,36 @@ test "a rename doesn't bring back a wire that a save has removed, even in a copy
   })
 }
 
-fn discard_all_drafts() {
-  while drafts_listed() != "" {
-    expect admin().delete("/drafts/{admin().get("/drafts").int_at("items.0.id")}").status() == 204
-  }
+test "a second rename of a wire conflicts unless it's the same, or the old wire is put back" {
+  with_server(() => {
+    _ = set_up_example()
+    w3 = list_of("").wires[2]
+    t = draft_with("T", list => list.wires[2].name = "W3A")
+    u = draft_with("U", list => list.wires[2] = Wire { ..w3, name: "W3B", from: "X3", to: "S1" })
+    v = draft_with("V", list => list.wires[2].name = "W3A")
+    expect release(t).int_at("revision") == 2
+
+    for refused in [impact_of(u), changes_in(u, 2, 1), impact_of(add_copy("Copy", u))] {
+      expect conflict_in(refused) == "wire W3."
+    }
+
+    expect impact_items(v) == [] and rows_of(2) == "S1:W1 S1:W2 S1:W3A"
+    _ = edit_list(u, list => list.wires.push(w3))
+    expect impact_items(u) == ["2 1 0 1", "3 2 0 1"]
+  })
 }
 
-// This goes on from `try_a_second_way`.
-fn rename_in_three_drafts() {
-  discard_all_drafts()
-  w3 = list_of("").wires[2]
-  t = draft_with("T", list => list.wires[2].name = "W3A")
-  u = draft_with("U", list => list.wires[2] = Wire { ..w3, name: "W3B", from: "X3", to: "S1" })
-  v = draft_with("V", list => list.wires[2].name = "W3A")
-  expect release(t).int_at("revision") == 14
+test "a rename's conflict goes with the new wire, and a wire between other points has none" {
+  with_server(() => {
+    _ = set_up_example()
+    y = draft_with("Y", list => list.wires[2].name = "W3A")
+    z = draft_with("Z", list => list.wires[2] = wire("W5", "X1", "X2"))
+    expect edit_list("", list => list.wires.truncate(2)).int_at("revision") == 2
+    expect conflict_in(impact_of(y)) == "wire W3."
 
-  for refused in [impact_of(u), changes_in(u, 2, 1), impact_of(add_copy("Copy", u))] {
-    expect conflict_in(refused) == "wire W3."
-  }
-
-  expect impact_items(v) == [] and rows_of(2) == "S1:W1 S1:W2 S1:W3A"
-  _ = edit_list(u, list => list.wires.push(w3))
-  expect impact_items(u) == ["2 1 0 1", "3 2 0 1"]
-  discard_all_drafts()
-}
-
-// A release has put W3A last.
-fn rename_what_a_save_removes() {
-  y = draft_with("Y", list => list.wires[3].name = "W3")
-  z = draft_with("Z", list => list.wires[3] = wire("W5", "X1", "X2"))
-  expect edit_list("", list => list.wires.truncate(3)).int_at("revision") == 15
-  expect conflict_in(impact_of(y)) == "wire W3A."
-
-  _ = edit_list(y, list => list.wires.truncate(3))
-  expect impact_items(y) == [] and impact_items(z) == ["1 1 0 1", "2 1 0 1", "3 2 0 1"]
-  discard_all_drafts()
+    _ = edit_list(y, list => list.wires.truncate(2))
+    expect impact_items(y) == [] and impact_items(z) == ["1 1 0 1", "2 1 0 1", "3 2 0 1"]
+  })
 }
 
 // ## Releases, against a plain model
@@ -2149,95 +2177,112 @@ test "a change of options doesn't take a table that comes to need them while it'
   })
 }
 
-const with_heater: Str = "S1:W1 S1:W2 S1:W4"
-
-// This goes on from `rename_what_a_save_removes`.
-fn change_options_from_stale_reads() {
-  both: List<Text> = ["heater", "mirror"]
-  expect admin().put(comfort_options, change_from(["mirror"], both.reversed())).status() == 204
-  expect rows_of(2) == with_heater
-  expect refusal(admin().put(comfort_options, change_from(["mirror"], []))) == "409 stale_options"
-  expect admin().put(comfort_options, `{"options":[]}`).status() == 400
-  expect refusal(admin().put(comfort_options, change_from([], ["sunroof"]))) == "400 unknown_option"
-  expect options_of(2) == both
-  expect admin().put(comfort_options, change_from(["mirror"] + both, ["heater"])).status() == 204
-
-  wanted: List<List<Text>> = [["heater"], both]
-  replies =
-    tasks.map_index(2, i => admin().put("/variants/3/options", change_from(["mirror"], wanted[i])))
-  winner = replies.find_where(reply => reply.status() == 204) else panic("neither was saved")
-  expect refusal(replies[1 - winner]) == "409 stale_options" and options_of(3) == wanted[winner]
+// README.md's example, with the heater's W4 in place of W3.
+fn set_up_heater_alone() {
+  _ = set_up_example()
+  add_heater()
+  expect edit_list("", list => { _ = list.wires.remove(2) }).int_at("revision") == 3
 }
 
-fn keep_an_option_that_a_table_needs() {
-  give_base(["heater"])
-  draft = draft_with("Heated", list => list.wires[1].when = needing("heater"))
-  expect release(draft).int_at("revision") == 16
-  expect refusal(put_options(1, [])) == "409 breaks_tables"
-  expect refusal(admin().put("/variants/1/options", change_from([], []))) == "409 stale_options"
-  expect options_of(1) == ["heater"] and rows_of(1) == with_heater
+const with_heater: Str = "S1:W1 S1:W2 S1:W4"
 
-  bare = add_variant("Bare", 1, [])
-  table = "/variants/{bare}/lines/1/splices"
-  expect refusal(admin().get(table)) == "409 loose_end"
-  expect put_options(bare, ["mirror"]).status() == 204
-  expect refusal(admin().get(table)) == "409 loose_end"
-  expect put_options(bare, ["mirror", "heater"]).status() == 204 and rows_of(bare) == with_heater
+test "`was` may have any order and repeats, and of two changes at the same time one is told" {
+  with_server(() => {
+    set_up_heater_alone()
+    both: List<Text> = ["heater", "mirror"]
+    expect admin().put(comfort_options, change_from(["mirror"], both.reversed())).status() == 204
+    expect rows_of(2) == with_heater
+    expect refusal(admin().put(comfort_options, change_from(["mirror"], []))) == "409 stale_options"
+    expect admin().put(comfort_options, `{"options":[]}`).status() == 400
+    expect refusal(admin().put(comfort_options, change_from([], ["sunroof"])))
+      == "400 unknown_option"
+    expect options_of(2) == both
+    expect admin().put(comfort_options, change_from(["mirror"] + both, ["heater"])).status() == 204
+
+    wanted: List<List<Text>> = [["heater"], both]
+    replies = tasks.map_index(
+      2,
+      i => admin().put("/variants/3/options", change_from(["mirror"], wanted[i])),
+    )
+    winner = replies.find_where(reply => reply.status() == 204) else panic("neither was saved")
+    expect refusal(replies[1 - winner]) == "409 stale_options" and options_of(3) == wanted[winner]
+  })
+}
+
+test "a change of options is stopped by a table that works, and not by one that's refused already" {
+  with_server(() => {
+    set_up_heater_alone()
+    for variant in 1..=3 { expect put_options(variant, ["heater"]).status() == 204 }
+    draft = draft_with("Heated", list => list.wires[1].when = needing("heater"))
+    expect release(draft).int_at("revision") == 4
+    expect refusal(put_options(1, [])) == "409 breaks_tables"
+    expect refusal(admin().put("/variants/1/options", change_from([], []))) == "409 stale_options"
+    expect options_of(1) == ["heater"] and rows_of(1) == with_heater
+
+    bare = add_variant("Bare", 1, [])
+    table = "/variants/{bare}/lines/1/splices"
+    expect refusal(admin().get(table)) == "409 loose_end"
+    expect put_options(bare, ["mirror"]).status() == 204
+    expect refusal(admin().get(table)) == "409 loose_end"
+    expect put_options(bare, ["mirror", "heater"]).status() == 204 and rows_of(bare) == with_heater
+  })
 }
 
 // ## Edits by hand
 
 fn is_refused(reply: Reply) -> Bool { reply.status() == 503 }
 
-// Comfort has to have three rows, and the cache no table of this revision.
-fn reload_the_wires_by_hand() {
-  (before, revision) = (list_of(""), revision_of(""))
-  var after = copy before
-  after.wires[0].length_mm = 440
-  list_at = Map.of_pairs([(revision, before), (revision + 1, after)])
-
-  replies = during_transaction(
-    [
-      raise_revision(),
-      "create temp table w on commit drop as select * from master_wire",
-      "update w set length_mm = 440 where name = 'W1'",
-      "truncate master_wire",
-    ],
-    ["insert into master_wire select * from w"],
-    callers: 4,
-    i => match i {
-      0 => admin().get("/variants/2/lines/1/splices")
-      1 => admin().get("/variants/1/lines/1/splices.csv")
-      2 => admin().get("/master")
-      else => admin().post("/drafts", named("Meanwhile"))
-    },
-    meanwhile: () => {},
-  )
-
-  [comfort, sheet, master, draft] = replies else panic("there are four")
-  if not is_refused(comfort) {
-    expect comfort.int_at("count") == 3
-    expect comfort.int_at("items.0.length_mm")
-      == list_at[comfort.int_at("revision")].wires[0].length_mm
-  }
-
-  expect is_refused(master)
-    or json.decode<MasterList>(master.body) == list_at[master.int_at("revision")]
-  expect is_refused(draft) or [before, after].has(list_of("/drafts/{draft.int_at("id")}"))
-
-  // This line of a sheet counts its rows.
-  later_sheet = admin().get("/variants/1/lines/1/splices.csv")
-  expect is_refused(sheet) or sheet.body.lines()[5] == later_sheet.body.lines()[5]
-
-  later = admin().get("/variants/2/lines/1/splices")
-  expect later.int_at("revision") == revision + 1 and later.int_at("count") == 3
-  expect later.int_at("items.0.length_mm") == 440
-}
-
+// The cache has no table of the current revision, but may have one of the last.
 test "nobody is sent the empty half of an edit that truncates the wires and puts them back" {
+  has_older_table = each(false, true)
   with_server(() => {
     _ = set_up_example()
-    reload_the_wires_by_hand()
+    if has_older_table {
+      expect rows_of(2) == "S1:W1 S1:W2 S1:W3"
+      expect edit_list("", _ => {}).int_at("revision") == 2
+    }
+
+    (before, revision) = (list_of(""), revision_of(""))
+    var after = copy before
+    after.wires[0].length_mm = 440
+    list_at = Map.of_pairs([(revision, before), (revision + 1, after)])
+
+    replies = during_transaction(
+      [
+        raise_revision(),
+        "create temp table w on commit drop as select * from master_wire",
+        "update w set length_mm = 440 where name = 'W1'",
+        "truncate master_wire",
+      ],
+      ["insert into master_wire select * from w"],
+      callers: 4,
+      i => match i {
+        0 => admin().get("/variants/2/lines/1/splices")
+        1 => admin().get("/variants/1/lines/1/splices.csv")
+        2 => admin().get("/master")
+        else => admin().post("/drafts", named("Meanwhile"))
+      },
+      meanwhile: () => {},
+    )
+
+    [comfort, sheet, master, draft] = replies else panic("there are four")
+    if not is_refused(comfort) {
+      expect comfort.int_at("count") == 3
+      expect comfort.int_at("items.0.length_mm")
+        == list_at[comfort.int_at("revision")].wires[0].length_mm
+    }
+
+    expect is_refused(master)
+      or json.decode<MasterList>(master.body) == list_at[master.int_at("revision")]
+    expect is_refused(draft) or [before, after].has(list_of("/drafts/{draft.int_at("id")}"))
+
+    // This line of a sheet counts its rows.
+    later_sheet = admin().get("/variants/1/lines/1/splices.csv")
+    expect is_refused(sheet) or sheet.body.lines()[5] == later_sheet.body.lines()[5]
+
+    later = admin().get("/variants/2/lines/1/splices")
+    expect later.int_at("revision") == revision + 1 and later.int_at("count") == 3
+    expect later.int_at("items.0.length_mm") == 440
   })
 }
 

@@ -1,8 +1,9 @@
 // The plants, lines and variants that scenes start from, and short ways to refer to them.
 import server/scenarios { Reply, TestClient }
-import ../../samples { door, example_list }
+import ../../samples { door, example_list, needing, wire }
 import ./calls {
-  add_line, add_line_staff, add_plant, add_variant, admin, put_options, save_master, with_filter,
+  add_line, add_line_staff, add_plant, add_variant, admin, edit_list, put_options, save_master,
+  with_filter,
 }
 
 // ## The door's harness
@@ -30,6 +31,16 @@ pub fn set_up_example() -> TestClient {
   graz = add_plant("Graz")
   _ = (add_line("South", graz), add_variant("Export", graz, ["mirror"]))
   add_line_staff("ann", ghent)
+}
+
+// Saves another option, `heater`, and a wire W4 from S1 to X3 that needs it.
+pub fn add_heater() {
+  saved = edit_list("", list => {
+    list.options.push("heater")
+    list.wires.push(wire("W4", "S1", "X3", 250, 0.5, "black", needing("heater")))
+  })
+
+  expect saved.status() == 200
 }
 
 pub fn base_table() -> Reply { admin().get("/variants/1/lines/1/splices") }
