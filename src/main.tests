@@ -2232,13 +2232,15 @@ test "a change of options is stopped by a table that works, and not by one that'
 
 fn is_refused(reply: Reply) -> Bool { reply.status() == 503 }
 
-// The cache has no table of the current revision, but may have one of the last.
+// Which of Comfort's tables the cache has. Only the current one can be sent without the list.
+type Cached = nothing | older_table | current_table
+
 test "nobody is sent the empty half of an edit that truncates the wires and puts them back" {
-  has_older_table = each(false, true)
+  cached = each(Cached.all)
   with_server(() => {
     _ = set_up_example()
-    if has_older_table {
-      expect rows_of(2) == "S1:W1 S1:W2 S1:W3"
+    if cached is not :nothing { expect rows_of(2) == "S1:W1 S1:W2 S1:W3" }
+    if cached is :older_table {
       expect edit_list("", _ => {}).int_at("revision") == 2
     }
 
