@@ -1,17 +1,12 @@
 // These tests run the real server beside an empty database, on a simulated network and clock.
 import csv
 import json
-import keys { FakeKeys }
 import random { Rng }
 import sql
 import tasks
-import server/access_test { Customer }
 import server/db { Schema }
-import server/scenarios {
-  Reply, TestClient, anonymous, becomes_true, fill_in_path, kill, served_routes, start,
-}
+import server/scenarios { Reply, TestClient, becomes_true, kill, start }
 import server/test_db
-import server/two_worlds
 import ./drawn
 import ./harness { Build, Colour, Condition, Length, MasterList, Name, Point, Wire }
 import ./release_model
@@ -20,122 +15,20 @@ import ./search_model
 import ./splice_table { Row }
 import ./scenes/helpers/by_hand { back_up, by_hand, during_transaction, raise_revision, restore }
 import ./scenes/helpers/calls {
-  add_account, add_copy, add_draft, add_engineer, add_line, add_line_staff, add_plant, add_variant,
-  admin, admin_token, change_from, changes_in, draft_with, drafts_listed, edit_list, id_of,
-  impact_items, impact_of, items_in, lengths_in, list_of, named, named_from, options_of, post_copy,
-  post_line, post_variant, put_options, read_pages, refusal, release, release_with, revised,
-  revision_of, rows_in, rows_of, save_master, seal_of, stamped, with_filter, with_token,
+  add_copy, add_draft, add_engineer, add_line, add_line_staff, add_plant, add_variant, admin,
+  change_from, changes_in, draft_with, drafts_listed, edit_list, id_of, impact_items, impact_of,
+  items_in, lengths_in, list_of, named, named_from, options_of, post_copy, post_line, post_variant,
+  put_options, read_pages, refusal, release, release_with, revised, revision_of, rows_in, rows_of,
+  save_master, seal_of, stamped, with_filter,
 }
 import ./scenes/helpers/sites {
   add_heater, all_changed, base_table, comfort_w3, full_table, give_base, line_ids, loose_s1,
-  plant_of_line, set_up_door, set_up_example, with_mirror_changed,
+  plant_of_line, set_up_door, set_up_example, tables_to_try, with_mirror_changed,
 }
 
-with scenarios
+with main
 
-// The test database accepts any client, so its password is empty.
-with Keys, KeyChecks =
-  FakeKeys.with_keys([("DATABASE_URL", "".bytes), ("ADMIN_TOKEN", admin_token.bytes)])
-
-fn with_server(scene: fn()) { test_db.run(main, database.Migrations.steps, scene) }
-
-// ## Plants, accounts and lines
-
-test "a plant needs a name of its own" {
-  with_server(() => {
-    expect admin().post("/plants", named("Ghent")).status() == 201
-    expect admin().post("/plants", named("Ghent")).text_at("code") == "name_taken"
-    expect admin().post("/plants", named(" ")).status() == 400
-    expect anonymous().post("/plants", named("Turin")).status() == 401
-  })
-}
-
-test "line staff see their own plant, and engineers all of them" {
-  with_server(() => {
-    (_, turin) = (add_plant("Ghent"), add_plant("Turin"))
-    ann = add_line_staff("ann", turin)
-    expect ann.get("/plants").json_at("items") == `[{"id":2,"name":"Turin"}]`
-    expect ann.post("/plants", named("Graz")).status() == 403
-    expect add_engineer("eve").get("/plants").int_at("items.size") == 2
-  })
-}
-
-test "line staff need a plant that exists, and nobody else has one" {
-  with_server(() => {
-    _ = add_plant("Ghent")
-    for body in [
-      `{"name":"ann","role":"line_staff"}`,
-      `{"name":"ann","role":"line_staff","plant_id":2}`,
-      `{"name":"eve","role":"engineer","plant_id":1}`,
-    ] {
-      expect admin().post("/accounts", body).status() == 400
-    }
-
-    expect admin().get("/accounts").int_at("items.size") == 0
-  })
-}
-
-test "only admins manage accounts, and a token ends when it's replaced or its account is removed" {
-  with_server(() => {
-    (eve, ann) = (add_engineer("eve"), add_line_staff("ann", add_plant("Ghent")))
-    for client in [eve, ann] {
-      expect client.get("/accounts").status() == 403
-      expect client.post("/accounts", `{"name":"mal","role":"admin"}`).status() == 403
-      expect client.post("/accounts/1/token", "").status() == 403
-      expect client.delete("/accounts/1").status() == 403
-    }
-
-    expect admin().get("/accounts").text_at("items.1.role") == "line_staff"
-    expect admin().post("/accounts/1/token", "").status() == 201
-    expect admin().delete("/accounts/2").status() == 204
-    expect eve.get("/plants").status() == 401 and ann.get("/plants").status() == 401
-  })
-}
-
-// Calls `meanwhile` halfway through a request's body. If that took much longer, the library would
-// sign the client in again.
-fn send_slowly(
-  client: TestClient,
-  method: Str,
-  path: Str,
-  meanwhile: concurrent fn() -> Reply,
-) -> Reply {
-  replies = tasks.map_index(2, i => {
-    if i == 0 {
-      return client.with_slow_body(2s).call(method, path, `{"padding":"to be slow"}`)
-    }
-
-    _ = tasks.sleep(1s)
-    meanwhile()
-  })
-
-  expect replies[1].status() < 300
-  replies[0]
-}
-
-test "an admin who is removed during a request isn't given another admin's token" {
-  with_server(() => {
-    mal = add_account("mal", `{"name":"Mal","role":"admin"}`)
-    ada = add_account("ada", `{"name":"Ada","role":"admin"}`)
-    reply = send_slowly(mal, "POST", "/accounts/2/token", () => ada.delete("/accounts/1"))
-    expect reply.status() == 401
-    expect ada.get("/accounts").status() == 200
-  })
-}
-
-test "a line belongs to one plant, whose staff alone see it" {
-  with_server(() => {
-    (ghent, turin) = (add_plant("Ghent"), add_plant("Turin"))
-    _ = (add_line("North", ghent), add_line("North", turin))
-    expect post_line("North", turin).text_at("code") == "name_taken"
-    expect post_line("South", 9).status() == 400
-
-    ann = add_line_staff("ann", turin)
-    expect ann.get("/lines").json_at("items") == `[{"id":2,"plant_id":2,"name":"North"}]`
-    expect ann.post("/lines", `{"name":"South","plant_id":2}`).status() == 403
-    expect admin().get("/lines").int_at("items.size") == 2
-  })
-}
+pub fn with_server(scene: fn()) { test_db.run(main, database.Migrations.steps, scene) }
 
 // ## The master list
 
@@ -213,61 +106,6 @@ test "when two engineers save the same revision at once, one of them is told" {
     winner = replies.find_where(reply => reply.status() == 200) else panic("nobody could save")
     expect replies[1 - winner].text_at("code") == "stale_revision"
     expect admin().get("/master").body == revised(2, lists[winner])
-  })
-}
-
-// ## Variants
-
-test "a variant belongs to one plant, whose staff alone see it" {
-  with_server(() => {
-    _ = save_master(door())
-    (ghent, turin) = (add_plant("Ghent"), add_plant("Turin"))
-    _ = add_variant("Base", ghent, [])
-    _ = add_variant("Base", turin, ["mirror", "central_lock", "mirror"])
-    expect post_variant("Base", turin, []).text_at("code") == "name_taken"
-    expect post_variant("Sport", 9, []).status() == 400
-
-    ann = add_line_staff("ann", turin)
-    expect ann.get("/variants").json_at("items")
-      == `[{"id":2,"plant_id":2,"name":"Base","options":["central_lock","mirror"]}]`
-    expect ann.put("/variants/2/options", change_from(options_of(2), [])).status() == 403
-    expect ann.delete("/variants/2").status() == 403
-    expect admin().delete("/variants/2").status() == 204
-    expect ann.get("/variants").int_at("items.size") == 0
-  })
-}
-
-fn door_with_unused_option() -> MasterList {
-  var list = door()
-  list.options.push("heater")
-  list
-}
-
-test "a variant only has options that the master list has" {
-  with_server(() => {
-    _ = save_master(door_with_unused_option())
-    plant = add_plant("Ghent")
-    expect post_variant("Base", plant, ["miror"]).text_at("code") == "unknown_option"
-
-    base = add_variant("Base", plant, ["heater"])
-    expect refusal(put_options(base, ["miror"])) == "400 unknown_option"
-    expect save_master(door()).text_at("error") == "A variant still has the option heater."
-    expect put_options(base, ["mirror"]).status() == 204
-    expect save_master(door()).int_at("revision") == 2
-  })
-}
-
-test "an option can't be dropped and given to a variant at the same time" {
-  with_server(() => {
-    _ = save_master(door_with_unused_option())
-    plant = add_plant("Ghent")
-    without_heater = revised(1, door())
-    statuses = tasks.map_index(2, i => {
-      if i == 0 { return admin().put("/master", without_heater).status() }
-      post_variant("Warm", plant, ["heater"]).status()
-    })
-
-    expect statuses == [200, 400] or statuses == [409, 201]
   })
 }
 
@@ -564,27 +402,6 @@ test "a variant that can't be built gets no table, and is told which splice is a
     list.wires[3] = wire("W4", "S2", "S1")
     _ = save_master(list)
     expect ann.get("/variants/2/lines/1/splices").text_at("code") == "closed_loop"
-  })
-}
-
-test "another plant's variant or line looks as if it didn't exist, even once its table is cached" {
-  with_server(() => {
-    ann = set_up_door()
-    turin = add_plant("Turin")
-    (line, variant) = (add_line("North", turin), add_variant("Full", turin, ["mirror"]))
-    bo = add_line_staff("bo", turin)
-    expect ann.get(full_table).status() == 200
-    expect bo.get("/variants/{variant}/lines/{line}/splices").status() == 200
-
-    missing = bo.get("/variants/99/lines/99/splices")
-    for path in ["1/lines/1", "1/lines/{line}", "{variant}/lines/1"] {
-      refused = bo.get("/variants/{path}/splices")
-      expect refused.status() == 404 and refused.body == missing.body
-    }
-
-    // An engineer sees both plants, but one's line doesn't build the other's variant.
-    expect admin().get(full_table).status() == 200
-    expect admin().get("/variants/1/lines/{line}/splices").status() == 404
   })
 }
 
@@ -2394,122 +2211,4 @@ test "stations that share an account all get their turn" {
   })
 }
 
-fn with_master_list(scene: fn()) {
-  with_server(() => {
-    _ = save_master(door())
-    scene()
-  })
-}
-
-fn set_up_plant(name: Str) -> Customer {
-  plant = add_plant("{name} plant")
-  line = add_line("{name} line", plant)
-  variant = add_variant("{name} variant", plant, ["mirror"])
-  worker = add_line_staff(name, plant)
-  table = "/variants/{variant}/lines/{line}/splices"
-  _ = worker.get("{table}?after={worker.get("{table}?limit=1").text_at("next")}")
-  _ = worker.get(with_filter("{table}.csv", "gauge > 0") + "&sort=position")
-  Customer {
-    people: [worker],
-    staff: [
-      add_account("admin-{name}", `{"name":"Ada","role":"admin"}`),
-      add_engineer("eng-{name}"),
-    ],
-    staff_only: [
-      "/accounts/*",
-      "/master",
-      "/drafts/*",
-      "POST /plants",
-      "POST /lines",
-      "POST /variants",
-      "PUT /variants/:id/options",
-      "DELETE /variants/:id",
-    ],
-  }
-}
-
-// This finds each route by itself, including any that are added later.
-test "each route keeps plants apart" {
-  set_time_limit(5m)
-  access_test.run(with_master_list, set_up_plant)
-}
-
-// This finds each route too. An admin may use them all, and line staff are let in another way.
-test "no route serves a request whose token ends before its body has come" {
-  set_time_limit(120s)
-  is_removed = each(true, false)
-  with_server(() => {
-    ann = set_up_door()
-    var callers = List<(TestClient, Int, Text, Text)>()
-    for (method, pattern) in served_routes() {
-      if pattern == "/healthz" { continue }
-      id = admin().post("/accounts", `{"name":"Mal","role":"admin"}`).int_at("id")
-      mal = with_token("mal", admin().post("/accounts/{id}/token", "").text_at("token"))
-      callers.push((mal, id, method, fill_in_path(pattern, ["1"])[0]))
-    }
-
-    expect callers.size > 10
-    callers.push((ann, 1, "GET", full_table))
-    for (client, id, method, path) in callers {
-      reply = send_slowly(client, method, path, () => {
-        if is_removed { return admin().delete("/accounts/{id}") }
-        admin().post("/accounts/{id}/token", "")
-      })
-
-      expect reply.status() == 401
-    }
-  })
-}
-
 // In each of these, Ann of Ghent has to be sent the same bytes whichever way things are in Turin.
-
-test "line staff can't tell that another plant has a line or a variant, or has used its table" {
-  set_time_limit(5m)
-  two_worlds.run(with_server, worlds => {
-    ann = set_up_door()
-    turin = add_plant("Turin")
-    bo = add_line_staff("bo", turin)
-    _ = worlds.secretly(owner: bo, outsiders: [ann, anonymous()], () => {
-      (line, variant) = (add_line("South", turin), add_variant("Sport", turin, ["mirror"]))
-      bo.get("/variants/{variant}/lines/{line}/splices")
-    })
-
-    worlds.also_get(["/lines?limit=1", "/variants?limit=2"] + tables_to_try())
-  })
-}
-
-test "line staff can't tell what the master list says of another plant's line" {
-  set_time_limit(5m)
-  two_worlds.run(with_server, worlds => {
-    ann = set_up_door()
-    turin = add_plant("Turin")
-    (line, _) = (add_line("South", turin), add_variant("Sport", turin, []))
-
-    // Turin's line gets a wire of its own, or else it loses one and is left with a loose end.
-    var with_extra = door(), with_loose_end = door()
-    with_extra.wires.push(wire("W6", "S1", "X4", when: Condition { only_lines: [line] }))
-    with_loose_end.wires[3].when.except_lines = [line]
-    _ = worlds.secretly_either(
-      owner: add_line_staff("bo", turin),
-      outsiders: [ann, anonymous()],
-      () => save_master(with_extra),
-      () => save_master(with_loose_end),
-    )
-
-    worlds.also_get(tables_to_try())
-  })
-}
-
-// Each pair of a variant and a line, where variant 3 and line 2 are Turin's.
-fn tables_to_try() -> List<Text> {
-  var paths = List<Text>()
-  for variant in 1..=3 {
-    for line in 1..=2 {
-      for ending in ["", ".csv", "?limit=1&filter=gauge%3E0", "?filter=nonsense"] {
-        paths.push("/variants/{variant}/lines/{line}/splices{ending}")
-      }
-    }
-  }
-
-  paths
-}

@@ -3,14 +3,13 @@
 import json
 import server/scenarios { Reply, TestClient, as_user }
 import ../../harness { MasterList }
+import ../../main { admin_token }
 import ../../splice_table { Row }
 import ../../variants
 
 pub fn refusal(reply: Reply) -> Text { "{reply.status()} {reply.text_at("code")}" }
 
 // ## Accounts
-
-pub const admin_token: Str = "the admin's token for tests"
 
 pub fn with_token(name: Str, token: Str) -> TestClient {
   as_user(name).with_header("authorization", "Bearer {token}")

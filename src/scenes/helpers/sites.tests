@@ -21,6 +21,21 @@ pub fn set_up_door() -> TestClient {
 
 pub const full_table: Str = "/variants/1/lines/1/splices"
 
+// Each pair of a variant and a line, where variant 3 and line 2 are another plant's, or don't
+// exist.
+pub fn tables_to_try() -> List<Text> {
+  var paths = List<Text>()
+  for variant in 1..=3 {
+    for line in 1..=2 {
+      for ending in ["", ".csv", "?limit=1&filter=gauge%3E0", "?filter=nonsense"] {
+        paths.push("/variants/{variant}/lines/{line}/splices{ending}")
+      }
+    }
+  }
+
+  paths
+}
+
 // ## README.md's example
 
 // README.md's example, and then the plant Graz with line 2 and variant 3. Returns Ann, of Ghent.
