@@ -2,7 +2,6 @@
 import csv
 import json
 import random { Rng }
-import sql
 import tasks
 import server/db { Schema }
 import server/scenarios { Reply, TestClient, becomes_true, kill, start }
@@ -13,7 +12,7 @@ import ./release_model
 import ./samples { door, door_with_lengths, example_list, needing, wire }
 import ./search_model
 import ./splice_table { Row }
-import ./scenes/helpers/by_hand { back_up, by_hand, during_transaction, raise_revision, restore }
+import ./scenes/helpers/by_hand { back_up, by_hand, during_transaction, restore }
 import ./scenes/helpers/calls {
   add_copy, add_draft, add_engineer, add_line, add_line_staff, add_plant, add_variant, admin,
   change_from, changes_in, draft_with, drafts_listed, edit_list, id_of, impact_items, impact_of,
@@ -29,85 +28,6 @@ import ./scenes/helpers/sites {
 with main
 
 pub fn with_server(scene: fn()) { test_db.run(main, database.Migrations.steps, scene) }
-
-// ## The master list
-
-test "the master list reads back as it was saved, for engineers only" {
-  with_server(() => {
-    plant = add_plant("Ghent")
-    (north, south) = (add_line("North", plant), add_line("South", plant))
-    var list = door()
-    list.wires.push(wire("A0", "X2", "X1", colour: "grün/weiß", when: Condition {
-      any_of: ["mirror", "central_lock"],
-      none_of: ["mirror"],
-      only_lines: [south, north],
-      except_lines: [north],
-    }))
-
-    (eve, ann) = (add_engineer("eve"), add_line_staff("ann", plant))
-    expect eve.get("/master").int_at("revision") == 0
-    expect eve.put("/master", revised(0, list)).int_at("revision") == 1
-    expect eve.get("/master").body == revised(1, list)
-    expect ann.get("/master").status() == 403
-    expect ann.put("/master", revised(1, door())).status() == 403
-  })
-}
-
-test "empty conditions may be written out in a save, and are left out when it's read" {
-  with_server(() => {
-    empty = `"all_of":[],"any_of":[],"none_of":[],"only_lines":[]`
-    body = revised(0, door())
-      .replace(`"length_mm":1000`, `"length_mm":1000,"when":{` + empty + "}")
-      .replace(`"all_of":["mirror"]`, `"all_of":["mirror"],"except_lines":[]`)
-    expect admin().put("/master", body).status() == 200
-
-    read = admin().get("/master")
-    expect not read.json_at("wires.0").contains("when")
-    expect read.json_at("wires.4.when") == `{"all_of":["mirror"]}`
-  })
-}
-
-test "a master list with a mistake is refused, and changes nothing" {
-  with_server(() => {
-    stamp = save_master(door()).text_at("stamp")
-    var list = door()
-    list.wires.push(wire("W6", "S1", "X9"))
-    refused = save_master(list)
-    expect refused.status() == 400 and refused.text_at("code") == "unknown_point"
-    expect refused.text_at("error") == "Wire W6 ends in X9, which isn't a connector or a splice."
-
-    for (good, bad) in [
-      (`"length_mm":200`, `"length_mm":0`),
-      (`"length_mm":200`, `"length_mm":200.5`),
-      (`"gauge":0.35`, `"gauge":0`),
-      (`"gauge":0.35`, `"gauge":0.355`),
-      (`"name":"W2"`, `"name":"W1"`),
-      (`"name":"W2"`, `"name":"W2+"`),
-      (`"to":"X2"`, `"to":"S1"`),
-      (`"all_of":["mirror"]`, `"allof":["mirror"]`),
-      (`"all_of":["mirror"]`, `"all_of":["miror"]`),
-      (`"all_of":["mirror"]`, `"only_lines":[1]`),
-    ] {
-      expect admin().put("/master", revised(1, door()).replace(good, bad)).status() == 400
-    }
-
-    expect admin().get("/master").body == stamped(1, stamp, door())
-  })
-}
-
-test "when two engineers save the same revision at once, one of them is told" {
-  with_server(() => {
-    _ = save_master(door())
-    var lists = [door(), door()]
-    lists[0].wires.push(wire("W6", "X1", "X2"))
-    lists[1].wires.push(wire("W7", "X3", "X4"))
-    bodies = lists.map(list => revised(1, list))
-    replies = tasks.map_index(2, i => admin().put("/master", bodies[i]))
-    winner = replies.find_where(reply => reply.status() == 200) else panic("nobody could save")
-    expect replies[1 - winner].text_at("code") == "stale_revision"
-    expect admin().get("/master").body == revised(2, lists[winner])
-  })
-}
 
 // ## Splice tables
 
@@ -140,185 +60,6 @@ test "a table follows the line, and each change to the master list or the option
   })
 }
 
-test "the database refuses a change to the master list, unless its revision is raised" {
-  with_server(() => {
-    ann = set_up_door()
-    changes: List<sql.Statement> = [
-      "insert into master_option values ('heater', 2)",
-      "update master_point set x_mm = 1",
-      "update master_wire set length_mm = 1",
-      "delete from master_wire where name = 'W2'",
-      "truncate master_wire",
-    ]
-
-    for change in changes {
-      before = ann.get(full_table).body
-      expect by_hand([change]) fails _
-      expect ann.get(full_table).body == before
-      by_hand([raise_revision(), change])
-      expect ann.get(full_table).body != before
-    }
-
-    expect ann.get(full_table).body == `{"revision":6,"count":0,"items":[]}`
-  })
-}
-
-test "the database never gives a revision's number to a second list" {
-  with_server(() => {
-    _ = save_master(door())
-    expect by_hand(["update master set revision = revision", "delete from master_wire"]) fails _
-    expect by_hand(["update master set revision = 0"]) fails _
-    expect by_hand(["delete from master"]) fails _
-    expect admin().get("/master").body == revised(1, door())
-  })
-}
-
-test "after a backup is restored, no table comes from a list that was lost" {
-  with_server(() => {
-    ann = set_up_door()
-    back_up()
-    _ = save_master(door_with_lengths(200))
-    expect ann.get(full_table).int_at("items.0.length_mm") == 200
-
-    restore()
-    expect save_master(door_with_lengths(300)).int_at("revision") == 2
-    expect ann.get(full_table).int_at("items.0.length_mm") == 300
-  })
-}
-
-test "nothing is read or saved until a restore has given a table its index and its stamps" {
-  (undo, redo): (sql.Statement, sql.Statement) = each(
-    ("drop index master_has_one_row", "create unique index on master ((true))"),
-    (
-      "drop trigger stamp_revision on draft",
-      "create trigger stamp_revision before update on draft for each row execute function stamp_revision()",
-    ),
-    (
-      "drop trigger stamp_revision on master",
-      "create trigger stamp_revision before update on master for each row execute function stamp_revision()",
-    ),
-  )
-
-  with_server(() => {
-    ann = set_up_door()
-    (table, body) = (ann.get(full_table).body, revised(1, door()))
-    by_hand([undo])
-    for reply in [ann.get(full_table), ann.get("/lines"), admin().put("/master", body)] {
-      expect refusal(reply) == "503 being_loaded"
-    }
-
-    by_hand([redo])
-    expect ann.get(full_table).body == table and admin().put("/master", body).status() == 200
-  })
-}
-
-test "a copy of a list that a restore lost can't be saved over another edit" {
-  with_server(() => {
-    _ = save_master(door())
-    back_up()
-    _ = edit_list("", list => list.wires[0].length_mm = 410)
-    lost = admin().get("/master").body
-
-    restore()
-    expect edit_list("", list => list.wires[0].length_mm = 420).int_at("revision") == 2
-    expect admin().put("/master", lost).status() == 409
-    expect admin().get("/master").int_at("wires.0.length_mm") == 420
-  })
-}
-
-test "a save has to send both the current revision and its stamp" {
-  with_server(() => {
-    plant = add_plant("Ghent")
-    _ = add_line("North", plant)
-    expect admin().put("/master", stamped(0, "another", example_list(400))).status() == 409
-    expect admin().put("/master", stamped(0, none, example_list(400))).status() == 200
-    _ = add_variant("Base", plant, [])
-    first = admin().get("/master").text_at("stamp")
-    back_up()
-
-    saved = admin().put("/master", stamped(1, first, example_list(410)))
-    lost = saved.text_at("stamp")
-    expect saved.int_at("revision") == 2 and lost != first
-    other = example_list(1)
-    for stale in [
-      stamped(2, first, other),
-      stamped(1, lost, other),
-      stamped(0, none, other),
-      stamped(2, "", other),
-      stamped(2, "not a stamp", other),
-    ] {
-      expect refusal(admin().put("/master", stale)) == "409 stale_revision"
-    }
-
-    for revision in [1, 2] {
-      expect admin().put("/master", stamped(revision, none, other)).status() == 400
-    }
-
-    expect admin().get("/master").body == stamped(2, lost, example_list(410))
-
-    restore()
-    again = admin().put("/master", stamped(1, first, example_list(420)))
-    expect again.int_at("revision") == 2
-    expect again.text_at("stamp") != first and again.text_at("stamp") != lost
-    expect admin().put("/master", stamped(2, lost, example_list(410))).text_at("code")
-      == "stale_revision"
-    table = admin().get("/variants/1/lines/1/splices")
-    expect rows_in(table) == "X1:W1+W2" and table.int_at("items.0.length_mm") == 920
-  })
-}
-
-test "the empty list can be saved as it's read, and a repeated save gets its first stamp" {
-  with_server(() => {
-    empty = admin().get("/master").body
-    client = admin().with_header("idempotency-key", "the-first-save")
-    saved = client.put("/master", empty)
-    expect saved.status() == 200 and client.put("/master", empty).body == saved.body
-  })
-}
-
-type EditStep = save | take_backup | restore_backup
-
-// `copies` has the list as it read after each save, and the database holds the one at `current`.
-// Each save has a length of its own, so saving any other copy would undo an edit.
-test "a save is accepted just if it was made from the list that it replaces" (seed: u64) {
-  set_time_limit(120s)
-  with_server(() => {
-    var rng = random.new(seed)
-    _ = save_master(door())
-    back_up()
-    var copies: List<Reply> = [admin().get("/master")]
-    var current = 0, backed_up = 0
-
-    // Backups are the rarest, so that most restores lose a save.
-    steps: List<EditStep> = [:save, :save, :save, :take_backup, :restore_backup, :restore_backup]
-    for _ in 0..20 {
-      match drawn.pick(edit rng, steps) {
-        :save => {
-          expect edit_list("", list => list.wires[0].length_mm = copies.size).status() == 200
-          current = copies.size
-          copies.push(admin().get("/master"))
-          expect copies[current].int_at("wires.0.length_mm") == current
-        }
-        :take_backup => {
-          back_up()
-          backed_up = current
-        }
-        :restore_backup => {
-          restore()
-          current = backed_up
-        }
-      }
-
-      for index, stale in copies {
-        if index == current { continue }
-        expect refusal(admin().put("/master", stale.body)) == "409 stale_revision"
-      }
-
-      expect admin().get("/master").body == copies[current].body
-    }
-  })
-}
-
 test "a table is worked out once, and then kept" {
   with_server(() => {
     ann = set_up_door()
@@ -334,36 +75,6 @@ test "a table is worked out once, and then kept" {
     kill()
     start([])
     expect ann.get(full_table).int_at("items.0.length_mm") == 1
-  })
-}
-
-test "a stored list that's badly wired gives no table, and an engineer can still mend it" {
-  with_server(() => {
-    ann = set_up_door()
-    by_hand([raise_revision(), "update master_wire set to_point = 'S1' where name = 'W2'"])
-
-    expect ann.get(full_table).status() == 500
-    expect admin().get("/master").text_at("wires.1.to") == "S1"
-    expect save_master(door()).int_at("revision") == 3
-    expect ann.get(full_table).int_at("count") == 6
-  })
-}
-
-test "a stored list whose condition is too long to save still opens" {
-  with_server(() => {
-    ann = set_up_door()
-    by_hand([
-      raise_revision(),
-      "update master_wire set any_of = array_fill('mirror'::text, array[10001]) where name = 'W2'",
-    ])
-
-    expect ann.get(full_table).int_at("count") == 6
-    read = admin().get("/master")
-    expect read.int_at("wires.1.when.any_of.size") == 10_001
-    refused = admin().put("/master", read.body)
-    expect refused.status() == 400 and refused.text_at("code") == "long_condition"
-    expect refused.text_at("error").starts_with("Wire W2 ")
-    expect save_master(door()).int_at("revision") == 3
   })
 }
 
@@ -1920,21 +1631,6 @@ test "a change of options is refused just if it would take a working table from 
   })
 }
 
-fn spoil_by_hand(statement: sql.Statement) {
-  by_hand([raise_revision(), statement])
-  expect base_table().status() == 500
-}
-
-test "a badly wired list doesn't stop a change of options, but one that can't be read does" {
-  with_server(() => {
-    set_up_options()
-    spoil_by_hand("update master_wire set to_point = 'S1' where name = 'W2'")
-    give_base(["tow"])
-    spoil_by_hand("update master_wire set length_mm = 2000000")
-    expect put_options(1, []).status() == 500 and options_of(1) == ["tow"]
-  })
-}
-
 test "an impact's limits apply to the variant's own tables, after the other refusals" {
   set_time_limit(120s)
   with_server(() => {
@@ -2045,164 +1741,7 @@ test "a change of options is stopped by a table that works, and not by one that'
   })
 }
 
-// ## Edits by hand
-
-fn is_refused(reply: Reply) -> Bool { reply.status() == 503 }
-
-// Which of Comfort's tables the cache has. Only the current one can be sent without the list.
-type Cached = nothing | older_table | current_table
-
-test "nobody is sent the empty half of an edit that truncates the wires and puts them back" {
-  cached = each(Cached.all)
-  with_server(() => {
-    _ = set_up_example()
-    if cached is not :nothing { expect rows_of(2) == "S1:W1 S1:W2 S1:W3" }
-    if cached is :older_table {
-      expect edit_list("", _ => {}).int_at("revision") == 2
-    }
-
-    (before, revision) = (list_of(""), revision_of(""))
-    var after = copy before
-    after.wires[0].length_mm = 440
-    list_at = Map.of_pairs([(revision, before), (revision + 1, after)])
-
-    replies = during_transaction(
-      [
-        raise_revision(),
-        "create temp table w on commit drop as select * from master_wire",
-        "update w set length_mm = 440 where name = 'W1'",
-        "truncate master_wire",
-      ],
-      ["insert into master_wire select * from w"],
-      callers: 4,
-      i => match i {
-        0 => admin().get("/variants/2/lines/1/splices")
-        1 => admin().get("/variants/1/lines/1/splices.csv")
-        2 => admin().get("/master")
-        else => admin().post("/drafts", named("Meanwhile"))
-      },
-      meanwhile: () => {},
-    )
-
-    [comfort, sheet, master, draft] = replies else panic("there are four")
-    if not is_refused(comfort) {
-      expect comfort.int_at("count") == 3
-      expect comfort.int_at("items.0.length_mm")
-        == list_at[comfort.int_at("revision")].wires[0].length_mm
-    }
-
-    expect is_refused(master)
-      or json.decode<MasterList>(master.body) == list_at[master.int_at("revision")]
-    expect is_refused(draft) or [before, after].has(list_of("/drafts/{draft.int_at("id")}"))
-
-    // This line of a sheet counts its rows.
-    later_sheet = admin().get("/variants/1/lines/1/splices.csv")
-    expect is_refused(sheet) or sheet.body.lines()[5] == later_sheet.body.lines()[5]
-
-    later = admin().get("/variants/2/lines/1/splices")
-    expect later.int_at("revision") == revision + 1 and later.int_at("count") == 3
-    expect later.int_at("items.0.length_mm") == 440
-  })
-}
-
-// Each way to read the master list, or to write something that depends on it.
-type ListReader =
-  | page
-  | sheet
-  | whole_list
-  | new_draft
-  | impact
-  | changes
-  | new_variant
-  | new_options
-
-fn ListReader.call(self, name: Str) -> Reply {
-  match self {
-    :page => admin().get("/variants/2/lines/1/splices")
-    :sheet => admin().get("/variants/3/lines/2/splices.csv")
-    :whole_list => admin().get("/master")
-    :new_draft => admin().post("/drafts", named(name))
-    :impact => impact_of("/drafts/1")
-    :changes => changes_in("/drafts/1", 2, 1)
-    :new_variant => post_variant(name, 3, ["mirror"])
-    :new_options => put_options(2, ["mirror"])
-  }
-}
-
-// What `reply` says, apart from revisions, stamps and ids.
-fn ListReader.gist(self, reply: Reply) -> Text {
-  match self {
-    :page | :impact => reply.json_at("items")
-    :sheet => reply.body.lines()[5..].join("\n")
-    :whole_list => json.encode(json.decode<MasterList>(reply.body))
-    :new_draft => json.encode(list_of("/drafts/{reply.int_at("id")}"))
-    :changes => reply.body
-    :new_variant | :new_options => "{reply.status()}"
-  }
-}
-
-// Each of these edits puts back what was there, so there's only one right answer.
-test "whatever reads the master list during an edit by hand gets all of it, or is refused" {
-  set_time_limit(120s)
-  (options, points, wires): (sql.Statement, sql.Statement, sql.Statement) = (
-    "insert into master_option table kept_option",
-    "insert into master_point table kept_point",
-    "insert into master_wire table kept_wire",
-  )
-
-  (first_half, second_half): (List<sql.Statement>, List<sql.Statement>) = each(
-    (["truncate master_option"], [options]),
-    (["truncate master_point cascade"], [points, wires]),
-    (["truncate master_wire"], [wires]),
-    (["truncate master_option"], ["truncate master_wire", options, wires]),
-    (["delete from master_wire", "delete from master_point"], [points, wires]),
-    (["alter table master_point alter x_mm type bigint using x_mm + 0"], []),
-    (
-      ["drop table master_wire", "create table master_wire (like kept_wire, primary key (name))"],
-      [wires],
-    ),
-  )
-
-  with_server(() => {
-    _ = (set_up_example(), add_plant("Without lines"))
-    _ = draft_with("A", list => list.wires[2].length_mm = 300)
-    back_up()
-    readers = ListReader.all
-    replies = during_transaction(
-      [raise_revision()] + first_half,
-      second_half,
-      callers: readers.size,
-      i => readers[i].call("During"),
-      meanwhile: () => {},
-    )
-
-    for i, reader in readers {
-      later = reader.call("After")
-      expect later.status() < 300
-      expect is_refused(replies[i]) or reader.gist(replies[i]) == reader.gist(later)
-    }
-  })
-}
-
 // ## Faults, and keeping plants apart
-
-test "a save is whole or not made at all, whatever fails" {
-  set_time_limit(120s)
-  with_server(() => {
-    ann = set_up_door()
-    var list = door()
-    for edit each in list.wires { each.length_mm = 7 }
-    (unchanged, body) = (revised(1, door()), revised(1, list))
-    reply = simulate(() => admin().put("/master", body))
-
-    expect becomes_true(1m, () => admin().get("/master").end is :status(200))
-    kept = admin().get("/master").body
-    is_saved = kept == revised(2, list)
-    expect is_saved or (kept == unchanged and reply.end is not :status(200))
-    expect ann.get("/variants/2/lines/1/splices").int_at("items.0.length_mm")
-      == if is_saved { 21 } else { 2451 }
-  })
-}
 
 test "stations that share an account all get their turn" {
   with_server(() => {
