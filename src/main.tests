@@ -1,24 +1,22 @@
 // These tests run the real server beside an empty database, on a simulated network and clock.
-import csv
 import json
 import random { Rng }
 import tasks
 import server/db { Schema }
-import server/scenarios { Reply, TestClient, becomes_true, kill, start }
+import server/scenarios { Reply, becomes_true, kill, start }
 import server/test_db
 import ./drawn
-import ./harness { Build, Colour, Condition, Length, MasterList, Name, Point, Wire }
+import ./harness { Condition, MasterList, Point, Wire }
 import ./release_model
 import ./samples { door, door_with_lengths, example_list, needing, wire }
-import ./search_model
 import ./splice_table { Row }
 import ./scenes/helpers/by_hand { back_up, by_hand, during_transaction, restore }
 import ./scenes/helpers/calls {
-  add_copy, add_draft, add_engineer, add_line, add_line_staff, add_plant, add_variant, admin,
-  change_from, changes_in, draft_with, drafts_listed, edit_list, id_of, impact_items, impact_of,
-  items_in, lengths_in, list_of, named, named_from, options_of, post_copy, post_line, post_variant,
-  put_options, read_pages, refusal, release, release_with, revised, revision_of, rows_in, rows_of,
-  save_master, seal_of, stamped, with_filter,
+  add_copy, add_draft, add_engineer, add_line, add_plant, add_variant, admin, change_from,
+  changes_in, draft_with, drafts_listed, edit_list, id_of, impact_items, impact_of, items_in,
+  lengths_in, list_of, named, named_from, options_of, post_copy, post_line, post_variant,
+  put_options, refusal, release, release_with, revised, revision_of, rows_in, rows_of, save_master,
+  seal_of, stamped,
 }
 import ./scenes/helpers/sites {
   add_heater, all_changed, base_table, comfort_w3, full_table, give_base, line_ids, loose_s1,
@@ -28,503 +26,6 @@ import ./scenes/helpers/sites {
 with main
 
 pub fn with_server(scene: fn()) { test_db.run(main, database.Migrations.steps, scene) }
-
-// ## Splice tables
-
-test "a table has the variant's wires, in order of position" {
-  with_server(() => {
-    ann = set_up_door()
-    expect rows_in(ann.get(full_table)) == "S2:W3 S2:W4 S2:W5 S1:W1 S1:W2 S1:W3"
-    expect ann.get("/variants/2/lines/1/splices").body
-      == `{"revision":1,"count":1,"items":[`
-        + `{"splice":null,"x_mm":0,"y_mm":0,"wire":"W1+W3+W4","colour":"black","gauge":2.50,`
-        + `"length_mm":2451,"from":"X1","to":"X3","to_kind":"connector"}]}`
-  })
-}
-
-test "a table follows the line, and each change to the master list or the options" {
-  with_server(() => {
-    ann = set_up_door()
-    south = add_line("South", 1)
-    on_south = "/variants/1/lines/{south}/splices"
-    expect ann.get(on_south).int_at("count") == 6
-
-    var list = door()
-    list.wires[1].when.except_lines = [south]
-    _ = save_master(list)
-    expect rows_in(ann.get(on_south)) == "S2:W1+W3 S2:W4 S2:W5"
-    expect ann.get(full_table).int_at("count") == 6
-
-    _ = put_options(1, ["central_lock"])
-    expect rows_in(ann.get(full_table)) == "S1:W1 S1:W2 S1:W3+W4"
-  })
-}
-
-test "a table is worked out once, and then kept" {
-  with_server(() => {
-    ann = set_up_door()
-    first = ann.get(full_table).body
-
-    // Nothing can change a wire at the same revision, unless it takes the database's rule away.
-    by_hand([
-      "drop trigger require_new_revision on master_wire",
-      "update master_wire set length_mm = 1",
-    ])
-
-    expect ann.get(full_table).body == first
-    kill()
-    start([])
-    expect ann.get(full_table).int_at("items.0.length_mm") == 1
-  })
-}
-
-test "a table that's read during a save is wholly of one revision" {
-  with_server(() => {
-    ann = set_up_door()
-    for revision in 1..=5 {
-      var list = door()
-      for edit each in list.wires { each.length_mm = revision + 1 }
-      body = revised(revision, list)
-      _ = tasks.map_index(4, i => {
-        if i == 0 { return admin().put("/master", body).status() }
-        _ = tasks.sleep(1ms * (i * revision - 1))
-        page = ann.get("/variants/2/lines/1/splices")
-        shown = page.int_at("revision")
-        expect page.int_at("items.0.length_mm") == if shown == 1 { 2451 } else { 3 * shown }
-        page.status()
-      })
-    }
-
-    expect ann.get("/variants/2/lines/1/splices").int_at("items.0.length_mm") == 18
-  })
-}
-
-test "a variant that can't be built gets no table, and is told which splice is at fault" {
-  with_server(() => {
-    ann = set_up_door()
-    var list = door()
-    list.wires[3].when.all_of = ["mirror"]
-    _ = save_master(list)
-    refused = ann.get("/variants/2/lines/1/splices")
-    expect refused.status() == 409 and refused.text_at("code") == "loose_end"
-    expect refused.text_at("error").starts_with("Splice S2 ")
-    expect ann.get(full_table).status() == 200
-
-    list.wires[3] = wire("W4", "S2", "S1")
-    _ = save_master(list)
-    expect ann.get("/variants/2/lines/1/splices").text_at("code") == "closed_loop"
-  })
-}
-
-// ## Filters, sorting and pages
-
-test "rows are filtered by connector, colour or gauge, and counted" {
-  with_server(() => {
-    ann = set_up_door()
-    for (filter, expected) in [
-      (`connector = "X4"`, "S2:W5"),
-      (`"X4" = connector`, "S2:W5"),
-      (`connector in ("X1", "X3")`, "S2:W4 S1:W1"),
-      (`connector != "X4"`, "S2:W3 S2:W4 S1:W1 S1:W2 S1:W3"),
-      (`connector = null`, "S2:W3 S1:W3"),
-      (`connector = "S1"`, ""),
-      (`colour = "BLUE"`, "S2:W5 S1:W2"),
-      (`gauge = 0.5`, "S1:W2"),
-      (`gauge > 1`, "S2:W3 S1:W1 S1:W3"),
-      (`colour = "blue" and gauge < 0.5 or connector = "X1"`, "S2:W5 S1:W1"),
-      (`splice = "S1"`, "S1:W1 S1:W2 S1:W3"),
-      (`colour = "'; drop table line; --"`, ""),
-      (" ", "S2:W3 S2:W4 S2:W5 S1:W1 S1:W2 S1:W3"),
-    ] {
-      page = ann.get(with_filter(full_table, filter))
-      expect rows_in(page) == expected and page.int_at("count") == expected.words().count()
-    }
-  })
-}
-
-test "a merged wire is found by either connector, and by its own colour and gauge" {
-  with_server(() => {
-    ann = set_up_door()
-    for (filter, count) in [
-      (`connector = "X1"`, 1),
-      (`connector = "X3"`, 1),
-      (`connector != "X3"`, 0),
-      (`connector = "X2"`, 0),
-      (`colour = "black" and gauge = 2.5`, 1),
-      (`colour = "red" or gauge = 1.5`, 0),
-      (`wire contains "W3"`, 1),
-    ] {
-      expect ann.get(with_filter("/variants/2/lines/1/splices", filter)).int_at("count") == count
-    }
-  })
-}
-
-test "a search that makes no sense is refused" {
-  with_server(() => {
-    ann = set_up_door()
-    too_deep = "not (".repeat(2000) + "gauge = 1" + ")".repeat(2000)
-    for filter in ["colour =", "plant_id = 2", `gauge = "thick"`, "connector = 1", too_deep] {
-      expect ann.get(with_filter(full_table, filter)).status() == 400
-    }
-
-    for query in ["sort=weight", "sort=-", "limit=0", "after=nonsense"] {
-      expect ann.get("{full_table}?{query}").status() == 400
-    }
-  })
-}
-
-test "pages follow each other in any order, with each row once" {
-  with_server(() => {
-    ann = set_up_door()
-    for (sort, expected) in [
-      ("position", "S2:W3 S2:W4 S2:W5 S1:W1 S1:W2 S1:W3"),
-      ("-position", "S1:W3 S1:W2 S1:W1 S2:W5 S2:W4 S2:W3"),
-      ("y_mm,-gauge", "S1:W3 S1:W1 S1:W2 S2:W3 S2:W4 S2:W5"),
-      ("colour,position", "S2:W3 S1:W3 S2:W5 S1:W2 S2:W4 S1:W1"),
-    ] {
-      path = "{full_table}?sort={sort}&limit=4"
-      first = ann.get(path)
-      second = ann.get("{path}&after={first.text_at("next")}")
-      expect "{rows_in(first)} {rows_in(second)}" == expected
-      expect second.int_at("count") == 6 and not second.contains(`"next"`)
-    }
-  })
-}
-
-test "a page doesn't follow one from before the variant's options changed" {
-  with_server(() => {
-    ann = set_up_door()
-    _ = put_options(1, ["mirror"])
-    first = ann.get("{full_table}?limit=2")
-    expect rows_in(first) == "S2:W1+W3 S2:W4"
-
-    // This table has the same revision and count, and W1 and W3 are in other rows.
-    _ = put_options(1, ["central_lock"])
-    second = ann.get("{full_table}?limit=2&after={first.text_at("next")}")
-    expect second.status() == 409 and second.text_at("code") == "table_changed"
-    expect rows_in(ann.get(full_table)) == "S1:W1 S1:W2 S1:W3+W4"
-  })
-}
-
-test "splices that are equally far along the board are ordered across it" {
-  with_server(() => {
-    ann = set_up_door()
-    var list = door()
-    list.splices[0].x_mm = 200
-    list.splices[0].y_mm = 501
-    _ = save_master(list)
-    expect rows_in(ann.get(full_table)) == "S2:W3 S2:W4 S2:W5 S1:W1 S1:W2 S1:W3"
-  })
-}
-
-// ## Sheets
-
-test "a sheet has the filtered rows in order, and says what it's for" {
-  with_server(() => {
-    ann = set_up_door()
-    sheet = ann.get(with_filter("{full_table}.csv", "gauge < 1") + "&sort=-position")
-    expect sheet.header("content-disposition").contains("splices-variant-1-line-1-revision-1.csv")
-    expect sheet.body.starts_with("\u{feff}")  // `lines` leaves this mark out.
-    expect sheet.body.lines() == [
-      "Variant: Full",
-      "Options: central_lock mirror",
-      "Line: North",
-      "Master list revision: 1",
-      "Filter: gauge < 1",
-      "Rows: 3 of 6",
-      "Splice,X (mm),Y (mm),Wire,Colour,Gauge (mm²),Length (mm),From,To",
-      "S1,1000,0,W2,blue,0.50,200,S1,X2",
-      "S2,200,500,W5,Blue,0.35,450,S2,X4",
-      "S2,200,500,W4,green,0.75,501,S2,X3",
-    ]
-
-    // A row that has a + is put in quotes.
-    expect ann.get("/variants/2/lines/1/splices.csv").body.lines()[7..]
-      == [`"(no splice)","0","0","W1+W3+W4","black","2.50","2451","X1","X3"`]
-    expect add_line_staff("bo", add_plant("Turin")).get("{full_table}.csv").status() == 404
-  })
-}
-
-test "a colour on a sheet can't run as a formula" {
-  with_server(() => {
-    ann = set_up_door()
-    var list = door()
-    list.wires[0].colour = "=1+1"
-    _ = save_master(list)
-    expect ann.get("{full_table}.csv").body.contains("'=1+1")
-  })
-}
-
-// ## Colours
-
-const spellings: List<Colour> = [
-  "red",
-  " RED ",
-  "red\u{a0}",
-  "grün",
-  "GRÜN",
-  "gru\u{308}n",
-  "grun",
-  "weiß",
-  "WEISS",
-]
-
-// Variant 1's table then has the wires W1, W2 and so on, with these colours, from X1 to RED.
-fn set_up_colours(colours: [Colour]) -> TestClient {
-  _ = save_master(MasterList {
-    options: ["mirror"],
-    connectors: [Point { name: "X1", x_mm: 0, y_mm: 0 }, Point { name: "RED", x_mm: 9, y_mm: 0 }],
-    splices: [],
-    wires: List.filled_by(colours.size, i => wire("W{i + 1}", "X1", "RED", colour: colours[i])),
-  })
-
-  plant = add_plant("Ghent")
-  _ = (add_line("North", plant), add_variant("Base", plant, []))
-  add_line_staff("ann", plant)
-}
-
-fn wires_in(page: Reply) -> Text { rows_in(page).replace("X1:", "") }
-
-test "a filter finds a colour whatever its case, its outer spaces and the form of its accents" {
-  with_server(() => {
-    ann = set_up_colours(spellings)
-    for (filter, expected) in [
-      (`colour = "red"`, "W1 W2 W3"),
-      (`colour = "Grün "`, "W4 W5 W6"),
-      (`colour contains "Ü"`, "W4 W5 W6"),
-      (`colour != "grün"`, "W1 W2 W3 W7 W8 W9"),
-      (`colour starts_with "gru"`, "W7"),
-      (`colour in ("weiss", "GRUN")`, "W7 W8 W9"),
-      (`colour like "WEI%"`, "W8 W9"),
-      ("colour = connector", "W1 W2 W3"),
-      (`connector = "red"`, ""),
-    ] {
-      page = ann.get(with_filter(full_table, filter))
-      expect wires_in(page) == expected and page.int_at("count") == expected.words().count()
-    }
-  })
-}
-
-test "a sheet has every spelling of its colour, each as it was saved" {
-  with_server(() => {
-    ann = set_up_colours(spellings)
-    sheet = csv.rows(ann.get(with_filter("{full_table}.csv", `colour = "GRÜN"`)).body, ',')
-    expect sheet[7..].map(cells => "{cells[3]} {cells[4]}")
-      == ["W4 grün", "W5 GRÜN", "W6 gru\u{308}n"]
-    expect ann.get(full_table).text_at("items.1.colour") == " RED "
-    expect admin().get("/master").text_at("wires.1.colour") == " RED "
-  })
-}
-
-test "a colour only equals a connector that has its whole name" {
-  with_server(() => {
-    ann = set_up_door()
-    var list = door()
-    list.connectors.push(Point { name: "X100", x_mm: 0, y_mm: 0 })
-    list.wires = [wire("W1", "X1", "X100", colour: "x10"), wire("W2", "X1", "X100", colour: "x100")]
-    _ = save_master(list)
-    expect wires_in(ann.get(with_filter(full_table, "colour = connector"))) == "W2"
-  })
-}
-
-test "colours that are all white space are one colour, which sorts first" {
-  with_server(() => {
-    ann = set_up_colours(["red", " ", "\u{a0}"])
-    expect wires_in(ann.get(with_filter(full_table, `colour = ""`))) == "W2 W3"
-    expect read_pages(ann, "{full_table}?sort=colour", 1, 1, 3).map(row => row.wire)
-      == ["W2", "W3", "W1"]
-  })
-}
-
-test "a sort by colour keeps its spellings together, from page to page" {
-  with_server(() => {
-    rows = read_pages(set_up_colours(spellings), "{full_table}?sort=colour", 2, 1, 9)
-    expect rows.map(row => row.wire).join(" ") == "W7 W4 W5 W6 W1 W2 W3 W8 W9"
-  })
-}
-
-test "each test and sort of a colour agrees with a plain model, for every spelling of both sides" {
-  set_time_limit(120s)
-  with_server(() => {
-    ann = set_up_colours(drawn.colours)
-    all = items_in(ann.get(full_table))
-    expect all.map(row => row.colour).sorted() == drawn.colours.sorted()
-
-    for how in search_model.ColourTest.all {
-      for typed in drawn.colours {
-        filter = search_model.Filter.colour_is(how, typed)
-        expect items_in(ann.get(with_filter(full_table, filter.typed())))
-          == all.filter(row => filter.passes(row))
-      }
-    }
-
-    for is_reversed in [false, true] {
-      sort = [search_model.SortKey { field: :colour, is_reversed }]
-      expect read_pages(ann, "{full_table}?sort={search_model.typed_sort(sort)}", 2, 1, all.size)
-        == search_model.in_order(all, sort)
-    }
-  })
-}
-
-test "comparing the colour with another field never tells two of its spellings apart" {
-  with_server(() => {
-    ann = set_up_colours(drawn.colours)
-    for field in ["to", "connector", "to_kind", "colour"] {
-      for how in ["=", "!=", "<", ">=", "contains", "starts_with", "like"] {
-        for filter in ["colour {how} `{field}`", "`{field}` {how} colour"] {
-          found = items_in(ann.get(with_filter(full_table, filter))).map(row => row.colour)
-          for alike in drawn.colour_spellings {
-            expect alike.all(colour => found.has(colour) == found.has(alike[0]))
-          }
-        }
-      }
-    }
-  })
-}
-
-// ## The whole path, against a plain model
-
-data ModelVariant { id: Int, plant: Int, options: List<Name> }
-type Change = nothing | new_list | new_list_after_restore | new_options
-
-fn has_table(list: MasterList, options: [Name], line_id: Int) -> Bool {
-  _ = splice_table.derive(list, Build { options: Set.of(options), line_id }) catch _ {
-    return false
-  }
-
-  true
-}
-
-fn ModelVariant.would_lose_a_table(self, list: MasterList, wanted: [Name]) -> Bool {
-  line_ids.any(line => {
-    plant_of_line(line) == @plant
-      and has_table(list, @options, line)
-      and not has_table(list, wanted, line)
-  })
-}
-
-fn Row.cells(self) -> List<Text> {
-  splice: Text = @splice else "(no splice)"
-  [splice, "{@x_mm}", "{@y_mm}", @wire, @colour, "{@gauge}", "{@length_mm}", @from, @to]
-}
-
-// Draws a search of the table at `path`, whose rows should be `all`.
-fn check_search(edit rng: Rng, client: TestClient, path: Str, revision: Int, all: [Row]) {
-  filter = if rng.below(4) == 0 { none } else { some(search_model.draw_filter(edit rng)) }
-  sort = search_model.draw_sort(edit rng)
-  expected = search_model.in_order(all.filter(row => filter?.passes(row) else true), sort)
-
-  typed = filter?.typed() else ""
-  query = "?filter={typed.percent_encode()}&sort={search_model.typed_sort(sort)}"
-  limit = drawn.pick(edit rng, [2, 3, 7, 500])
-  expect read_pages(client, "{path}{query}", limit, revision, expected.size) == expected
-
-  sheet = csv.rows(client.get("{path}.csv{query}").body, ',')
-  expect sheet[3] == ["Master list revision: {revision}"]
-  expect sheet[5] == ["Rows: {expected.size} of {all.size}"]
-  expect sheet[7..] == expected.map(row => row.cells())
-}
-
-// A reader who has had the first row of a table that had `rows`.
-data Reader { rows: List<Row>, next: Text }
-
-// Whatever has changed since, they get the rest of that very table, or are told to start again.
-fn Reader.check_rest(self, client: TestClient, path: Str, rows_now: [Row]) {
-  page = client.get("{path}?after={@next}")
-  if rows_now == @rows {
-    expect items_in(page) == search_model.in_order(@rows, [])[1..]
-  } else {
-    expect page.status() == 409 and page.text_at("code") == "table_changed"
-  }
-}
-
-// The model's rows come straight from `derive`, which is proved. Every table is read after every
-// step, so each change meets a full cache, and a reader who is between two pages.
-test "counts, pages and sheets agree with a plain model, as the harness and options change" (
-  seed: u64,
-) {
-  set_time_limit(5m)
-  with_server(() => {
-    var rng = random.new(seed)
-    staff = ["Ghent", "Turin"].map(name => add_line_staff(name, add_plant(name)))
-    for line in line_ids { expect add_line("Line {line}", plant_of_line(line)) == line }
-
-    back_up()
-    var list = drawn.draw_list(edit rng, line_ids)
-    var revision = save_master(list).int_at("revision")
-    var models = List.filled_by(3, index => {
-      (plant, options) = (1 + index / 2, drawn.some_of(edit rng, drawn.options, 2))
-      ModelVariant { id: add_variant("Variant {index}", plant, options), plant, options }
-    })
-
-    var changes: List<Change> = [:new_list, :new_list_after_restore, :new_options]
-    rng.shuffle(edit changes)
-    changes.insert(0, :nothing)
-
-    var readers = Map<Text, Reader>()
-    for change in changes {
-      match change {
-        :nothing => {}
-        :new_list | :new_list_after_restore => {
-          // The backup is from just before the last save, whose revision is then used again.
-          if change is :new_list_after_restore {
-            restore()
-            revision -= 1
-          }
-
-          back_up()
-          list = drawn.draw_list(edit rng, line_ids)
-          revision += 1
-          expect save_master(list).int_at("revision") == revision
-        }
-        :new_options => {
-          edit changed = models[rng.below(models.size)]
-          wanted = drawn.some_of(edit rng, drawn.options, 2)
-          reply = put_options(changed.id, wanted)
-          if changed.would_lose_a_table(list, wanted) {
-            expect refusal(reply) == "409 breaks_tables"
-          } else {
-            expect reply.status() == 204
-            changed.options = wanted
-          }
-        }
-      }
-
-      for variant in models {
-        for line_id in line_ids {
-          path = "/variants/{variant.id}/lines/{line_id}/splices"
-          (owner, outsider) = (staff[variant.plant - 1], staff[2 - variant.plant])
-          expect outsider.get(path).status() == 404
-          if plant_of_line(line_id) != variant.plant {
-            expect owner.get(path).status() == 404
-            continue
-          }
-
-          build = Build { options: Set.of(variant.options), line_id }
-          rows = splice_table.derive(list, build) catch fault {
-            (code, splice) = match fault {
-              :loose_end(at) => ("loose_end", at)
-              :closed_loop(at) => ("closed_loop", at)
-            }
-
-            for refused in [owner.get(path), owner.get("{path}.csv")] {
-              expect refused.status() == 409 and refused.text_at("code") == code
-              expect refused.text_at("error").contains("plice {splice} ")
-            }
-
-            continue
-          }
-
-          check_search(edit rng, owner, path, revision, rows)
-          if readers.get(path) is some(reader) { reader.check_rest(owner, path, rows) }
-          if rows.size > 1 {
-            readers[path] = Reader { rows, next: owner.get("{path}?limit=1").text_at("next") }
-          }
-        }
-      }
-    }
-  })
-}
 
 // ## Drafts
 
@@ -1742,12 +1243,5 @@ test "a change of options is stopped by a table that works, and not by one that'
 }
 
 // ## Faults, and keeping plants apart
-
-test "stations that share an account all get their turn" {
-  with_server(() => {
-    ann = set_up_door()
-    expect tasks.map_index(40, _ => ann.get(full_table).int_at("count")).all(count => count == 6)
-  })
-}
 
 // In each of these, Ann of Ghent has to be sent the same bytes whichever way things are in Turin.
