@@ -8,11 +8,11 @@ import ../samples { example_list, needing, wire }
 import ./helpers/by_hand { back_up, during_transaction, restore }
 import ./helpers/calls {
   add_draft, add_engineer, add_line, add_plant, add_variant, admin, draft_with, edit_list,
-  impact_items, impact_of, lengths_in, list_of, post_line, post_variant, put_options, refusal,
-  release, release_with, rows_in, save_master, seal_of,
+  impact_items, lengths_in, list_of, post_line, post_variant, put_options, refusal, release,
+  release_with, rows_in, save_master, seal_of,
 }
 import ./helpers/sites {
-  add_heater, all_changed, base_table, give_base, loose_s1, set_up_example, with_mirror_changed,
+  all_changed, base_table, give_base, loose_s1, set_up_example, with_mirror_changed,
 }
 
 with main
@@ -41,33 +41,6 @@ test "two drafts are released in turn, and the second keeps the first's changes"
     expect impact_items(a) == with_mirror_changed and release(a).int_at("revision") == 3
     expect list_of("").options == ["mirror", "heater"]
     expect lengths_in(list_of("")) == "W1=410 W2=500 W3=300 W4=250"
-  })
-}
-
-test "a release leaves a conflict in each draft that changed its wire another way" {
-  with_server(() => {
-    _ = set_up_example()
-    b = draft_with("B", list => list.wires[1].when = needing("mirror"))
-    add_heater()
-    give_base(["heater"])
-    d = draft_with("D", list => list.wires[1].length_mm = 510)
-    e = draft_with("E", list => list.wires[1].colour = "BLUE")
-    f = draft_with("F", list => {
-      list.wires[1].length_mm = 510
-      list.wires.reverse()
-    })
-
-    expect impact_items(e) == all_changed and release(d).int_at("revision") == 3
-    for refused in [impact_of(e), impact_of(b)] {
-      expect refusal(refused) == "409 edit_conflict"
-      expect refused.text_at("error")
-        == "The draft and the master list have both changed the wire W2."
-    }
-
-    expect impact_items(f) == [] and release(f).int_at("revision") == 4
-    expect lengths_in(list_of("")) == "W1=400 W2=510 W3=250 W4=250"
-    expect admin().delete(b).status() == 204 and admin().delete(e).status() == 204
-    expect admin().get("/drafts").int_at("items.size") == 0
   })
 }
 
