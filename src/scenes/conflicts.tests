@@ -2,12 +2,12 @@
 import server/scenarios { Reply }
 import ../harness { Wire }
 import ../main { with_server }
-import ../samples { needing, wire }
+import ../samples { example_list, needing, wire }
 import ./helpers/calls {
   add_copy, admin, changes_in, draft_with, edit_list, impact_items, impact_of, lengths_in, list_of,
-  refusal, release, rows_of,
+  refusal, release, rows_of, save_master,
 }
-import ./helpers/sites { add_heater, all_changed, give_base, set_up_example }
+import ./helpers/sites { add_heater, all_changed, give_base, set_up_example, set_up_ghent }
 
 with main
 
@@ -41,6 +41,18 @@ test "a release leaves a conflict in each draft that changed its wire another wa
     expect lengths_in(list_of("")) == "W1=400 W2=510 W3=250 W4=250"
     expect admin().delete(b).status() == 204 and admin().delete(e).status() == 204
     expect admin().get("/drafts").int_at("items.size") == 0
+  })
+}
+
+test "getting past a conflict can bring back a value that a later save took out" {
+  with_server(() => {
+    _ = set_up_ghent()
+    draft = draft_with("A", list => list.wires[0].length_mm = 410)
+    _ = save_master(example_list(999))
+    expect conflict_in(impact_of(draft)) == "wire W1."
+
+    _ = (edit_list(draft, list => list.wires[0].length_mm = 999), save_master(example_list(400)))
+    expect release(draft).status() == 200 and list_of("") == example_list(999)
   })
 }
 
@@ -97,5 +109,22 @@ test "a rename's conflict goes with the new wire, and a wire between other point
 
     _ = edit_list(y, list => list.wires.truncate(2))
     expect impact_items(y) == [] and impact_items(z) == ["1 1 0 1", "2 1 0 1", "3 2 0 1"]
+  })
+}
+
+test "a rename's conflict is named after any other, and one that moves an end is missed" {
+  with_server(() => {
+    _ = set_up_ghent()
+    a = draft_with("A", list => (list.wires[2].name, list.wires[0].length_mm) = ("W3A", 410))
+    b = draft_with("B", list => (list.wires[2].name, list.wires[2].to) = ("W3B", "X2"))
+    _ = edit_list("", list => {
+      list.wires.truncate(2)
+      list.wires[0].length_mm = 420
+    })
+
+    expect conflict_in(impact_of(a)) == "wire W1."
+    _ = edit_list(a, list => list.wires[0].length_mm = 420)
+    expect conflict_in(impact_of(a)) == "wire W3."
+    expect release(b).status() == 200 and rows_of(2) == "S1:W1 S1:W2 S1:W3B"
   })
 }

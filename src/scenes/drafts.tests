@@ -9,7 +9,7 @@ import ./helpers/calls {
   list_of, named, refusal, release, save_master, seal_of, stamped,
 }
 import ./helpers/sites {
-  comfort_w3, set_up_door, set_up_example, tables_to_try, with_mirror_changed,
+  comfort_w3, set_up_door, set_up_example, set_up_ghent, tables_to_try, with_mirror_changed,
 }
 
 with main
@@ -89,6 +89,13 @@ test "a saved draft outlasts a restart, and isn't yet in any table" {
     expect list_of(a) == list
     comfort = comfort_w3(ann)
     expect comfort.int_at("revision") == 1 and comfort.int_at("items.0.length_mm") == 250
+  })
+}
+
+test "a save to a draft that doesn't exist is told so, even if it has no stamp" {
+  with_server(() => {
+    _ = set_up_ghent()
+    expect admin().put("/drafts/9/master", stamped(1, none, example_list(400))).status() == 404
   })
 }
 

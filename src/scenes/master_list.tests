@@ -5,9 +5,10 @@ import ../harness { Condition }
 import ../main { with_server }
 import ../samples { door, wire }
 import ./helpers/calls {
-  add_engineer, add_line, add_line_staff, add_plant, admin, revised, save_master, stamped,
+  add_draft, add_engineer, add_line, add_line_staff, add_plant, admin, draft_with, refusal, release,
+  revised, save_master, stamped,
 }
-import ./helpers/sites { set_up_door }
+import ./helpers/sites { set_up_door, set_up_ghent }
 
 with main
 
@@ -46,6 +47,16 @@ test "empty conditions may be written out in a save, and are left out when it's 
   })
 }
 
+test "a colour that looks like an empty condition reads back, from a draft and once it's released" {
+  with_server(() => {
+    _ = set_up_ghent()
+    draft = draft_with("A", list => list.wires[0].colour = `,"when":{}`)
+    w1 = `{"name":"W1","from":"X1","to":"S1","colour":",\"when\":{}","gauge":1.50,"length_mm":400}`
+    expect admin().get("{draft}/master").json_at("wires.0") == w1
+    expect release(draft).status() == 200 and admin().get("/master").json_at("wires.0") == w1
+  })
+}
+
 test "a master list with a mistake is refused, and changes nothing" {
   with_server(() => {
     stamp = save_master(door()).text_at("stamp")
@@ -71,6 +82,30 @@ test "a master list with a mistake is refused, and changes nothing" {
     }
 
     expect admin().get("/master").body == stamped(1, stamp, door())
+  })
+}
+
+test "a stale save is told so before its mistake, in a draft as in the master list" {
+  is_of_draft = each(true, false)
+  with_server(() => {
+    _ = set_up_ghent()
+    path = if is_of_draft { "{add_draft("A")}/master" } else { "/master" }
+    first = admin().get(path).body
+    expect admin().put(path, first).status() == 200
+    current = admin().get(path).body
+
+    for colour in [`"r\u0000d"`, `"\u0000"`, `"\\\u0000"`] {
+      refused = admin().put(path, current.replace(`"red"`, colour))
+      expect refused.status() == 400 and refused.text_at("error") == "a value is invalid"
+    }
+
+    (good, bad) = (`"from":"X1"`, `"from":"X9"`)
+    expect refusal(admin().put(path, current.replace(good, bad))) == "400 unknown_point"
+    expect refusal(admin().put(path, first.replace(good, bad))) == "409 stale_revision"
+    expect admin().get(path).body == current
+
+    // This only spells a NUL.
+    expect admin().put(path, current.replace(`"red"`, `"\\u0000"`)).status() == 200
   })
 }
 

@@ -12,7 +12,7 @@ import ./helpers/calls {
   options_of, post_line, put_options, refusal, release, rows_in, rows_of, save_master,
 }
 import ./helpers/sites {
-  add_heater, base_table, give_base, line_ids, plant_of_line, set_up_example,
+  add_heater, base_table, give_base, line_ids, plant_of_line, set_up_example, set_up_ghent,
 }
 
 with main
@@ -72,6 +72,17 @@ test "`was` may have any order and repeats, and of two changes at the same time 
     )
     winner = replies.find_where(reply => reply.status() == 204) else panic("neither was saved")
     expect refusal(replies[1 - winner]) == "409 stale_options" and options_of(3) == wanted[winner]
+  })
+}
+
+test "an unknown option is told before a missing variant, and `was` isn't checked for one" {
+  with_server(() => {
+    _ = set_up_ghent()
+    missing = "/variants/9/options"
+    expect refusal(admin().put(missing, change_from([], ["sunroof"]))) == "400 unknown_option"
+    expect admin().put(missing, change_from([], ["mirror"])).status() == 404
+    expect refusal(admin().put(comfort_options, change_from(["sunroof"], [])))
+      == "409 stale_options"
   })
 }
 

@@ -2,7 +2,7 @@
 import json
 import tasks
 import server/scenarios { Reply, becomes_true }
-import ../harness { Condition, MasterList }
+import ../harness { Condition, MasterList, Point }
 import ../main { with_server }
 import ../samples { example_list, needing, wire }
 import ./helpers/by_hand { back_up, during_transaction, restore }
@@ -12,7 +12,7 @@ import ./helpers/calls {
   release_with, rows_in, save_master, seal_of,
 }
 import ./helpers/sites {
-  all_changed, base_table, give_base, loose_s1, set_up_example, with_mirror_changed,
+  all_changed, base_table, give_base, loose_s1, set_up_example, set_up_ghent, with_mirror_changed,
 }
 
 with main
@@ -63,6 +63,25 @@ test "a draft that breaks a table isn't released, even with a seal from when it 
   })
 }
 
+test "a loop stops a release and a change of options, but not a save" {
+  with_server(() => {
+    _ = set_up_ghent()
+    draft = draft_with("A", list => {
+      list.splices.push(Point { name: "S2", x_mm: 0, y_mm: 0 })
+      list.wires.append([wire("W4", "S1", "S2"), wire("W5", "S2", "S1")])
+      list.wires.push(wire("W6", "S2", "X3", when: needing("mirror")))
+    })
+
+    loop_at_s1 = `{"code":"closed_loop","splice":"S1"}`
+    expect impact_items(draft) == ["1 1 1 0 after {loop_at_s1}", "2 1 0 5"]
+    expect refusal(release(draft)) == "409 breaks_tables"
+
+    expect save_master(list_of(draft)).status() == 200
+    expect refusal(base_table()) == "409 closed_loop"
+    expect refusal(put_options(2, [])) == "409 breaks_tables"
+  })
+}
+
 test "a table that's refused already doesn't stop a release, and one can mend it" {
   with_server(() => {
     _ = set_up_example()
@@ -108,6 +127,16 @@ test "a seal ends with any save, a restore, or a change to the variants or the l
     _ = (edit_list(twin, list => list.wires.clear()), add_plant("Linz"), add_engineer("eve"))
     give_base(["mirror"])
     give_base([])
+    expect release_with(draft, seal).status() == 200
+  })
+}
+
+test "a seal outlasts a change of options that only repeats one" {
+  with_server(() => {
+    _ = set_up_ghent()
+    draft = add_draft("A")
+    seal = seal_of(draft)
+    expect put_options(2, ["mirror", "mirror"]).status() == 204
     expect release_with(draft, seal).status() == 200
   })
 }

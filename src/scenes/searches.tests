@@ -3,7 +3,7 @@ import ../harness { Colour, Length, Wire }
 import ../main { with_server }
 import ../samples { door }
 import ./helpers/calls { add_line_staff, add_plant, put_options, rows_in, save_master, with_filter }
-import ./helpers/sites { full_table, set_up_door }
+import ./helpers/sites { full_table, set_up_door, set_up_ghent }
 
 with main
 
@@ -59,6 +59,17 @@ test "a search that makes no sense is refused" {
     for query in ["sort=weight", "sort=-", "limit=0", "after=nonsense"] {
       expect ann.get("{full_table}?{query}").status() == 400
     }
+  })
+}
+
+test "an unknown query parameter is ignored" {
+  with_server(() => {
+    ann = set_up_ghent()
+    comfort = "/variants/2/lines/1/splices"
+    expect rows_in(ann.get("{comfort}?colour=red")) == "S1:W1 S1:W2 S1:W3"
+    expect ann.get("{comfort}.csv?colour=red").body.lines()[4..6]
+      == ["Filter: none", "Rows: 3 of 3"]
+    expect rows_in(ann.get(with_filter(comfort, `colour = "red"`))) == "S1:W1"
   })
 }
 

@@ -4,8 +4,11 @@ import server/scenarios { kill, start }
 import ../main { with_server }
 import ../samples { door, wire }
 import ./helpers/by_hand { by_hand }
-import ./helpers/calls { add_line, admin, put_options, revised, rows_in, save_master }
-import ./helpers/sites { full_table, set_up_door }
+import ./helpers/calls {
+  add_line, admin, draft_with, edit_list, impact_items, items_in, put_options, revised, rows_in,
+  save_master,
+}
+import ./helpers/sites { base_table, full_table, set_up_door, set_up_ghent }
 
 with main
 
@@ -35,6 +38,30 @@ test "a table follows the line, and each change to the master list or the option
 
     _ = put_options(1, ["central_lock"])
     expect rows_in(ann.get(full_table)) == "S1:W1 S1:W2 S1:W3+W4"
+  })
+}
+
+// Base's only row, as its wire, its ends, its x_mm and its length.
+fn base_row() -> Text {
+  [row] = items_in(base_table()) else panic("Base has one row")
+  "{row.wire} {row.from} {row.to} {row.x_mm} {row.length_mm}"
+}
+
+test "a merged wire follows the order of the master list, which a draft can't change" {
+  with_server(() => {
+    _ = set_up_ghent()
+    expect impact_items(draft_with("A", list => list.wires.reverse())) == []
+    expect base_row() == "W1+W2 X1 X2 0 900"
+    _ = edit_list("", list => list.wires.reverse())
+    expect base_row() == "W2+W1 X2 X1 900 900"
+  })
+}
+
+test "two wires on the same side of a splice merge" {
+  with_server(() => {
+    _ = set_up_ghent()
+    _ = edit_list("", list => list.wires[1].to = "X1")
+    expect base_row() == "W1+W2 X1 X1 0 900"
   })
 }
 

@@ -38,14 +38,21 @@ pub fn tables_to_try() -> List<Text> {
 
 // ## README.md's example
 
-// README.md's example, and then the plant Graz with line 2 and variant 3. Returns Ann, of Ghent.
-pub fn set_up_example() -> TestClient {
+// Saves README.md's list, and adds Ghent with line 1. Its variant 1 is Base, and 2 is Comfort.
+// Returns Ann, of its line staff.
+pub fn set_up_ghent() -> TestClient {
   ghent = add_plant("Ghent")
   _ = (add_line("North", ghent), save_master(example_list(400)))
   _ = (add_variant("Base", ghent, []), add_variant("Comfort", ghent, ["mirror"]))
+  add_line_staff("ann", ghent)
+}
+
+// The same, and then the plant Graz with line 2 and variant 3.
+pub fn set_up_example() -> TestClient {
+  ann = set_up_ghent()
   graz = add_plant("Graz")
   _ = (add_line("South", graz), add_variant("Export", graz, ["mirror"]))
-  add_line_staff("ann", ghent)
+  ann
 }
 
 // Saves another option, `heater`, and a wire W4 from S1 to X3 that needs it.
