@@ -1,5 +1,6 @@
 // Who is calling, and which rows they may reach. A statement takes each table from one of these
 // functions, so a handler can't forget whose rows they are.
+part access/missing_rows
 
 import error
 import json { Json }
@@ -12,7 +13,6 @@ import server/marks
 import server/slots
 import server/tables
 import server/verbs
-import ./database
 import ./harness { Name, Point, Wire }
 
 // ## Callers
@@ -27,22 +27,32 @@ pub type Caller { id: Text, token_hash: [u8; 32]? }
 
 data Seat is Row { plant_id: Int? }
 
-// Returns the plant that the caller's account names. Sign-in comes before a request's body, which
-// its client can hold back, so this also fails if their token has ended since. Every request's
-// transaction begins here, so this is also where one is refused during a restore.
-fn confirm_account(by: SignedIn<Caller>, edit tx: Tx) -> Int? {
-  // The variants are only named to lock their table, which keeps a restore from creating any anew.
-  // It's the first that a restore locks, so the two can't deadlock.
+// Refuses a request during a restore, or if its token has ended. Otherwise returns the plant that
+// the caller's account names. A request's transactions all begin here, except for the one in which
+// `options.try_change` looks for a rival's edit.
+fn begin_request(by: SignedIn<Caller>, edit tx: Tx) -> Int? {
+  seat = lock_variants_and_find_seat(by, edit tx)
+  check_whole(edit tx)
+  confirm_account(by.id, seat)
+}
+
+// The lock keeps a restore from creating any table anew. The variants are the first that a restore
+// locks, so the two can't deadlock. One statement does both jobs, to save each request a round
+// trip.
+fn lock_variants_and_find_seat(by: SignedIn<Caller>, edit tx: Tx) -> Seat? {
   hash = by.id.token_hash
   to_lock = Variants.readable_in(Accounts.tenants_of(by.owner()))
-  seat = tx.one<Seat>("""
+  tx.one<Seat>("""
     select plant_id
     from (select count(*) from {to_lock} where false) as locked, {Accounts.rows_naming(by.owner())}
     where token_hash = {hash}
     """)
-  database.check_whole(edit tx)
+}
 
-  if hash is none { return none }
+// Returns the seat's plant. Sign-in comes before a request's body, which its client can hold back,
+// so the token may have ended since. The first admin's can't, and has no seat.
+fn confirm_account(caller: Caller, seat: Seat?) -> Int? {
+  if caller.token_hash is none { return none }
   (seat else fail error.new(401, code: "token_ended")).plant_id
 }
 
@@ -53,7 +63,7 @@ pub check Engineer { staff: Staff<Caller> }
 pub Engineer is verbs.Caller<Caller> {
   checks = []
   fn admit(take by: Staff<Caller>, _given: (), edit tx: Tx) -> Engineer {
-    _ = confirm_account(http.caller_of_staff(by), edit tx)
+    _ = begin_request(http.caller_of_staff(by), edit tx)
     Engineer { staff: by }
   }
 }
@@ -67,7 +77,7 @@ pub User is verbs.Caller<Caller> {
     // Only an engineer or an admin has no plant.
     claim if succeeds { (result.plant_id is none) == (by.staff is not none) }
 
-    plant_id = confirm_account(by.caller, edit tx)
+    plant_id = begin_request(by.caller, edit tx)
     if by.staff is not none { return User { by, plant_id: none } }
     if plant_id is none { fail error.forbidden() }
     User { by, plant_id }
@@ -82,7 +92,7 @@ const connections_per_account = 3
 pub fn User.read_in_turn<R: Owned>(self, read: marks.Snapshot<Tx, R, error.Error>) -> R {
   slots.run_when_free("account {@by.caller.id.id}", () => connections_per_account, 20s, () => {
     db.snapshot(tx => {
-      _ = confirm_account(@by.caller, edit tx)  // Their token may have ended while they waited.
+      _ = begin_request(@by.caller, edit tx)  // Their token may have ended while they waited.
       read(edit tx)
     })
   }) else fail error.new(429, code: "busy")
@@ -98,7 +108,7 @@ pub fn Engineer.work_in_turn<S: Owned, R: Owned>(
   by = http.caller_of_staff(@staff)
   slots.run_when_free("work of {by.id.id}", () => connections_per_account, 20s, () => {
     work(db.snapshot(tx => {
-      _ = confirm_account(by, edit tx)  // Their token may have ended while they waited.
+      _ = begin_request(by, edit tx)  // Their token may have ended while they waited.
       read(edit tx)
     }))
   }) else fail error.new(429, code: "busy")
@@ -127,7 +137,7 @@ pub Admin is verbs.Caller<Caller> {
   checks = ["admin"]
   role = Int(Role.admin)
   fn admit(take by: Staff<Caller>, _given: (), edit tx: Tx) -> Admin {
-    _ = confirm_account(http.caller_of_staff(by), edit tx)
+    _ = begin_request(http.caller_of_staff(by), edit tx)
     Admin { engineer: Engineer { staff: by } }
   }
 }
@@ -266,20 +276,6 @@ pub fn raise_revision(engineer: Engineer, edit tx: Tx, edited: RevisionRow) -> N
   NewRevision { engineer, number: raised.revision, stamp: raised.stamp }
 }
 
-// Shows that a transaction sees all of the master list's rows, and will until it ends. They can't
-// be read without one.
-pub check WholeList {}
-
-// Waits for any edit that has locked the list's tables, and fails with 503 if that emptied one.
-pub fn hold_master_list(edit tx: Tx) -> WholeList {
-  // This locks them. A restore locks the wires before the points too, so it isn't deadlocked.
-  _ = tx.one<Int>(
-    "select 1 from {Options.readable()}, {Wires.readable()}, {Points.readable()} where false"
-  )
-  database.check_whole(edit tx)
-  WholeList {}
-}
-
 pub type Options {}
 
 Options is tables.Unowned {
@@ -329,11 +325,3 @@ Drafts is tables.Unowned { name = "draft" }
 pub fn editable_drafts(engineer: Engineer) -> sql.Writable<Drafts, sql.Everyone> {
   Drafts.whole().for_staff(engineer.staff)
 }
-
-// ## Postgres's catalogs
-// Any statement may name these. They say what tables there are, and have none of their rows.
-
-pub const catalogs =
-  tables.views_and_functions(["pg_class", "pg_index", "pg_trigger", "pg_relation_filenode"])
-
-pub fn allow_catalogs() { tables.any_views_and_functions() }

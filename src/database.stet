@@ -1,7 +1,6 @@
 // The tables. Every statement in the program is checked against them when it's tested.
-import error
 import server/cached
-import server/db { Tx }
+import server/db
 import server/db_rules
 import server/idempotency_sql
 import ./access
@@ -152,43 +151,4 @@ pub Migrations is db.Schema {
         """,
     ).ignorable(),
   ]
-}
-
-// ## Tables that may have rows missing
-
-// Each of these has an index.
-const table_names: List<Text> = [
-  "account",
-  "draft",
-  "line",
-  "master",
-  "master_option",
-  "master_point",
-  "master_wire",
-  "plant",
-  "variant",
-]
-
-const stamped_tables: List<Text> = ["draft", "master"]
-
-// Fails with 503 if `tx` could find rows missing from a table. That only stays true of the tables
-// that it has locked, as any read does. There are two ways for them to be missing:
-// - The table was truncated, rewritten or replaced after the snapshot was taken, which then sees
-//   none of its rows. pg_class has its file as of the snapshot, and the functions as of now.
-// - A restore creates every table empty, and fills each in a transaction of its own. Only then does
-//   it give that table its indexes, and the trigger without which a save would get no new stamp.
-pub fn check_whole(edit tx: Tx) {
-  whole = tx.one<Int>("""
-    select count(*)
-    from unnest({table_names}::text[]) as wanted (name), to_regclass(wanted.name) as named (id)
-    where pg_relation_filenode(named.id)
-        = (select relfilenode from pg_class where oid = named.id and relname = wanted.name)
-      and exists (select from pg_index where indrelid = named.id)
-      and (wanted.name <> all({stamped_tables}::text[]) or exists (
-        select from pg_trigger where tgrelid = named.id and tgname = 'stamp_revision'))
-    """)
-
-  if whole != table_names.size {
-    fail error.unavailable("a table is being restored or reloaded", code: "being_loaded")
-  }
 }

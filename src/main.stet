@@ -47,7 +47,7 @@ fn main() {
   // Check the settings first, since a migration can't be undone.
   http_config.validate(host)
 
-  access.allow_catalogs()
+  access.allow_catalogs()  // The check for a restore reads them.
 
   // Transactions behave as if they ran one at a time, across all copies of the server. So what a
   // handler has checked is still true when it commits.

@@ -103,7 +103,8 @@ fn try_change(
       }),
     )
 
-    // The caller has no seal to renew, so a trial that's been overtaken is made again.
+    // The caller has no seal to renew, so a trial that's been overtaken is made again. This read
+    // doesn't confirm their account, since the next trial or the change does that.
     if db.snapshot(tx => read_basis(engineer, edit tx, id, new)) == basis {
       return Tried { id, new, basis }
     }
