@@ -1,6 +1,6 @@
 // Who is calling, and which rows they may reach. A statement takes each table from one of these
 // functions, so a handler can't forget whose rows they are.
-part access/missing_rows
+part access/missing_rows, access/turns
 
 import error
 import json { Json }
@@ -82,36 +82,6 @@ pub User is verbs.Caller<Caller> {
     if plant_id is none { fail error.forbidden() }
     User { by, plant_id }
   }
-}
-
-// Of a server's 16 connections to the database.
-const connections_per_account = 3
-
-// Runs `read` on one snapshot, for work that the user can make slow, as by a long filter. Their
-// account's other requests wait without a connection, so it can't take them all.
-pub fn User.read_in_turn<R: Owned>(self, read: marks.Snapshot<Tx, R, error.Error>) -> R {
-  slots.run_when_free("account {@by.caller.id.id}", () => connections_per_account, 20s, () => {
-    db.snapshot(tx => {
-      _ = begin_request(@by.caller, edit tx)  // Their token may have ended while they waited.
-      read(edit tx)
-    })
-  }) else fail error.new(429, code: "busy")
-}
-
-// Runs `read` on one snapshot, and then `work` on what it returned, with no connection. It takes
-// turns as `read_in_turn` does, but in another queue, so that the account's lookups go on.
-pub fn Engineer.work_in_turn<S: Owned, R: Owned>(
-  self,
-  read: marks.Snapshot<Tx, S, error.Error>,
-  work: fn(S) -> R fails error.Error,
-) -> R {
-  by = http.caller_of_staff(@staff)
-  slots.run_when_free("work of {by.id.id}", () => connections_per_account, 20s, () => {
-    work(db.snapshot(tx => {
-      _ = begin_request(by, edit tx)  // Their token may have ended while they waited.
-      read(edit tx)
-    }))
-  }) else fail error.new(429, code: "busy")
 }
 
 // The statements below already leave other plants' rows out, but no proof can see what a statement
