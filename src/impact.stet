@@ -1,4 +1,5 @@
 // Works out what a new master list would do to each table.
+import error
 import json { Json }
 import ./harness { Build, MasterList, Name }
 import ./merging { Fault }
@@ -197,4 +198,22 @@ pub fn Proposal.items(self, variants: [Variant], lines: [Line]) -> List<Item> {
   }
 
   items
+}
+
+// ## Why a release or a change of options is refused
+
+pub fn too_much_to_check() -> error.Error {
+  error.new(
+    422,
+    "There are too many tables, or they're too large, to check.",
+    code: "too_much_to_check",
+  )
+}
+
+pub fn breaks_tables(variant_id: Int, line_id: Int) -> error.Error {
+  error.with_sentence(
+    error.conflict(code: "breaks_tables"),
+    `Variant {variant} would be left with no table on line {line}.`,
+    [("variant", "{variant_id}"), ("line", "{line_id}")],
+  )
 }

@@ -10,14 +10,13 @@ import ./harness { MasterList, Name }
 import ./impact
 import ./master { Revision }
 import ./plants { Line }
-import ./releases
 import ./variants { Variant }
 
 pub fn add_routes(edit router: http.Router<Caller>) {
   // The body has two lists of options, each of which could fill another request.
   router.with(
     http.Options { max_body: 2 * api.max_body, cpu: 5s, memory: 512 << 20, time_limit: 2m },
-    group => group.change_after("PUT /variants/:id/options", try_change, change),
+    group => group.change_after("PUT /variants/:id/options", try_change, save_change),
   )
 }
 
@@ -32,16 +31,16 @@ fn check_fits_a_request(options: List<Name>) {
 }
 
 // All that a trial depends on: the variant as it is and as it would be, and its plant's lines.
-data Basis { master: Revision, before: Variant, after: Variant, lines: List<Line> }
+data Change { master: Revision, before: Variant, after: Variant, lines: List<Line> }
 
-fn read_basis(engineer: Engineer, edit tx: Tx, id: Int, new: NewOptions) -> Basis {
+fn read_change(engineer: Engineer, edit tx: Tx, id: Int, new: NewOptions) -> Change {
   options = variants.checked_options(edit tx, new.options)
   before = error.found(tx.find<Variant>(access.editable_variants(engineer).read_only(), id))
   if Set.of(before.options) != Set.of(new.was) {
     fail error.conflict("The variant's options have changed since.", code: "stale_options")
   }
 
-  Basis {
+  Change {
     master: master.revision(edit tx),
     before,
     after: Variant { ..before, options },
@@ -51,39 +50,39 @@ fn read_basis(engineer: Engineer, edit tx: Tx, id: Int, new: NewOptions) -> Basi
   }
 }
 
-fn check_harmless(basis: Basis, list: MasterList) {
+fn check_harmless(change: Change, list: MasterList) {
   // No line loses a table that works.
   claim if succeeds and list.is_well_wired() {
-    every line in basis.lines {
-      if impact.outcome(list, basis.before, line).refusal is none {
-        impact.outcome(list, basis.after, line).refusal is none
+    every line in change.lines {
+      if impact.outcome(list, change.before, line).refusal is none {
+        impact.outcome(list, change.after, line).refusal is none
       }
     }
   }
 
   // Nothing else stops a change that's within the limits.
-  claim if fails and impact.can_try(list, basis.lines.size) {
-    list.is_well_wired() and any line in basis.lines {
-      impact.outcome(list, basis.before, line).refusal is none
-        and impact.outcome(list, basis.after, line).refusal is not none
+  claim if fails and impact.can_try(list, change.lines.size) {
+    list.is_well_wired() and any line in change.lines {
+      impact.outcome(list, change.before, line).refusal is none
+        and impact.outcome(list, change.after, line).refusal is not none
     }
   }
 
-  if not impact.can_try(list, basis.lines.size) { fail releases.too_much_to_check() }
+  if not impact.can_try(list, change.lines.size) { fail impact.too_much_to_check() }
 
   // After a bad edit by hand, every table is refused already.
   list.check_wiring() catch _ { return }
 
-  for line in basis.lines {
-    if impact.outcome(list, basis.after, line).refusal is not none
-        and impact.outcome(list, basis.before, line).refusal is none {
-      fail releases.breaks_tables(basis.before.id, line.id)
+  for line in change.lines {
+    if impact.outcome(list, change.after, line).refusal is not none
+        and impact.outcome(list, change.before, line).refusal is none {
+      fail impact.breaks_tables(change.before.id, line.id)
     }
   }
 }
 
-// A change that breaks no table, for as long as it has this basis.
-data Tried { id: Int, new: NewOptions, basis: Basis }
+// A change that breaks no table, for as long as `read_change` finds it the same.
+data TriedChange { id: Int, new: NewOptions, change: Change }
 
 // Trying the tables can take longer than a transaction may be idle, so it comes first.
 fn try_change(
@@ -92,39 +91,39 @@ fn try_change(
   request: http.Request,
   id: Int,
   new: NewOptions,
-) -> Tried {
+) -> TriedChange {
   check_fits_a_request(new.options)
   loop {
-    basis = engineer.work_in_turn(
-      tx => (read_basis(engineer, edit tx, id, new), master.load(edit tx)),
-      ((basis, list)) => request.compute(() => {
-        check_harmless(basis, list)
-        basis
+    change = engineer.work_in_turn(
+      tx => (read_change(engineer, edit tx, id, new), master.load(edit tx)),
+      ((change, list)) => request.compute(() => {
+        check_harmless(change, list)
+        change
       }),
     )
 
     // The caller has no seal to renew, so a trial that's been overtaken is made again. This read
     // doesn't confirm their account, since the next trial or the change does that.
-    if db.snapshot(tx => read_basis(engineer, edit tx, id, new)) == basis {
-      return Tried { id, new, basis }
+    if db.snapshot(tx => read_change(engineer, edit tx, id, new)) == change {
+      return TriedChange { id, new, change }
     }
   }
 }
 
-fn change(engineer: Engineer, edit tx: Tx, tried: Tried) {
-  // The options are only saved on a basis that has passed, here or in `try_change`.
+fn save_change(engineer: Engineer, edit tx: Tx, tried: TriedChange) {
+  // The options are only saved by a change that has passed, here or in `try_change`.
   claim if succeeds {
-    any read_basis(_, _, _, _) returned saved {
-      saved == tried.basis or any check_harmless(checked, _) returned _ { checked == saved }
+    any read_change(_, _, _, _) returned saved {
+      saved == tried.change or any check_harmless(checked, _) returned _ { checked == saved }
     }
   }
 
   // If it was overtaken in the last moment, the only place left to try it again is here.
-  basis = read_basis(engineer, edit tx, tried.id, tried.new)
-  if basis != tried.basis { check_harmless(basis, master.load(edit tx)) }
+  change = read_change(engineer, edit tx, tried.id, tried.new)
+  if change != tried.change { check_harmless(change, master.load(edit tx)) }
 
   tx.must_change("""
-    update {access.editable_variants(engineer)} set options = {basis.after.options}::text[]
+    update {access.editable_variants(engineer)} set options = {change.after.options}::text[]
     where id = {tried.id}
     """)
 }

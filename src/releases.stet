@@ -29,20 +29,25 @@ pub fn add_routes(edit router: http.Router<Caller>) {
 // ## What an impact depends on
 
 // Each stamp is random, and stands for one list. So two impacts with the same basis are the same.
-data Basis is Json { draft: Revision, master: Revision, variants: List<Variant>, lines: List<Line> }
+data ImpactBasis is Json {
+  draft: Revision,
+  master: Revision,
+  variants: List<Variant>,
+  lines: List<Line>,
+}
 
 // Of all the variants together, which are held in memory.
 const max_options = 2_000_000
 
 // Fails with 404 if there's no such draft.
-fn read_basis(engineer: Engineer, edit tx: Tx, id: Int) -> Basis {
+fn read_basis(engineer: Engineer, edit tx: Tx, id: Int) -> ImpactBasis {
   draft = drafts.revision(engineer, edit tx, id)
   every_variant = access.editable_variants(engineer)
   options =
     row.required(tx.one<Int>("select coalesce(sum(cardinality(options)), 0) from {every_variant}"))
-  if options > max_options { fail too_much_to_check() }
+  if options > max_options { fail impact.too_much_to_check() }
 
-  Basis {
+  ImpactBasis {
     draft,
     master: master.revision(edit tx),
     variants: tx.all<Variant>("select * from {every_variant} order by id"),
@@ -50,10 +55,10 @@ fn read_basis(engineer: Engineer, edit tx: Tx, id: Int) -> Basis {
   }
 }
 
-fn Basis.seal(self) -> Text { codec.hex(sha256.sha256(json.encode(self))) }
+fn ImpactBasis.seal(self) -> Text { codec.hex(sha256.sha256(json.encode(self))) }
 
 // Returns what the draft would release, or fails as a save of that would.
-fn propose(basis: Basis, lists: drafts.Lists) -> Proposal {
+fn propose(basis: ImpactBasis, lists: drafts.Lists) -> Proposal {
   next = edits.apply(lists.base(), lists.edited(), lists.current) catch Obstacle(obstacle) {
     fail refusal(obstacle)
   }
@@ -76,22 +81,6 @@ fn refusal(obstacle: Obstacle) -> error.Error {
   }
 }
 
-pub fn too_much_to_check() -> error.Error {
-  error.new(
-    422,
-    "There are too many tables, or they're too large, to check.",
-    code: "too_much_to_check",
-  )
-}
-
-pub fn breaks_tables(variant_id: Int, line_id: Int) -> error.Error {
-  error.with_sentence(
-    error.conflict(code: "breaks_tables"),
-    `Variant {variant} would be left with no table on line {line}.`,
-    [("variant", "{variant_id}"), ("line", "{line_id}")],
-  )
-}
-
 // ## Impact
 
 data Impact is Json { tables: Int, seal: Text, items: List<Item> }
@@ -103,9 +92,9 @@ fn show_impact(engineer: Engineer, request: http.Request, id: Int) -> Impact {
   )
 }
 
-fn impact_of(basis: Basis, proposal: Proposal) -> Impact {
+fn impact_of(basis: ImpactBasis, proposal: Proposal) -> Impact {
   tables = impact.count_tables(basis.variants, basis.lines)
-  if not proposal.can_try(tables) { fail too_much_to_check() }
+  if not proposal.can_try(tables) { fail impact.too_much_to_check() }
   Impact { tables, seal: basis.seal(), items: proposal.items(basis.variants, basis.lines) }
 }
 
@@ -122,7 +111,7 @@ fn show_changes(
   )
 }
 
-fn changes_of(basis: Basis, lists: drafts.Lists, variant_id: Int, line_id: Int) -> Changes {
+fn changes_of(basis: ImpactBasis, lists: drafts.Lists, variant_id: Int, line_id: Int) -> Changes {
   variant = error.found(basis.variants.first_where(each => each.id == variant_id))
   line = error.found(
     basis.lines.first_where(each => each.id == line_id and each.plant_id == variant.plant_id)
@@ -135,7 +124,7 @@ fn changes_of(basis: Basis, lists: drafts.Lists, variant_id: Int, line_id: Int) 
 data Sealed is Json { seal: Text }
 
 // A list that breaks no table, for as long as the draft's basis has this seal.
-data Tried { draft_id: Int, seal: Text, list: MasterList }
+data TriedRelease { draft_id: Int, seal: Text, list: MasterList }
 
 // Trying the tables can take longer than a transaction may be idle, so it comes first.
 fn try_release(
@@ -144,7 +133,7 @@ fn try_release(
   request: http.Request,
   id: Int,
   sent: Sealed,
-) -> Tried {
+) -> TriedRelease {
   list = engineer.work_in_turn(
     tx => (
       sealed_basis(engineer, edit tx, id, sent.seal),
@@ -153,10 +142,10 @@ fn try_release(
     ((basis, lists)) => request.compute(() => harmless_list(basis, lists)),
   )
 
-  Tried { draft_id: id, seal: sent.seal, list }
+  TriedRelease { draft_id: id, seal: sent.seal, list }
 }
 
-fn sealed_basis(engineer: Engineer, edit tx: Tx, id: Int, seal: Str) -> Basis {
+fn sealed_basis(engineer: Engineer, edit tx: Tx, id: Int, seal: Str) -> ImpactBasis {
   basis = read_basis(engineer, edit tx, id)
   if basis.seal() != seal {
     fail error.conflict(
@@ -168,7 +157,7 @@ fn sealed_basis(engineer: Engineer, edit tx: Tx, id: Int, seal: Str) -> Basis {
   basis
 }
 
-fn harmless_list(basis: Basis, lists: drafts.Lists) -> MasterList {
+fn harmless_list(basis: ImpactBasis, lists: drafts.Lists) -> MasterList {
   // No line loses a table that works.
   claim if succeeds {
     lists.current.is_well_wired()
@@ -184,13 +173,13 @@ fn harmless_list(basis: Basis, lists: drafts.Lists) -> MasterList {
   proposal = propose(basis, lists)
   items = impact_of(basis, proposal).items
   if items.first_where(item => item.before is none and item.after is not none) is some(broken) {
-    fail breaks_tables(broken.variant_id, broken.line_id)
+    fail impact.breaks_tables(broken.variant_id, broken.line_id)
   }
 
   proposal.next
 }
 
-fn release(engineer: Engineer, edit tx: Tx, tried: Tried) -> Saved {
+fn release(engineer: Engineer, edit tx: Tx, tried: TriedRelease) -> Saved {
   // Only the list that was tried is saved, and only over the revision that has the same seal.
   claim before master.save(_, _, edited) {
     identical(edited.list.value, tried.list) and any read_basis(_, _, id) returned basis {
