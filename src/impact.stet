@@ -137,7 +137,7 @@ fn Proposal.item(self, variant: Variant, line: Line) -> Item? {
 }
 
 pub fn count_tables(variants: [Variant], lines: [Line]) -> Int {
-  variants.sum(variant => lines.count(line => line.plant_id == variant.plant_id))
+  variants.sum(variant => lines.count(line => variant.is_built_on(line)))
 }
 
 // README.md gives these limits. The most that they allow takes about 20 s.
@@ -191,9 +191,7 @@ pub fn Proposal.items(self, variants: [Variant], lines: [Line]) -> List<Item> {
   var items = List<Item>()
   for variant in variants {
     for line in lines {
-      if line.plant_id == variant.plant_id and @item(variant, line) is some(item) {
-        items.push(item)
-      }
+      if variant.is_built_on(line) and @item(variant, line) is some(item) { items.push(item) }
     }
   }
 

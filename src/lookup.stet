@@ -76,7 +76,7 @@ fn choose(user: User, variant: Variant?, line: Line?) -> (Variant, Line)? {
   }
 
   pair = (try variant, try line)
-  if pair.0.plant_id == pair.1.plant_id and user.may_see(pair.1.plant_id) { pair } else { none }
+  if pair.0.is_built_on(pair.1) and user.may_see(pair.1.plant_id) { pair } else { none }
 }
 
 // This is the cache's key. It has all that a table depends on, and `answer` reads the same snapshot

@@ -113,9 +113,8 @@ fn show_changes(
 
 fn changes_of(basis: ImpactBasis, lists: drafts.Lists, variant_id: Int, line_id: Int) -> Changes {
   variant = error.found(basis.variants.first_where(each => each.id == variant_id))
-  line = error.found(
-    basis.lines.first_where(each => each.id == line_id and each.plant_id == variant.plant_id)
-  )
+  line =
+    error.found(basis.lines.first_where(each => each.id == line_id and variant.is_built_on(each)))
   propose(basis, lists).changes(variant, line)
 }
 

@@ -8,7 +8,7 @@ import server/verbs { Verbs }
 import ./access { Caller, Engineer, User }
 import ./api { Added, Paging, Title }
 import ./harness { Name }
-import ./plants
+import ./plants { Line }
 
 pub fn add_routes(edit router: http.Router<Caller>) {
   router.query("GET /variants", list_variants)
@@ -17,6 +17,9 @@ pub fn add_routes(edit router: http.Router<Caller>) {
 }
 
 pub data Variant is Json, Row { id: Int, plant_id: Int, name: Text, options: List<Name> }
+
+// Every line of its plant builds a variant, and no other line does.
+pub fn Variant.is_built_on(self, line: Line) -> Bool { line.plant_id == @plant_id }
 
 fn list_variants(user: User, edit tx: Tx, paging: Paging) -> Page<Variant> {
   claim if succeeds {
