@@ -99,7 +99,7 @@ test "drawn lists are valid, and give every kind of row and of refusal" {
     list.validate(Set.of([1, 2]))
     build = Build { options: Set.of(some_of(edit rng, options, 2)), line_id: 1 }
     rows = splice_table.derive(list, build) catch fault {
-      seen.add(if fault is :loose_end(_) { "loose end" } else { "loop" })
+      seen.add(if fault.code is :loose_end { "loose end" } else { "loop" })
       continue
     }
 

@@ -19,12 +19,8 @@ pub fn Proposal.new(take current: MasterList, take next: MasterList) -> Proposal
 
 // ## One table
 
-pub type Code = loose_end | closed_loop
-
-pub data Refusal is Json { code: Code, splice: Name }
-
 // What a lookup finds. A table that's refused has no rows.
-pub data Outcome { refusal: Refusal?, rows: List<Row> }
+pub data Outcome { fault: Fault?, rows: List<Row> }
 
 pub fn outcome(list: MasterList, variant: Variant, line: Line) -> Outcome {
   proved require list.is_well_wired()
@@ -36,25 +32,16 @@ pub fn outcome(list: MasterList, variant: Variant, line: Line) -> Outcome {
       and every option: Name { asked.options.has(option) == variant.options.has(option) }
   }
 
-  claim if result.refusal is none {
+  claim if result.fault is none {
     any splice_table.derive(_, _) returned rows { rows == result.rows }
   } else {
     result.rows.is_empty() and splice_table.derive failed
   }
 
   build = Build { options: Set.of(variant.options), line_id: line.id }
-  rows = splice_table.derive(list, build) catch fault {
-    return Outcome { refusal: refusal(fault), rows: [] }
-  }
+  rows = splice_table.derive(list, build) catch fault { return Outcome { fault, rows: [] } }
 
-  Outcome { refusal: none, rows }
-}
-
-fn refusal(fault: Fault) -> Refusal {
-  match fault {
-    :loose_end(splice) => Refusal { code: :loose_end, splice }
-    :closed_loop(splice) => Refusal { code: :closed_loop, splice }
-  }
+  Outcome { fault: none, rows }
 }
 
 // The rows that `other` doesn't have.
@@ -92,8 +79,8 @@ fn in_order(take rows: List<Row>) -> List<Row> {
 pub data Item {
   variant_id: Int,
   line_id: Int,
-  before: Refusal?,
-  after: Refusal?,
+  before: Fault?,
+  after: Fault?,
   removed: Int,
   added: Int,
 }
@@ -102,7 +89,7 @@ pub Item is Json { writes_null = true }
 
 pub spec fn Proposal.alters(self, variant: Variant, line: Line) -> Bool {
   (before, after) = (outcome(@current, variant, line), outcome(@next, variant, line))
-  before.refusal != after.refusal
+  before.fault != after.fault
     or (any row in before.rows { not after.rows.has(row) })
     or (any row in after.rows { not before.rows.has(row) })
 }
@@ -111,8 +98,8 @@ pub spec fn Proposal.alters(self, variant: Variant, line: Line) -> Bool {
 pub spec fn Proposal.is_told_by(self, item: Item, variant: Variant, line: Line) -> Bool {
   (before, after) = (outcome(@current, variant, line), outcome(@next, variant, line))
   (item.variant_id, item.line_id) == (variant.id, line.id)
-    and item.before == before.refusal
-    and item.after == after.refusal
+    and item.before == before.fault
+    and item.after == after.fault
     and item.removed == before.rows.count(row => not after.rows.has(row))
     and item.added == after.rows.count(row => not before.rows.has(row))
 }
@@ -124,13 +111,13 @@ fn Proposal.item(self, variant: Variant, line: Line) -> Item? {
 
   (before, after) = (outcome(@current, variant, line), outcome(@next, variant, line))
   (removed, added) = (before.without(after).size, after.without(before).size)
-  if before.refusal == after.refusal and removed == 0 and added == 0 { return none }
+  if before.fault == after.fault and removed == 0 and added == 0 { return none }
 
   Item {
     variant_id: variant.id,
     line_id: line.id,
-    before: before.refusal,
-    after: after.refusal,
+    before: before.fault,
+    after: after.fault,
     removed,
     added,
   }

@@ -109,21 +109,21 @@ TableInputs is cached.Question<Text> {
     master.check_stored(list)
 
     build = Build { options: Set.of(@options), line_id: @line_id }
-    splice_table.derive(list, build) catch fault { fail refusal(fault) }
+    splice_table.derive(list, build) catch fault { fail fault_error(fault) }
   }
 }
 
-fn refusal(fault: Fault) -> error.Error {
-  match fault {
-    :loose_end(splice) => error.with_sentence(
+fn fault_error(fault: Fault) -> error.Error {
+  match fault.code {
+    :loose_end => error.with_sentence(
       error.conflict(code: "loose_end"),
       `Splice {splice} is left with a single wire. An engineer has to mend the master list.`,
-      [("splice", splice)],
+      [("splice", fault.splice)],
     )
-    :closed_loop(splice) => error.with_sentence(
+    :closed_loop => error.with_sentence(
       error.conflict(code: "closed_loop"),
       `The wires at splice {splice} merge into a loop. An engineer has to mend the master list.`,
-      [("splice", splice)],
+      [("splice", fault.splice)],
     )
   }
 }

@@ -79,7 +79,7 @@ pub fn written(current: Revision, take list: MasterList) -> Text {
 
 // Fails as a save of `list` would, except that it doesn't know the variants' options.
 pub fn check_list(list: MasterList, line_ids: [Int]) {
-  list.validate(Set.of(line_ids)) catch mistake { fail refusal(mistake) }
+  list.validate(Set.of(line_ids)) catch mistake { fail mistake_error(mistake) }
   check_fits_a_request(list)
 }
 
@@ -160,7 +160,7 @@ fn point_rows(points: [Point], are_splices: Bool) -> List<access.PointRow> {
   })
 }
 
-fn refusal(mistake: Mistake) -> error.Error {
+fn mistake_error(mistake: Mistake) -> error.Error {
   match mistake {
     :repeated_name(name) => error.with_sentence(
       error.bad_request(code: "repeated_name"),

@@ -2,6 +2,7 @@
 // those two become one.
 part proofs/merging
 
+import json { Json }
 import ./harness { Build, MasterList, Name, Wire, is_excluded, max_items }
 
 // One continuous wire. Its parts are the master list's wires, in order from `from` to `to`.
@@ -64,10 +65,12 @@ pub fn BuiltWire.thickest_part(self) -> read Wire {
   @parts[best]
 }
 
-// Why no harness can be built from the wires that are left. Each case names a splice.
-pub type Fault =
-  | loose_end(Name)    // It has one wire, so there's nothing to join that to.
-  | closed_loop(Name)  // Merging would give a ring through it, or a wire with both ends in it.
+// Why no harness can be built from the wires that are left.
+pub data Fault is Json { code: FaultCode, splice: Name }
+
+pub type FaultCode =
+  | loose_end    // The splice has one wire, so there's nothing to join that to.
+  | closed_loop  // Merging would give a ring through it, or a wire with both ends in it.
 
 // How many times `wire` is a part of one of `built`.
 pub spec fn times_built(built: [BuiltWire], wire: Wire) -> Int {
@@ -115,9 +118,9 @@ pub spec fn is_loop(cycle: [Wire], wires: [Wire], splices: Set<Name>, splice: Na
 // Whether `wires` really have this fault.
 pub spec fn has_fault(wires: [Wire], splices: Set<Name>, fault: Fault) -> Bool {
   opaque
-  match fault {
-    :loose_end(splice) => splices.has(splice) and listed_ends(wires, splice) == 1
-    :closed_loop(splice) => any cycle: List<Wire> { is_loop(cycle, wires, splices, splice) }
+  match fault.code {
+    :loose_end => splices.has(fault.splice) and listed_ends(wires, fault.splice) == 1
+    :closed_loop => any cycle: List<Wire> { is_loop(cycle, wires, splices, fault.splice) }
   }
 }
 
@@ -238,7 +241,7 @@ fn merge(wires: [Wire], splices: Set<Name>) -> List<BuiltWire> {
 
   ends = ends_in_splices(wires, splices)
   for splice, indexes in ends {
-    if indexes.size == 1 { fail Fault.loose_end(splice) }
+    if indexes.size == 1 { fail Fault { code: :loose_end, splice } }
   }
 
   // A wire is taken out of `unused` when it becomes a part.
@@ -277,7 +280,7 @@ fn merge(wires: [Wire], splices: Set<Name>) -> List<BuiltWire> {
     whole = follow(wires, ends, index, start, edit unused)
     if whole.from == whole.to and splices.has(whole.from) {
       prove is_loop(whole.parts, wires, splices, whole.from)
-      fail Fault.closed_loop(whole.from)
+      fail Fault { code: :closed_loop, splice: whole.from }
     }
 
     built.push(whole)
@@ -292,7 +295,7 @@ fn merge(wires: [Wire], splices: Set<Name>) -> List<BuiltWire> {
 
       prove unused_ends(unused, wire.from) == 2
       prove is_loop(left_over(unused), wires, splices, wire.from)
-      fail Fault.closed_loop(wire.from)
+      fail Fault { code: :closed_loop, splice: wire.from }
     }
   }
 

@@ -46,11 +46,15 @@ test "equally thick parts take the colour of the first name, in either order" {
 }
 
 test "a loose end or a loop is refused, but a jumper on a connector isn't" {
-  expect merged([wire("A", "X1", "S1")]) fails :loose_end("S1")
+  expect merged([wire("A", "X1", "S1")]) fails Fault { code: :loose_end, splice: "S1" }
 
   there_and_back = [wire("A", "S1", "S2"), wire("B", "S2", "S1")]
-  expect merged(there_and_back) fails :closed_loop("S1")
-  expect merged(there_and_back + [wire("C", "X1", "S1")]) fails :closed_loop("S1")
+  expect merged(there_and_back) fails Fault { code: :closed_loop, splice: "S1" }
+  expect merged(there_and_back + [wire("C", "X1", "S1")]) fails Fault {
+    code: :closed_loop,
+    splice: "S1",
+  }
+
   expect merged([wire("A", "X1", "S1"), wire("B", "S1", "X1")]) == ["X1 A+B X1: 200 mm, 0.50, red"]
 }
 

@@ -54,8 +54,8 @@ fn check_harmless(change: Change, list: MasterList) {
   // No line loses a table that works.
   claim if succeeds and list.is_well_wired() {
     every line in change.lines {
-      if impact.outcome(list, change.before, line).refusal is none {
-        impact.outcome(list, change.after, line).refusal is none
+      if impact.outcome(list, change.before, line).fault is none {
+        impact.outcome(list, change.after, line).fault is none
       }
     }
   }
@@ -63,8 +63,8 @@ fn check_harmless(change: Change, list: MasterList) {
   // Nothing else stops a change that's within the limits.
   claim if fails and impact.can_try(list, change.lines.size) {
     list.is_well_wired() and any line in change.lines {
-      impact.outcome(list, change.before, line).refusal is none
-        and impact.outcome(list, change.after, line).refusal is not none
+      impact.outcome(list, change.before, line).fault is none
+        and impact.outcome(list, change.after, line).fault is not none
     }
   }
 
@@ -74,8 +74,8 @@ fn check_harmless(change: Change, list: MasterList) {
   list.check_wiring() catch _ { return }
 
   for line in change.lines {
-    if impact.outcome(list, change.after, line).refusal is not none
-        and impact.outcome(list, change.before, line).refusal is none {
+    if impact.outcome(list, change.after, line).fault is not none
+        and impact.outcome(list, change.before, line).fault is none {
       fail impact.breaks_tables(change.before.id, line.id)
     }
   }

@@ -60,7 +60,7 @@ fn ImpactBasis.seal(self) -> Text { codec.hex(sha256.sha256(json.encode(self))) 
 // Returns what the draft would release, or fails as a save of that would.
 fn propose(basis: ImpactBasis, lists: drafts.Lists) -> Proposal {
   next = edits.apply(lists.base(), lists.edited(), lists.current) catch Obstacle(obstacle) {
-    fail refusal(obstacle)
+    fail obstacle_error(obstacle)
   }
 
   master.check_list(next, basis.lines.map(line => line.id))
@@ -69,7 +69,7 @@ fn propose(basis: ImpactBasis, lists: drafts.Lists) -> Proposal {
   Proposal.new(lists.current, next)
 }
 
-fn refusal(obstacle: Obstacle) -> error.Error {
+fn obstacle_error(obstacle: Obstacle) -> error.Error {
   match obstacle {
     :conflict(kind, name) => error.with_sentence(
       error.conflict(code: "edit_conflict"),
@@ -163,8 +163,8 @@ fn harmless_list(basis: ImpactBasis, lists: drafts.Lists) -> MasterList {
       and result.is_well_wired()
       and every variant in basis.variants, line in basis.lines {
         if line.plant_id == variant.plant_id
-            and impact.outcome(lists.current, variant, line).refusal is none {
-          impact.outcome(result, variant, line).refusal is none
+            and impact.outcome(lists.current, variant, line).fault is none {
+          impact.outcome(result, variant, line).fault is none
         }
       }
   }

@@ -134,14 +134,14 @@ test "counts, pages and sheets agree with a plain model, as the harness and opti
 
           build = Build { options: Set.of(variant.options), line_id }
           rows = splice_table.derive(list, build) catch fault {
-            (code, splice) = match fault {
-              :loose_end(at) => ("loose_end", at)
-              :closed_loop(at) => ("closed_loop", at)
+            code = match fault.code {
+              :loose_end => "loose_end"
+              :closed_loop => "closed_loop"
             }
 
             for refused in [owner.get(path), owner.get("{path}.csv")] {
               expect refused.status() == 409 and refused.text_at("code") == code
-              expect refused.text_at("error").contains("plice {splice} ")
+              expect refused.text_at("error").contains("plice {fault.splice} ")
             }
 
             continue
