@@ -10,6 +10,7 @@ import server/auth
 import server/db { Tx }
 import server/http { MaybeStaff, SignedIn, Staff }
 import server/marks
+import server/row_ids
 import server/slots
 import server/tables
 import server/verbs

@@ -5,11 +5,11 @@ import sql { Row }
 import server/db { Page, Tx }
 import server/http { Created }
 import server/verbs { Verbs }
-import ./access { Caller, Engineer }
+import ./access { Caller, Engineer, Revision }
 import ./api { Added, Paging, Title }
 import ./edits
 import ./harness { MasterList }
-import ./master { Revised, Revision, Saved }
+import ./master { Revised }
 
 pub fn add_routes(edit router: http.Router<Caller>) {
   router.query("GET /drafts", list_drafts)
@@ -83,7 +83,7 @@ pub fn remove(engineer: Engineer, edit tx: Tx, id: Int) {
 pub fn revision(engineer: Engineer, edit tx: Tx, id: Int) -> Revision {
   error.found(
     tx.one<Revision>(
-      "select revision as number, stamp from {access.editable_drafts(engineer)} where id = {id}"
+      "select revision, stamp from {access.editable_drafts(engineer)} where id = {id}"
     )
   )
 }
@@ -98,7 +98,7 @@ fn show(engineer: Engineer, edit tx: Tx, id: Int) -> http.Response {
   http.json(200, master.written(revision(engineer, edit tx, id), take stored.value))
 }
 
-fn save(engineer: Engineer, edit tx: Tx, id: Int, edited: Revised) -> Saved {
+fn save(engineer: Engineer, edit tx: Tx, id: Int, edited: Revised) -> Revision {
   _ = revision(engineer, edit tx, id)
   was_read = edited.was_read()
   list = edited.list.value
@@ -107,8 +107,8 @@ fn save(engineer: Engineer, edit tx: Tx, id: Int, edited: Revised) -> Saved {
   saved = tx.execute_one<Revision>("""
     update {access.editable_drafts(engineer)}
     set revision = revision + 1, list = {json.AsText(list)}
-    where id = {id} and revision = {was_read.revision} and stamp::text = {was_read.stamp}
-    returning revision as number, stamp
+    where id = {id} and revision = {was_read.number} and stamp::text = {was_read.stamp}
+    returning revision, stamp
     """)
     else fail error.conflict("The draft is at another revision.", code: "stale_revision")
 
@@ -119,7 +119,7 @@ fn save(engineer: Engineer, edit tx: Tx, id: Int, edited: Revised) -> Saved {
     fail error.bad_request("a value is invalid")
   }
 
-  Saved { revision: saved.number, stamp: saved.stamp }
+  saved
 }
 
 // A draft's two lists, and the master list as it is now. The first two are kept as JSON until

@@ -3,9 +3,9 @@ import error
 import json { Json }
 import server/cached
 import server/db { Tx }
-import ./access { User }
+import ./access { Revision, User }
 import ./harness { Build, Name }
-import ./master { Revision }
+import ./master
 import ./merging { Fault }
 import ./plants { Line }
 import ./splice_table { Row }

@@ -2,13 +2,11 @@
 import error
 import format
 import json { Json }
-import sql
 import server/db { Tx }
 import server/http
 import server/row
-import server/row_ids
 import server/verbs { Verbs }
-import ./access { Caller, Engineer, NewRevision, WholeList }
+import ./access { Caller, Engineer, NewRevision, Revision, WholeList }
 import ./harness { MasterList, Mistake, Name, Point, Wire }
 
 // Twice this much, in short option names, would need more than a request's memory.
@@ -21,15 +19,11 @@ pub fn add_routes(edit router: http.Router<Caller>) {
   })
 }
 
-// Each save adds one to the number. The list is empty at revision 0. Numbers are used again after a
-// backup is restored, so it takes the stamp as well to tell two lists apart.
-pub data Revision is Json, sql.Row { number: Int, stamp: Text }
-
-// The migrations give revision 0 this stamp, so a first save needn't send it.
+// Revision 0 is the empty list. The migrations give it this stamp, so a first save needn't send it.
 const first_stamp: Str = "00000000-0000-0000-0000-000000000000"
 
 pub fn revision(edit tx: Tx) -> Revision {
-  row.required(tx.one<Revision>("select revision as number, stamp from {access.master_revision()}"))
+  row.required(tx.one<Revision>("select revision, stamp from {access.master_revision()}"))
 }
 
 pub fn load(edit tx: Tx) -> MasterList {
@@ -57,12 +51,12 @@ fn load_points(whole: WholeList, edit tx: Tx, are_splices: Bool) -> List<Point> 
 pub data Revised is Json { revision: Int, stamp: Text?, list: format.Flat<MasterList> }
 
 // The revision and the stamp that have to be current for this to be saved.
-pub fn Revised.was_read(self) -> access.RevisionRow {
+pub fn Revised.was_read(self) -> Revision {
   if @stamp is none and @revision != 0 {
     fail error.bad_request("Send the stamp that was read with the revision.", code: "no_stamp")
   }
 
-  access.RevisionRow { revision: @revision, stamp: @stamp else first_stamp }
+  Revision { number: @revision, stamp: @stamp else first_stamp }
 }
 
 fn show(_: Engineer, edit tx: Tx) -> http.Response {
@@ -91,10 +85,7 @@ fn check_fits_a_request(list: MasterList) {
   }
 }
 
-pub data Saved is Json { revision: Int, stamp: Text }
-pub Saved is row_ids.Searchable { skip stamp }  // A repeated request may be shown it again.
-
-pub fn save(engineer: Engineer, edit tx: Tx, edited: Revised) -> Saved {
+pub fn save(engineer: Engineer, edit tx: Tx, edited: Revised) -> Revision {
   // What's stored is the list that was sent, and only once it has passed every check.
   claim before replace_rows(_, _, stored) {
     identical(stored, edited.list.value)
@@ -104,7 +95,7 @@ pub fn save(engineer: Engineer, edit tx: Tx, edited: Revised) -> Saved {
 
   // The revision that has to be current is the one that the engineer edited.
   claim before access.raise_revision(_, _, expected) {
-    expected.revision == edited.revision
+    expected.number == edited.revision
       and if edited.stamp is some(sent) { expected.stamp == sent } else { edited.revision == 0 }
   }
 
@@ -118,7 +109,7 @@ pub fn save(engineer: Engineer, edit tx: Tx, edited: Revised) -> Saved {
     tx.all<Name>("select distinct unnest(options) from {access.editable_variants(engineer)}"),
   )
   replace_rows(raised, edit tx, list)
-  Saved { revision: raised.number, stamp: raised.stamp }
+  raised.revision
 }
 
 // Otherwise renaming an option would silently take its wires out of the variants that have it.

@@ -4,11 +4,11 @@ import json { Json }
 import server/db { Tx }
 import server/http
 import server/verbs { Verbs }
-import ./access { Caller, Engineer }
+import ./access { Caller, Engineer, Revision }
 import ./api
 import ./harness { MasterList, Name }
 import ./impact
-import ./master { Revision }
+import ./master
 import ./plants { Line }
 import ./variants { Variant }
 

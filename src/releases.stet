@@ -8,12 +8,12 @@ import server/db { Tx }
 import server/http
 import server/row
 import server/verbs { Verbs }
-import ./access { Caller, Engineer }
+import ./access { Caller, Engineer, Revision }
 import ./drafts
 import ./edits { Obstacle }
 import ./harness { MasterList }
 import ./impact { Changes, Item, Proposal }
-import ./master { Revised, Revision, Saved }
+import ./master { Revised }
 import ./plants { Line }
 import ./variants { Variant }
 
@@ -29,12 +29,7 @@ pub fn add_routes(edit router: http.Router<Caller>) {
 // ## What an impact depends on
 
 // Each stamp is random, and stands for one list. So two impacts with the same basis are the same.
-data ImpactBasis is Json {
-  draft: Revision,
-  master: Revision,
-  variants: List<Variant>,
-  lines: List<Line>,
-}
+data ImpactBasis { draft: Revision, master: Revision, variants: List<Variant>, lines: List<Line> }
 
 // Of all the variants together, which are held in memory.
 const max_options = 2_000_000
@@ -55,7 +50,17 @@ fn read_basis(engineer: Engineer, edit tx: Tx, id: Int) -> ImpactBasis {
   }
 }
 
-fn ImpactBasis.seal(self) -> Text { codec.hex(sha256.sha256(json.encode(self))) }
+// The text is spelled out, since a seal from the last build has to match. It calls a revision's
+// number `number`, as no reply does.
+fn ImpactBasis.seal(self) -> Text {
+  sealed = json
+    .object()
+    .object("draft", json.object().put("number", @draft.number).put("stamp", @draft.stamp))
+    .object("master", json.object().put("number", @master.number).put("stamp", @master.stamp))
+    .put("variants", @variants)
+    .put("lines", @lines)
+  codec.hex(sha256.sha256(sealed.finish()))
+}
 
 // Returns what the draft would release, or fails as a save of that would.
 fn propose(basis: ImpactBasis, lists: drafts.Lists) -> Proposal {
@@ -178,7 +183,7 @@ fn harmless_list(basis: ImpactBasis, lists: drafts.Lists) -> MasterList {
   proposal.next
 }
 
-fn release(engineer: Engineer, edit tx: Tx, tried: TriedRelease) -> Saved {
+fn release(engineer: Engineer, edit tx: Tx, tried: TriedRelease) -> Revision {
   // Only the list that was tried is saved, and only over the revision that has the same seal.
   claim before master.save(_, _, edited) {
     identical(edited.list.value, tried.list) and any read_basis(_, _, id) returned basis {

@@ -82,31 +82,38 @@ pub fn visible_variants(user: User) -> sql.Rows<Variants> {
 // Only engineers may change it. It's read for any caller, to work out their tables, but it names
 // every plant's lines, so only an engineer may be shown it. `sequence` keeps the order of a list.
 
-pub data RevisionRow is Row { revision: Int, stamp: Text }
+// Of the master list or of a draft. Each save adds one to the number. Numbers are used again after
+// a backup is restored, so it takes the stamp as well to tell two lists apart.
+pub data Revision { number: Int, stamp: Text }
+
+pub Revision is Json { number as "revision" }
+pub Revision is Row { number as "revision" }
+pub Revision is row_ids.Searchable { skip stamp }  // A repeated request may be shown it again.
+
 pub data OptionRow is Row { sequence: Int, name: Name }
 pub data PointRow is Row { sequence: Int, is_splice: Bool, point: Point }
 pub data WireRow is Row { sequence: Int, wire: Wire }
 
-pub type Revision {}
+pub type Revisions {}
 
-Revision is tables.Unowned {
+Revisions is tables.Unowned {
   name = "master"
-  Public = RevisionRow
+  Public = Revision
 }
 
-pub fn master_revision() -> sql.Rows<RevisionRow> { Revision.readable() }
+pub fn master_revision() -> sql.Rows<Revision> { Revisions.readable() }
 
 // Shows that an engineer has raised the revision. The master list's rows can't be written without
 // one, so no route can leave a cached table stale, or undo an edit that its caller hasn't seen.
-pub check NewRevision { engineer: Engineer, pub number: Int, pub stamp: Text }
+pub check NewRevision { engineer: Engineer, pub revision: Revision }
 
 // Returns none unless the master list is at the revision that was `edited`, with the same stamp.
-pub fn raise_revision(engineer: Engineer, edit tx: Tx, edited: RevisionRow) -> NewRevision? {
-  raised = try tx.execute_one<RevisionRow>("""
-    update {Revision.whole().for_staff(engineer.staff)} set revision = revision + 1
-    where revision = {edited.revision} and stamp::text = {edited.stamp} returning revision, stamp
+pub fn raise_revision(engineer: Engineer, edit tx: Tx, edited: Revision) -> NewRevision? {
+  raised = try tx.execute_one<Revision>("""
+    update {Revisions.whole().for_staff(engineer.staff)} set revision = revision + 1
+    where revision = {edited.number} and stamp::text = {edited.stamp} returning revision, stamp
     """)
-  NewRevision { engineer, number: raised.revision, stamp: raised.stamp }
+  NewRevision { engineer, revision: raised }
 }
 
 pub type Options {}
