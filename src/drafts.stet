@@ -31,8 +31,18 @@ fn list_drafts(engineer: Engineer, edit tx: Tx, paging: Paging) -> Page<Listed> 
 
 data NewDraft is Json { name: Title, from: Int? }
 
-// A draft's changes are the differences between these two lists, which are JSON.
-data Stored is Row { base: Text, list: Text }
+// A draft's changes are the differences between these two lists. They're kept as JSON until they're
+// needed, so that an impact holds no connection while they're parsed.
+pub type Stored { base: Text, list: Text }
+
+Stored is Row
+
+pub fn Stored.base_list(self) -> MasterList { parse(@base) }
+pub fn Stored.edited_list(self) -> MasterList { parse(@list) }
+
+fn parse(stored: Str) -> MasterList {
+  json.decode_saved<MasterList>(stored) catch _ { fail error.other("a stored draft is damaged") }
+}
 
 fn find_stored(engineer: Engineer, edit tx: Tx, id: Int) -> Stored? {
   tx.one<Stored>("select base, list from {access.editable_drafts(engineer)} where id = {id}")
@@ -68,7 +78,7 @@ fn copy_of_draft(engineer: Engineer, edit tx: Tx, id: Int) -> Stored {
 
   // Against the master list as it is now, an edit that the original lacks would look like a change,
   // and a release would undo it. So that copy keeps the original's base.
-  if edits.is_up_to_date(parse(original.base), parse(original.list), current) {
+  if edits.is_up_to_date(original.base_list(), original.edited_list(), current) {
     rebased
   } else {
     original
@@ -88,6 +98,8 @@ pub fn revision(engineer: Engineer, edit tx: Tx, id: Int) -> Revision {
   )
 }
 
+fn check_exists(engineer: Engineer, edit tx: Tx, id: Int) { _ = revision(engineer, edit tx, id) }
+
 fn show(engineer: Engineer, edit tx: Tx, id: Int) -> http.Response {
   stored = error.found(
     tx.one<json.AsText<MasterList>>(
@@ -99,11 +111,13 @@ fn show(engineer: Engineer, edit tx: Tx, id: Int) -> http.Response {
 }
 
 fn save(engineer: Engineer, edit tx: Tx, id: Int, edited: Revised) -> Revision {
-  _ = revision(engineer, edit tx, id)
+  // The update can't tell a missing draft from a stale save, and 404 comes before `no_stamp` too.
+  check_exists(engineer, edit tx, id)
   was_read = edited.was_read()
   list = edited.list.value
 
   // A stale save is refused first, as the master list's is. A later refusal rolls this back.
+  // `AsText` has the statement refuse a NUL in a colour, as the master list's rows do.
   saved = tx.execute_one<Revision>("""
     update {access.editable_drafts(engineer)}
     set revision = revision + 1, list = {json.AsText(list)}
@@ -113,27 +127,12 @@ fn save(engineer: Engineer, edit tx: Tx, id: Int, edited: Revised) -> Revision {
     else fail error.conflict("The draft is at another revision.", code: "stale_revision")
 
   master.check_list(list, tx.all<Int>("select id from {access.editable_lines(engineer)}"))
-
-  // Postgres gives this refusal for the master list's rows, but in JSON the character is escaped.
-  if list.wires.any(wire => wire.colour.bytes.has(0)) {
-    fail error.bad_request("a value is invalid")
-  }
-
   saved
 }
 
-// A draft's two lists, and the master list as it is now. The first two are kept as JSON until
-// they're needed, so that no connection is held while they're parsed.
-pub type Lists { base_json: Text, edited_json: Text, pub readonly current: MasterList }
+// A draft's lists, and the master list as it is now.
+pub type Lists { pub readonly draft: Stored, pub readonly current: MasterList }
 
 pub fn load_lists(engineer: Engineer, edit tx: Tx, id: Int) -> Lists {
-  Stored { base, list } = take error.found(find_stored(engineer, edit tx, id))
-  Lists { base_json: base, edited_json: list, current: master.load(edit tx) }
-}
-
-pub fn Lists.base(self) -> MasterList { parse(@base_json) }
-pub fn Lists.edited(self) -> MasterList { parse(@edited_json) }
-
-fn parse(stored: Str) -> MasterList {
-  json.decode_saved<MasterList>(stored) catch _ { fail error.other("a stored draft is damaged") }
+  Lists { draft: error.found(find_stored(engineer, edit tx, id)), current: master.load(edit tx) }
 }

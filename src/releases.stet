@@ -64,7 +64,11 @@ fn ImpactBasis.seal(self) -> Text {
 
 // Returns what the draft would release, or fails as a save of that would.
 fn propose(basis: ImpactBasis, lists: drafts.Lists) -> Proposal {
-  next = edits.apply(lists.base(), lists.edited(), lists.current) catch Obstacle(obstacle) {
+  next = edits.apply(
+    lists.draft.base_list(),
+    lists.draft.edited_list(),
+    lists.current,
+  ) catch Obstacle(obstacle) {
     fail obstacle_error(obstacle)
   }
 
