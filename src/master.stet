@@ -7,7 +7,7 @@ import server/http
 import server/row
 import server/verbs { Verbs }
 import ./access { Caller, Engineer, NewRevision, Revision, WholeList }
-import ./harness { MasterList, Mistake, Name, Point, Wire }
+import ./harness { Colour, Condition, Gauge, Length, MasterList, Mistake, Name, Point, Wire }
 
 // Twice this much, in short option names, would need more than a request's memory.
 pub const max_body = 8 << 20
@@ -63,12 +63,34 @@ fn show(_: Engineer, edit tx: Tx) -> http.Response {
   http.json(200, written(revision(edit tx), load(edit tx)))
 }
 
-pub fn written(current: Revision, take list: MasterList) -> Text {
-  whole = Revised { revision: current.number, stamp: current.stamp, list: format.Flat(list) }
+// A Wire, but with no `when` if that's empty, since `omits_defaults` can't leave out a record.
+data WrittenWire is Json {
+  name: Name,
+  from: Name,
+  to: Name,
+  colour: Colour,
+  gauge: Gauge,
+  length_mm: Length,
+  when: Condition?,
+}
 
-  // `omits_defaults` can't leave out a record. This never matches in a string, whose quotes are
-  // escaped.
-  json.encode(whole).replace(`,"when":{}`, "")
+// Returns the JSON of a `Revised` list, as it's read.
+pub fn written(current: Revision, take list: MasterList) -> Text {
+  var wires = List<WrittenWire>()
+  for wire in take list.wires {
+    Wire { name, from, to, colour, gauge, length_mm, when: condition } = take wire
+    when = if condition == Condition {} { none } else { some(condition) }
+    wires.push(WrittenWire { name, from, to, colour, gauge, length_mm, when })
+  }
+
+  json.object()
+    .put("revision", current.number)
+    .put("stamp", current.stamp)
+    .put("options", list.options)
+    .put("connectors", list.connectors)
+    .put("splices", list.splices)
+    .put("wires", wires)
+    .finish()
 }
 
 // Fails as a save of `list` would, except that it doesn't know the variants' options.
