@@ -30,7 +30,12 @@ spec fn join_same_points(one: Wire, other: Wire) -> Bool {
 
 // Whether both have removed this wire of `base`, but the draft has added one in its place, under a
 // name that the master list doesn't have.
-spec fn is_contested(wire: Wire, base: MasterList, draft: MasterList, current: MasterList) -> Bool {
+spec fn is_rename_conflict(
+  wire: Wire,
+  base: MasterList,
+  draft: MasterList,
+  current: MasterList,
+) -> Bool {
   not has_wire(draft, wire.name) and not has_wire(current, wire.name) and any added in draft.wires {
     not has_wire(base, added.name)
       and not has_wire(current, added.name)
@@ -63,10 +68,10 @@ pub fn apply(take base: MasterList, take draft: MasterList, current: MasterList)
 
   // A wire that others have removed or renamed doesn't come back under a name of the draft's.
   claim if succeeds {
-    every wire in (old base).wires { not is_contested(wire, old base, old draft, current) }
+    every wire in (old base).wires { not is_rename_conflict(wire, old base, old draft, current) }
   }
 
-  // An item that's named in a conflict really has three different versions, or is such a wire.
+  // An item that's named in a conflict really has three different versions, or is a rename's wire.
   claim if fails obstacle {
     if obstacle is :conflict(kind, name) {
       all_differ(
@@ -75,12 +80,14 @@ pub fn apply(take base: MasterList, take draft: MasterList, current: MasterList)
         item_in(current, kind, name),
       )
         or (kind is :wire and any wire in (old base).wires {
-          wire.name == name and is_contested(wire, old base, old draft, current)
+          wire.name == name and is_rename_conflict(wire, old base, old draft, current)
         })
     }
   }
 
-  contested = first_contested(base, draft, current)
+  // This is found first, since the next steps use the lists up. It's reported after their
+  // conflicts, which are certain, where a rename is only a guess.
+  renamed = first_rename_conflict(base, draft, current)
   options =
     combine(:option, take base.options, take draft.options, current.options, name => copy name)
   connectors = combine(
@@ -93,7 +100,7 @@ pub fn apply(take base: MasterList, take draft: MasterList, current: MasterList)
   splices =
     combine(:splice, take base.splices, take draft.splices, current.splices, point => point.name)
   wires = combine(:wire, take base.wires, take draft.wires, current.wires, wire => wire.name)
-  if contested is some(name) { fail Obstacle.conflict(:wire, name) }
+  if renamed is some(name) { fail Obstacle.conflict(:wire, name) }
 
   MasterList {
     options: Items<Name>.of(options) else fail Obstacle.too_many(:option),
@@ -105,13 +112,13 @@ pub fn apply(take base: MasterList, take draft: MasterList, current: MasterList)
 
 // Nothing marks a rename, so this finds a wire that the draft may have renamed, and that the master
 // list no longer has.
-fn first_contested(base: MasterList, draft: MasterList, current: MasterList) -> Name? {
+fn first_rename_conflict(base: MasterList, draft: MasterList, current: MasterList) -> Name? {
   claim if result is some(name) {
     any wire in base.wires {
-      wire.name == name and is_contested(wire, base, draft, current)
+      wire.name == name and is_rename_conflict(wire, base, draft, current)
     }
   } else {
-    every wire in base.wires { not is_contested(wire, base, draft, current) }
+    every wire in base.wires { not is_rename_conflict(wire, base, draft, current) }
   }
 
   (copied, drafted, now) = (wire_names(base), wire_names(draft), wire_names(current))
@@ -133,7 +140,9 @@ fn first_contested(base: MasterList, draft: MasterList, current: MasterList) -> 
   }
 
   for at, wire in base.wires {
-    invariant every earlier in base.wires[..at] { not is_contested(earlier, base, draft, current) }
+    invariant every earlier in base.wires[..at] {
+      not is_rename_conflict(earlier, base, draft, current)
+    }
 
     if drafted.has(wire.name) or now.has(wire.name) { continue }
     if newly_joined.has((wire.from, wire.to)) or newly_joined.has((wire.to, wire.from)) {
@@ -257,10 +266,10 @@ pub fn is_up_to_date(
       now == item_in(old base, kind, name) or now == item_in(old draft, kind, name)
     })
       and every wire in (old base).wires {
-        not is_contested(wire, old base, old draft, old current)
+        not is_rename_conflict(wire, old base, old draft, old current)
       })
 
-  first_contested(base, draft, current) is none
+  first_rename_conflict(base, draft, current) is none
     and has_each_edit(
       take base.options,
       take draft.options,
