@@ -1,4 +1,6 @@
 // Makes a draft's changes to the master list as it is now, which others may have changed too.
+part edits/renames
+
 import ./harness { Items, MasterList, Name, Point, Wire }
 
 pub type Kind = option | connector | splice | wire
@@ -17,29 +19,6 @@ pub spec fn item_in(list: MasterList, kind: Kind, name: Name) -> Item {
     :connector => :point(list.connectors.last_where(point => point.name == name))
     :splice => :point(list.splices.last_where(point => point.name == name))
     :wire => :wire(list.wires.last_where(wire => wire.name == name))
-  }
-}
-
-spec fn has_wire(list: MasterList, name: Name) -> Bool {
-  any wire in list.wires { wire.name == name }
-}
-
-spec fn join_same_points(one: Wire, other: Wire) -> Bool {
-  (one.from == other.from and one.to == other.to) or (one.from == other.to and one.to == other.from)
-}
-
-// Whether both have removed this wire of `base`, but the draft has added one in its place, under a
-// name that the master list doesn't have.
-spec fn is_rename_conflict(
-  wire: Wire,
-  base: MasterList,
-  draft: MasterList,
-  current: MasterList,
-) -> Bool {
-  not has_wire(draft, wire.name) and not has_wire(current, wire.name) and any added in draft.wires {
-    not has_wire(base, added.name)
-      and not has_wire(current, added.name)
-      and join_same_points(added, wire)
   }
 }
 
@@ -108,55 +87,6 @@ pub fn apply(take base: MasterList, take draft: MasterList, current: MasterList)
     splices: Items<Point>.of(splices) else fail Obstacle.too_many(:splice),
     wires: Items<Wire>.of(wires) else fail Obstacle.too_many(:wire),
   }
-}
-
-// Nothing marks a rename, so this finds a wire that the draft may have renamed, and that the master
-// list no longer has.
-fn first_rename_conflict(base: MasterList, draft: MasterList, current: MasterList) -> Name? {
-  claim if result is some(name) {
-    any wire in base.wires {
-      wire.name == name and is_rename_conflict(wire, base, draft, current)
-    }
-  } else {
-    every wire in base.wires { not is_rename_conflict(wire, base, draft, current) }
-  }
-
-  (copied, drafted, now) = (wire_names(base), wire_names(draft), wire_names(current))
-  var newly_joined = Set<(Name, Name)>()
-  for at, wire in draft.wires {
-    invariant every added in draft.wires[..at] {
-      copied.has(added.name) or now.has(added.name) or newly_joined.has((added.from, added.to))
-    }
-
-    invariant every ends: (Name, Name) {
-      not newly_joined.has(ends) or any added in draft.wires {
-        not copied.has(added.name) and not now.has(added.name) and ends == (added.from, added.to)
-      }
-    }
-
-    if not copied.has(wire.name) and not now.has(wire.name) {
-      newly_joined.add((wire.from, wire.to))
-    }
-  }
-
-  for at, wire in base.wires {
-    invariant every earlier in base.wires[..at] {
-      not is_rename_conflict(earlier, base, draft, current)
-    }
-
-    if drafted.has(wire.name) or now.has(wire.name) { continue }
-    if newly_joined.has((wire.from, wire.to)) or newly_joined.has((wire.to, wire.from)) {
-      return wire.name
-    }
-  }
-
-  none
-}
-
-fn wire_names(list: MasterList) -> Set<Name> {
-  claim every name: Name { result.has(name) == has_wire(list, name) }
-
-  Set.of(list.wires.map(wire => wire.name))
 }
 
 spec fn all_differ<T: Exact>(a: T, b: T, c: T) -> Bool { a != b and b != c and a != c }

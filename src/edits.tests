@@ -126,6 +126,27 @@ test "two lists' additions may together be too many" {
   expect apply(door(), door_with_options("b", 4999), current) fails :too_many(:option)
 }
 
+test "a conflict is named by kind, then in the order of the base and the draft, and a rename last" {
+  var base = door(), draft = door_with_options("b", 4999), current = door_with_options("a", 5000)
+  expect apply(base, draft, current) fails :too_many(:option)
+
+  draft.wires[0].name = "Renamed"
+  current.wires.remove_range(0, 1)
+  expect apply(base, draft, current) fails :conflict(:wire, "W1")
+
+  draft.wires.insert(0, wire("New", "X1", "X2", 1))
+  current.wires.insert(0, wire("New", "X1", "X2", 2))
+  expect apply(base, draft, current) fails :conflict(:wire, "New")
+
+  base.wires[4].length_mm = 1
+  draft.wires[5].length_mm = 2
+  expect apply(base, draft, current) fails :conflict(:wire, "W5")
+
+  draft.splices.push(point("P"))
+  current.splices.push(Point { ..point("P"), x_mm: 1 })
+  expect apply(base, draft, current) fails :conflict(:splice, "P")
+}
+
 test "drawn edits give the list that a plain model does, in its order, and some conflict" {
   var rng = random.new(1), conflicts = 0, renames = 0
   for _ in 0..1000 {
