@@ -6,9 +6,8 @@ To run it, copy it into test/ and run `stet test --scripts --only largest_impact
 from concurrent.futures import ThreadPoolExecutor
 
 from client import MOST, call, name, running_server
-from impacts import (
-    LINES, add_variants, beside_lookups, draft_of, jumpers, mesh, remove_variants, save, set_up, timed,
-)
+from lists import jumpers, mesh
+from steps import LINES, add_variants, beside_lookups, draft_of, remove_variants, save, set_up, timed
 
 
 def check_at_limit(before, after, variants):

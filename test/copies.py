@@ -1,7 +1,8 @@
 #!/usr/bin/env python3
 """Copies drafts of the largest lists through the built program."""
 from client import MOST, MOST_BYTES, call, encode, running_server
-from impacts import draft_of, jumpers, mesh, numbers, save
+from lists import jumpers, mesh
+from steps import draft_of, numbers, save
 
 
 def copy_of(draft):

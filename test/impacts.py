@@ -1,66 +1,10 @@
 #!/usr/bin/env python3
 """Runs large drafts and impacts through the built program."""
-import itertools
-import time
 from concurrent.futures import ThreadPoolExecutor
 
-from client import MOST, MOST_BYTES, call, encode, name, running_server, send
-
-LINES = 20
-numbers = itertools.count()
-
-
-def save(owner, contents, expected=200):
-    """`owner` is a draft's path, or "" for the master list."""
-    read = call("GET", owner + "/master")
-    edited = {"revision": read["revision"], "stamp": read["stamp"]}
-    return call("PUT", owner + "/master", {**edited, **contents}, expected)
-
-
-def draft_of(contents):
-    draft = f"/drafts/{call('POST', '/drafts', {'name': f'D{next(numbers)}'}, 201)['id']}"
-    save(draft, contents)
-    return draft
-
-
-def add_variants(count):
-    bodies = [{"plant_id": 1, "name": f"V{next(numbers)}", "options": []} for _ in range(count)]
-    return [call("POST", "/variants", body, 201)["id"] for body in bodies]
-
-
-def remove_variants(ids):
-    for each in ids:
-        call("DELETE", f"/variants/{each}", expected=204)
-
-
-def mesh(count, length_mm):
-    """The slowest wires to compare: each has two rows, and the longest names and colour."""
-    splices = count // 2
-    wires = [
-        {
-            "name": name("W", i),
-            "from": name("S", i % splices),
-            "to": name("S", (i + 1 + i // splices) % splices),
-            "colour": "😀" * 40,
-            "gauge": 1,
-            "length_mm": length_mm,
-        }
-        for i in range(count)
-    ]
-    points = [{"name": name("S", i), "x_mm": i, "y_mm": 0} for i in range(splices)]
-    return {"options": [], "connectors": [], "splices": points, "wires": wires}
-
-
-def timed(method, path, body=None):
-    began = time.monotonic()
-    return call(method, path, body), time.monotonic() - began
-
-
-def beside_lookups(pending, table):
-    while not all(each.done() for each in pending):
-        assert timed("GET", table)[1] < 2, "an impact held up a lookup"
-        time.sleep(0.1)
-    return [each.result() for each in pending]
+from client import MOST, MOST_BYTES, call, encode, running_server, send
+from lists import jumpers, mesh
+from steps import LINES, add_variants, beside_lookups, draft_of, remove_variants, save, set_up, timed
 
 
 def test_200_tables_of_1200_wires():
@@ -96,17 +40,6 @@ def test_too_much_to_check():
     remove_variants(variants)
 
 
-def jumpers(names, length_mm):
-    """Conditions that are full of the shortest names take the most memory once they're read."""
-    plain = {"from": "X", "to": "X", "colour": "r", "gauge": 1, "length_mm": length_mm}
-    return {
-        "options": ["a"],
-        "connectors": [{"name": "X", "x_mm": 0, "y_mm": 0}],
-        "splices": [],
-        "wires": [{"name": each, **plain, "when": {"none_of": ["a"] * MOST}} for each in names],
-    }
-
-
 def test_fullest_lists():
     names = [f"W{i}" for i in range(209)]
     assert MOST_BYTES - 40_000 < len(encode(jumpers(names, 1))) < MOST_BYTES
@@ -132,15 +65,8 @@ def test_fullest_lists():
     remove_variants([variant])
 
 
-def set_up():
-    call("POST", "/plants", {"name": "Ghent"}, 201)
-    for i in range(LINES):
-        call("POST", "/lines", {"plant_id": 1, "name": f"Line {i}"}, 201)
-
-
-if __name__ == "__main__":
-    with running_server():
-        set_up()
-        test_200_tables_of_1200_wires()
-        test_too_much_to_check()
-        test_fullest_lists()
+with running_server():
+    set_up()
+    test_200_tables_of_1200_wires()
+    test_too_much_to_check()
+    test_fullest_lists()

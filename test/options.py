@@ -4,7 +4,8 @@ import time
 from concurrent.futures import ThreadPoolExecutor
 
 from client import MOST, call, running_server
-from impacts import add_variants, jumpers, mesh, numbers, save
+from lists import jumpers, mesh
+from steps import add_variants, numbers, save
 
 OPTIONS = "/variants/1/options"
 

@@ -8,7 +8,8 @@ import subprocess
 import time
 
 from client import call, running_server, send
-from impacts import LINES, add_variants, draft_of, mesh, save, set_up
+from lists import mesh
+from steps import LINES, add_variants, draft_of, save, set_up
 
 DATABASE = os.environ["DATABASE_URL"]
 ENGLISH = {**os.environ, "LC_ALL": "C"}
