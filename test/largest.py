@@ -11,6 +11,8 @@ import urllib.parse
 from concurrent.futures import ThreadPoolExecutor
 
 from client import MOST, MOST_BYTES, call, encode, name, running_server, send
+from lists import jumpers, mesh
+from steps import revision_of, save
 
 TABLE = "/variants/1/lines/1/splices"
 
@@ -27,24 +29,13 @@ def wire(number, start, end, options=1):
     }
 
 
-def edited():
-    """What a save has to send, to say which list it replaces."""
-    master = call("GET", "/master")
-    return {"revision": master["revision"], "stamp": master["stamp"]}
-
-
-def save(wires, expected=200):
+def fullest_around(wires):
+    """A list of these wires, with as many options, connectors and splices as there can be."""
     def points(kind):
         return [{"name": name(kind, i), "x_mm": -i, "y_mm": i % 7} for i in range(MOST)]
 
-    master = {
-        **edited(),
-        "options": [name("O", i) for i in range(MOST)],
-        "connectors": points("X"),
-        "splices": points("S"),
-        "wires": wires,
-    }
-    call("PUT", "/master", master, expected)
+    options = [name("O", i) for i in range(MOST)]
+    return {"options": options, "connectors": points("X"), "splices": points("S"), "wires": wires}
 
 
 def sheet_rows():
@@ -53,13 +44,9 @@ def sheet_rows():
 
 def test_most_rows():
     """Each wire joins two splices, so it has two rows. The conditions nearly fill the body."""
-    splices = MOST // 2
-    wires = [
-        wire(i, name("S", i % splices), name("S", (i + 1 + i // splices) % splices), options=6)
-        for i in range(MOST)
-    ]
-    save(wires + [wire(MOST, name("X", 0), name("X", 1))], expected=400)
-    save(wires)
+    wires = [wire(i, each["from"], each["to"], options=6) for i, each in enumerate(mesh(MOST, 1)["wires"])]
+    save("", fullest_around(wires + [wire(MOST, name("X", 0), name("X", 1))]), expected=400)
+    save("", fullest_around(wires))
     assert len(call("GET", "/master")["wires"]) == MOST
     options = [name("O", i) for i in range(1400)]
     call("POST", "/variants", {"plant_id": 1, "name": "Full", "options": options}, 201)
@@ -99,7 +86,7 @@ def test_longest_wire():
     """All of the wires but one merge. The cursor after that row still has to fit in a request."""
     stops = [name("X", 1)] + [name("S", i) for i in range(MOST - 2)] + [name("X", 2)]
     chain = [wire(i, stops[i], stops[i + 1]) for i in range(MOST - 1)]
-    save(chain + [wire(MOST, name("X", 0), name("X", 3))])
+    save("", fullest_around(chain + [wire(MOST, name("X", 0), name("X", 3))]))
 
     for sort in ["position", "wire"]:
         first = call("GET", f"{TABLE}?sort={sort}&limit=1")
@@ -112,15 +99,9 @@ def test_longest_wire():
 
 def test_most_memory():
     """A body that's full of the shortest names takes the most memory once it's read."""
-    jumper = {"from": "X", "to": "X", "colour": "r", "gauge": 1, "length_mm": 1}
-    master = {
-        **edited(),
-        "options": ["a"] + [name("O", i) for i in range(1400)],
-        "connectors": [{"name": "X", "x_mm": 0, "y_mm": 0}],
-        "splices": [],
-        "wires": [{"name": f"W{i}", "when": {"none_of": ["a"] * 183}, **jumper} for i in range(MOST)],
-    }
-    call("PUT", "/master", master)
+    contents = jumpers([f"W{i}" for i in range(MOST)], 1, entries=183)
+    contents["options"] += [name("O", i) for i in range(1400)]
+    save("", contents)
     assert call("GET", TABLE)["count"] == MOST
     assert len(call("GET", "/master")["wires"]) == MOST
 
@@ -129,7 +110,7 @@ def two_connectors(options, wires):
     """A save whose wires all run from X1 to X2. Each of `wires` has just the fields that differ."""
     plain = {"from": "X1", "to": "X2", "colour": "red", "gauge": 0.5, "length_mm": 100}
     return {
-        **edited(),
+        **revision_of(""),
         "options": options,
         "connectors": [{"name": f"X{i}", "x_mm": 0, "y_mm": 0} for i in [1, 2]],
         "splices": [],
@@ -171,10 +152,10 @@ def test_fullest_list_sends_back():
         return two_connectors(options, growing + padding)
 
     # The revision will gain a digit while the list is being sent back.
-    while edited()["revision"] < 97:
+    while revision_of("")["revision"] < 97:
         call("PUT", "/master", two_connectors([], []))
     call("PUT", "/master", padded(0))
-    before = edited()
+    before = revision_of("")
     room = MOST_BYTES - len(send("GET", "/master")[1])
     assert len(encode(padded(room + 1))) < MOST_BYTES
 
@@ -184,20 +165,20 @@ def test_fullest_list_sends_back():
         status, _ = send("PUT", "/master", encode(master))
         if status == 200:
             break
-        assert status == 413 and edited() == before, status
+        assert status == 413 and revision_of("") == before, status
     assert status == 200, "a list that could be sent back was refused"
 
     for _ in range(2):
         check_sends_back()
-    assert call("GET", "/master") == {**master, **edited()}
+    assert call("GET", "/master") == {**master, **revision_of("")}
 
 
 def test_very_long_condition():
     call("PUT", "/master", two_connectors(["a"], [{"when": {"any_of": ["a"] * MOST}}]))
-    before = edited()
+    before = revision_of("")
     for count in [2_000_000, MOST + 1]:
         call("PUT", "/master", two_connectors(["a"], [{"when": {"any_of": ["a"] * count}}]), 400)
-        assert edited() == before
+        assert revision_of("") == before
 
 
 def test_fullest_conditions():

@@ -20,12 +20,12 @@ def mesh(count, length_mm):
     return {"options": [], "connectors": [], "splices": points, "wires": wires}
 
 
-def jumpers(names, length_mm):
+def jumpers(names, length_mm, entries=MOST):
     """Conditions that are full of the shortest names take the most memory once they're read."""
     plain = {"from": "X", "to": "X", "colour": "r", "gauge": 1, "length_mm": length_mm}
     return {
         "options": ["a"],
         "connectors": [{"name": "X", "x_mm": 0, "y_mm": 0}],
         "splices": [],
-        "wires": [{"name": each, **plain, "when": {"none_of": ["a"] * MOST}} for each in names],
+        "wires": [{"name": each, **plain, "when": {"none_of": ["a"] * entries}} for each in names],
     }

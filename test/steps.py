@@ -14,11 +14,15 @@ def set_up():
         call("POST", "/lines", {"plant_id": 1, "name": f"Line {i}"}, 201)
 
 
+def revision_of(owner):
+    """What a save has to send, to say which list it replaces."""
+    read = call("GET", owner + "/master")
+    return {"revision": read["revision"], "stamp": read["stamp"]}
+
+
 def save(owner, contents, expected=200):
     """`owner` is a draft's path, or "" for the master list."""
-    read = call("GET", owner + "/master")
-    edited = {"revision": read["revision"], "stamp": read["stamp"]}
-    return call("PUT", owner + "/master", {**edited, **contents}, expected)
+    return call("PUT", owner + "/master", {**revision_of(owner), **contents}, expected)
 
 
 def draft_of(contents):
