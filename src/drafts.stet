@@ -74,12 +74,11 @@ fn copy_of_draft(engineer: Engineer, edit tx: Tx, id: Int) -> Stored {
   original = find_stored(engineer, edit tx, id)
     else fail error.bad_request("No draft has that id.", code: "unknown_draft")
   current = master.load(edit tx)
-  rebased = Stored { base: json.encode(current), list: original.list }
 
   // Against the master list as it is now, an edit that the original lacks would look like a change,
   // and a release would undo it. So that copy keeps the original's base.
   if edits.is_up_to_date(original.base_list(), original.edited_list(), current) {
-    rebased
+    Stored { ..original, base: json.encode(current) }
   } else {
     original
   }
@@ -107,7 +106,7 @@ fn show(engineer: Engineer, edit tx: Tx, id: Int) -> http.Response {
     )
   )
 
-  http.json(200, master.written(revision(engineer, edit tx, id), take stored.value))
+  http.json(200, master.written(revision(engineer, edit tx, id), stored.value))
 }
 
 fn save(engineer: Engineer, edit tx: Tx, id: Int, edited: Revised) -> Revision {

@@ -32,17 +32,13 @@ spec fn item_among(
 spec fn all_differ<T: Exact>(a: T, b: T, c: T) -> Bool { a != b and b != c and a != c }
 
 // A draft's changes are the differences between `base`, which it copied, and `draft`.
-pub fn apply(take base: MasterList, take draft: MasterList, current: MasterList) -> MasterList {
+pub fn apply(base: MasterList, draft: MasterList, current: MasterList) -> MasterList {
   // Each item that the draft has changed is as the draft has it, and any other is left alone.
   claim if succeeds {
     every kind: Kind, name: Name {
-      drafted = item_in(old draft, kind, name)
+      drafted = item_in(draft, kind, name)
       item_in(result, kind, name)
-        == if drafted == item_in(old base, kind, name) {
-          item_in(current, kind, name)
-        } else {
-          drafted
-        }
+        == if drafted == item_in(base, kind, name) { item_in(current, kind, name) } else { drafted }
     }
   }
 
@@ -50,34 +46,35 @@ pub fn apply(take base: MasterList, take draft: MasterList, current: MasterList)
   claim if succeeds {
     every kind: Kind, name: Name {
       now = item_in(current, kind, name)
-      now == item_in(old base, kind, name) or now == item_in(result, kind, name)
+      now == item_in(base, kind, name) or now == item_in(result, kind, name)
     }
   }
 
   // A wire that others have removed or renamed doesn't come back under a name of the draft's.
   claim if succeeds {
-    every wire in (old base).wires { not is_rename_conflict(wire, old base, old draft, current) }
+    every wire in base.wires { not is_rename_conflict(wire, base, draft, current) }
   }
 
   // An item that's named in a conflict really has three different versions, or is a rename's wire.
   claim if fails obstacle {
     if obstacle is :conflict(kind, name) {
       all_differ(
-        item_in(old base, kind, name),
-        item_in(old draft, kind, name),
+        item_in(base, kind, name),
+        item_in(draft, kind, name),
         item_in(current, kind, name),
       )
-        or (kind is :wire and any wire in (old base).wires {
-          wire.name == name and is_rename_conflict(wire, old base, old draft, current)
+        or (kind is :wire and any wire in base.wires {
+          wire.name == name and is_rename_conflict(wire, base, draft, current)
         })
     }
   }
 
-  // This is found first, since the next step uses the lists up. It's reported after that step's
-  // conflicts, which are certain, where a rename is only a guess.
-  renamed = first_rename_conflict(base, draft, current)
+  // These conflicts are certain, so they're reported before a rename's, which is only a guess.
   combined = combine(by_key(base), by_key(draft), by_key(current))
-  if renamed is some(name) { fail Obstacle.conflict(:wire, name) }
+  if first_rename_conflict(base, draft, current) is some(name) {
+    fail Obstacle.conflict(:wire, name)
+  }
+
   as_list(combined)
 }
 
@@ -101,16 +98,11 @@ fn combine(base: ByKey, draft: ByKey, take current: ByKey) -> ByKey {
   }
 
   // The conflict that's named is of the earliest kind.
-  keys = (base.keys() + draft.keys()).sorted_by(key => Int(key.0))
-  for key in keys {
-    if draft.get(key) != base.get(key)
-        and current.get(key) != base.get(key)
-        and current.get(key) != draft.get(key) {
-      fail Obstacle.conflict(key.0, key.1)
-    }
+  firsts = [first_conflict(base, base, draft, current), first_conflict(draft, base, draft, current)]
+  if firsts.filter_map(key => copy key).min_by(key => Int(key.0)) is some((kind, name)) {
+    fail Obstacle.conflict(kind, name)
   }
 
-  prove every key: ItemKey { keys.has(key) or draft.get(key) == base.get(key) }
   prove every key: ItemKey {
     not all_differ(base.get(key), draft.get(key), current.get(key))
   }
@@ -128,26 +120,28 @@ fn combine(base: ByKey, draft: ByKey, take current: ByKey) -> ByKey {
   current
 }
 
+// Returns the first of `among`'s keys that has three different versions.
+fn first_conflict(among: ByKey, base: ByKey, draft: ByKey, current: ByKey) -> ItemKey? {
+  for key, _ in among {
+    (copied, drafted, now) = (base.get(key), draft.get(key), current.get(key))
+    if drafted != copied and now != copied and now != drafted { return key }
+  }
+
+  none
+}
+
 // Whether `draft` already has each edit that the master list has had since `base`. It lacks a
 // wire's removal if it may only have renamed that wire.
-pub fn is_up_to_date(
-  take base: MasterList,
-  take draft: MasterList,
-  take current: MasterList,
-) -> Bool {
+pub fn is_up_to_date(base: MasterList, draft: MasterList, current: MasterList) -> Bool {
   claim result
     == ((every kind: Kind, name: Name {
-      now = item_in(old current, kind, name)
-      now == item_in(old base, kind, name) or now == item_in(old draft, kind, name)
-    })
-      and every wire in (old base).wires {
-        not is_rename_conflict(wire, old base, old draft, old current)
-      })
+      now = item_in(current, kind, name)
+      now == item_in(base, kind, name) or now == item_in(draft, kind, name)
+    }) and every wire in base.wires { not is_rename_conflict(wire, base, draft, current) })
 
   if first_rename_conflict(base, draft, current) is not none { return false }
 
   (copied, drafted, now) = (by_key(base), by_key(draft), by_key(current))
-  (copied.keys() + now.keys()).all(
-    key => now.get(key) == copied.get(key) or now.get(key) == drafted.get(key)
-  )
+  copied.all((key, _) => now.has(key) or not drafted.has(key))
+    and now.all((key, item) => copied.get(key) == item or drafted.get(key) == item)
 }

@@ -7,7 +7,7 @@ import server/http
 import server/row
 import server/verbs { Verbs }
 import ./access { Caller, Engineer, NewRevision, Revision, WholeList }
-import ./harness { Colour, Condition, Gauge, Length, MasterList, Mistake, Name, Point, Wire }
+import ./harness { Condition, Gauge, Length, MasterList, Mistake, Name, Point, Wire }
 
 // Twice this much, in short option names, would need more than a request's memory.
 pub const max_body = 8 << 20
@@ -63,34 +63,45 @@ fn show(_: Engineer, edit tx: Tx) -> http.Response {
   http.json(200, written(revision(edit tx), load(edit tx)))
 }
 
-// A Wire, but with no `when` if that's empty, since `omits_defaults` can't leave out a record.
-data WrittenWire is Json {
-  name: Name,
-  from: Name,
-  to: Name,
-  colour: Colour,
-  gauge: Gauge,
-  length_mm: Length,
-  when: Condition?,
+// Returns the JSON of a `Revised` list, as it's read.
+pub fn written(current: Revision, list: MasterList) -> Text {
+  var out = json.Encoder.new()
+  out.open_object()
+  add_member(edit out, "revision", current.number)
+  add_member(edit out, "stamp", current.stamp)
+  add_member(edit out, "options", list.options)
+  add_member(edit out, "connectors", list.connectors)
+  add_member(edit out, "splices", list.splices)
+  out.add_name("wires")
+  out.open_list()
+  for wire in list.wires { out.add_value(wire, write_wire) }
+  out.close_list()
+  out.close_object()
+  out.finish()
 }
 
-// Returns the JSON of a `Revised` list, as it's read.
-pub fn written(current: Revision, take list: MasterList) -> Text {
-  var wires = List<WrittenWire>()
-  for wire in take list.wires {
-    Wire { name, from, to, colour, gauge, length_mm, when: condition } = take wire
-    when = if condition == Condition {} { none } else { some(condition) }
-    wires.push(WrittenWire { name, from, to, colour, gauge, length_mm, when })
-  }
+fn add_member<T: Json>(edit out: json.Encoder, name: Str, value: T) {
+  out.add_name(name)
+  out.add_value(value, json.encode_to<T>)
+}
 
-  json.object()
-    .put("revision", current.number)
-    .put("stamp", current.stamp)
-    .put("options", list.options)
-    .put("connectors", list.connectors)
-    .put("splices", list.splices)
-    .put("wires", wires)
-    .finish()
+// A Wire with no `when`. `omits_defaults` can't leave an empty one out, since it's a record.
+data BareWire is Json {
+  name: Str,
+  from: Str,
+  to: Str,
+  colour: Str,
+  gauge: Gauge,
+  length_mm: Length,
+}
+
+fn write_wire(wire: Wire, edit text: Text) {
+  Wire { name, from, to, colour, gauge, length_mm, when } = wire
+  if when == Condition {} {
+    json.encode_to(BareWire { name, from, to, colour, gauge, length_mm }, edit text)
+  } else {
+    json.encode_to(wire, edit text)
+  }
 }
 
 // Fails as a save of `list` would, except that it doesn't know the variants' options.

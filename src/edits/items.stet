@@ -3,7 +3,9 @@
 part of edits
 
 pub type Kind = option | connector | splice | wire
-pub type Item = option(Name) | connector(Point) | splice(Point) | wire(Wire)
+
+// It borrows from its list, so taking one apart copies only the names.
+pub type Item = option(read Name) | connector(read Point) | splice(read Point) | wire(read Wire)
 
 type ItemKey = (Kind, Name)
 
@@ -19,21 +21,24 @@ fn Item.key(self) -> ItemKey {
   }
 }
 
-fn by_key(take list: MasterList) -> ByKey {
-  claim every kind: Kind, name: Name { result.get((kind, name)) == item_in(old list, kind, name) }
+fn by_key(list: MasterList) -> ByKey {
+  claim every kind: Kind, name: Name { result.get((kind, name)) == item_in(list, kind, name) }
 
   var items = ByKey()
-  add_all(edit items, take list.options, name => :option(name))
-  add_all(edit items, take list.connectors, point => :connector(point))
-  add_all(edit items, take list.splices, point => :splice(point))
-  add_all(edit items, take list.wires, wire => :wire(wire))
+  items.reserve(list.options.size + list.connectors.size + list.splices.size + list.wires.size)
+  add_all(edit items, list.options, name => :option(name))
+  add_all(edit items, list.connectors, point => :connector(point))
+  add_all(edit items, list.splices, point => :splice(point))
+  add_all(edit items, list.wires, wire => :wire(wire))
   items
 }
 
-fn add_all<T: Copy + Owned>(edit items: ByKey, take list: List<T>, as_item: fn(take T) -> Item) {
-  for at, each in take list {
+fn add_all<T: Copy + Owned>(edit items: ByKey, list: [T], as_item: fn(T) -> Item) {
+  from list, as_item
+
+  for at, each in list {
     invariant every key: ItemKey {
-      added = (old list)[..at].last_where(one => as_item(one).key() == key)
+      added = list[..at].last_where(one => as_item(one).key() == key)
       items.get(key) == if added is some(one) { some(as_item(one)) } else { (old items).get(key) }
     }
 
