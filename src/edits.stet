@@ -122,6 +122,14 @@ fn combine(base: ByKey, draft: ByKey, take current: ByKey) -> ByKey {
 
 // Returns the first of `among`'s keys that has three different versions.
 fn first_conflict(among: ByKey, base: ByKey, draft: ByKey, current: ByKey) -> ItemKey? {
+  claim if result is some(key) {
+    all_differ(base.get(key), draft.get(key), current.get(key))
+  } else {
+    every key: ItemKey {
+      not among.has(key) or not all_differ(base.get(key), draft.get(key), current.get(key))
+    }
+  }
+
   for key, _ in among {
     (copied, drafted, now) = (base.get(key), draft.get(key), current.get(key))
     if drafted != copied and now != copied and now != drafted { return key }
