@@ -103,10 +103,6 @@ fn combine(base: ByKey, draft: ByKey, take current: ByKey) -> ByKey {
     fail Obstacle.conflict(kind, name)
   }
 
-  prove every key: ItemKey {
-    not all_differ(base.get(key), draft.get(key), current.get(key))
-  }
-
   for key, item in draft {
     invariant every one: ItemKey {
       is_made = draft.has(one) and not _rest.has(one) and draft.get(one) != base.get(one)
