@@ -127,7 +127,7 @@ pub fn count_tables(variants: [Variant], lines: [Line]) -> Int {
   variants.sum(variant => lines.count(line => variant.is_built_on(line)))
 }
 
-// README.md gives these limits. The most that they allow takes about 20 s.
+// NOTES.md gives these limits. The most that they allow takes 20 s or more.
 const max_tables = 20_000
 const max_wires_tried = 2_000_000
 
